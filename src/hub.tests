@@ -1,0 +1,22 @@
+const ann = Player { troupe: "red", name: "ann" }
+const bob = Player { troupe: "red", name: "bob" }
+
+test "nothing is kept of a troupe once its last friend has left" {
+  var hub = Hub {}, tx = Tx.for_test()
+  for player in [ann, bob] { hub.join(edit tx, player) }
+  for player in [ann, bob] { hub.leave(edit tx, player) }
+  expect hub.troupes.is_empty() and hub.outboxes.is_empty()
+}
+
+test "the outbox of a player who doesn't read stops growing" {
+  var hub = Hub {}, tx = Tx.for_test()
+  hub.join(edit tx, ann)
+  for _ in 0..2000 {
+    hub.join(edit tx, bob)
+    hub.leave(edit tx, bob)
+  }
+
+  outbox = hub.take_outbox(ann)
+  expect outbox.is_last and outbox.text.ends_with(".\n! You fell too far behind.\n")
+  expect outbox.text.size < max_outbox_size + 100
+}

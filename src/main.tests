@@ -1,0 +1,73 @@
+// These tests run the real main on a simulated network and clock.
+import tasks
+import server/scenarios { checkpoint, close, send_sigterm, write_bytes }
+
+fn with_server(scenario: fn()) {
+  scenarios.run(main, settings: ["--listen", "127.0.0.1:8090"], scenario)
+}
+
+// Sends text on the named connection, which stays open, and returns what arrives within a second.
+fn send(connection: Str, text: Str) -> Text {
+  write_bytes(connection, text, 1s).bytes().utf8_lossy()
+}
+
+fn receive(connection: Str) -> Text { send(connection, "") }
+
+// Connects under the player's name, and returns what follows the welcome.
+fn join(troupe: Str, name: Str) -> Text {
+  expect receive(name).starts_with("THE GROWING PARADE DRAGON\n")
+  send(name, "join {troupe} {name}\r\n")
+}
+
+test "friends hear who joins and leaves their own troupe" with scenarios {
+  with_server(() => {
+    expect join("red", "ann") == "* ann joined. The troupe is ann.\n"
+    expect join("gold", "zed") == "* zed joined. The troupe is zed.\n"
+    expect join("red", "bob") == "* bob joined. The troupe is ann, bob.\n"
+    expect receive("ann") == "* bob joined. The troupe is ann, bob.\n"
+    close("ann")
+    expect receive("bob") == "* ann left. The troupe is bob.\n"
+    expect receive("zed") == ""
+    expect write_bytes("bob", "quit\n", 1s).is_closed()
+  })
+}
+
+test "a mistake gets advice, and the player can try again" with scenarios {
+  with_server(() => {
+    _ = join("red", "ann")
+    _ = receive("twin")
+    expect send("twin", "join red ANN\n") == "! Someone in that troupe already has that name.\n"
+    expect send("twin", "hello\n").starts_with("! I don't know that command.")
+    expect send("twin", "join red amy\n") == "* amy joined. The troupe is ann, amy.\n"
+    expect send("twin", "{"x".repeat(5000)}\njoin red al\n")
+      == "! That line is too long.\n! You're already in a troupe.\n"
+  })
+}
+
+test "a web page can't join a troupe" with scenarios {
+  with_server(() => {
+    _ = join("red", "ann")
+    request = "POST /{"a".repeat(each(1, 5000))} HTTP/1.1\r\n\r\njoin red spy\n"
+    expect write_bytes("page", request, 1s).is_closed()
+    expect receive("ann") == ""
+  })
+}
+
+test "of nine who join at once, eight get in" with scenarios {
+  with_server(() => {
+    replies = simulate(only: [], () => tasks.map_index(9, i => join("red", "p{i}")))
+    expect replies.count(reply => reply == "! That troupe already has eight friends.\n") == 1
+    expect replies.count(reply => reply.contains(" joined.")) == 8
+  })
+}
+
+test "a shutdown says goodbye, and doesn't wait for an idle player" with scenarios {
+  with_server(() => {
+    _ = join("red", "ann")
+    since = checkpoint()
+    send_sigterm()
+    expect since.exit_codes() == [0]
+    expect checkpoint().at - since.at < 1000
+    expect receive("ann") == "! The server is shutting down.\n"
+  })
+}

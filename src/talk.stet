@@ -1,0 +1,108 @@
+// Handles one connection: it joins a troupe, and then sends commands and receives notices.
+import net
+import shared_state
+import tasks
+import server/listener
+import ./command { Command }
+import ./hub { Player, Shared }
+
+const max_line_size = 256
+
+const welcome = """
+  THE GROWING PARADE DRAGON
+  Agree on a troupe's name with your friends, and type: join TROUPE NAME
+
+  """
+
+pub const options: listener.Options = listener.Options {
+  idle_timeout: 10m,  // Time enough to read the rules before joining.
+  shutdown_timeout: 4s,
+  files_per_connection: 0,
+  memory_per_connection: 3 * hub.max_outbox_size,  // One outbox fills while another is being sent.
+  limits: tasks.Limits { cpu: :per_slice(10s), memory: 4 << 20 },
+}
+
+// However the connection ends, its Membership is dropped, and the player leaves the troupe.
+unique type Membership { player: Player } cleanup leave(player)
+
+fn leave(player: Player) {
+  shared_state.change(Shared, (state, tx) => state.leave(edit tx, player))
+}
+
+pub fn handle_connection(edit connection: listener.Connection) {
+  connection.send(welcome)
+  membership = serve_visitor(edit connection) else return
+  connection.idle_timeout = forever  // Friends may be late. TCP keepalive drops a dead connection.
+  serve_player(edit connection, membership.player)
+}
+
+// Returns none if the visitor quits without joining.
+fn serve_visitor(edit connection: listener.Connection) -> Membership? {
+  loop {
+    connection.mark_idle()
+
+    // A line that's too long ends the connection here, since it may be a web page's request.
+    line = connection.read_line(max_line_size)
+    match parse_or_advise(edit connection, line) else continue {
+      :join(troupe, name) => {
+        player = Player { troupe, name }
+        shared_state.change(Shared, (state, tx) => state.join(edit tx, player)) catch refusal {
+          advise(edit connection, refusal.advice)
+          continue
+        }
+
+        return Membership { player }
+      }
+      :quit => return none
+      :blank => {}
+    }
+  }
+}
+
+fn serve_player(edit connection: listener.Connection, player: Player) {
+  loop {
+    outbox = shared_state.change(Shared, (state, _) => state.take_outbox(player))
+    connection.send(outbox.text)
+    if outbox.is_last { return }
+
+    connection.mark_idle()
+    line = read_line_or_notice(edit connection, player) else continue
+    match parse_or_advise(edit connection, line) else continue {
+      :join(_, _) => advise(edit connection, "You're already in a troupe.")
+      :quit => return
+      :blank => {}
+    }
+  }
+}
+
+// Returns none if there's a notice to send first, or if the line was too long.
+fn read_line_or_notice(edit connection: listener.Connection, player: Player) -> List<u8>? {
+  connection.read_line_or(
+    max_line_size,
+    player.doorbell(),
+    () => shared_state.read(Shared, state => state.has_output(player)),
+  ) catch :too_long {
+    connection.skip_line()
+    advise(edit connection, "That line is too long.")
+    none
+  }
+}
+
+fn parse_or_advise(edit connection: listener.Connection, line: [u8]) -> Command? {
+  command.parse(line) catch mistake {
+    advise(edit connection, mistake.advice)
+    none
+  }
+}
+
+fn advise(edit connection: listener.Connection, advice: Str) { connection.send("! {advice}\n") }
+
+pub fn send_goodbye(socket: net.Conn, reason: listener.EndReason) {
+  match reason {
+    :full => _ = Net.write(socket, "! The server is full.\n")
+    :draining => _ = Net.write(socket, "! The server is shutting down.\n")
+    :idle => _ = Net.write(socket, "! You didn't join a troupe in time.\n")
+    :too_long => _ = Net.write(socket, "! That line is too long.\n")
+    :stopped(_) | :closed | :aborted => {}
+  }
+}
