@@ -19,3 +19,6 @@ pub fn Spot.after(self, step: Step) -> Spot {
 
 // Returns how many steps it takes to walk from one square to the other.
 pub fn Spot.distance(self, other: Spot) -> Int { (@x - other.x).abs() + (@y - other.y).abs() }
+
+// Returns how far east and north of `origin` this square is.
+pub fn Spot.seen_from(self, origin: Spot) -> Spot { Spot { x: @x - origin.x, y: @y - origin.y } }
