@@ -22,3 +22,10 @@ pub fn Spot.distance(self, other: Spot) -> Int { (@x - other.x).abs() + (@y - ot
 
 // Returns how far east and north of `origin` this square is.
 pub fn Spot.seen_from(self, origin: Spot) -> Spot { Spot { x: @x - origin.x, y: @y - origin.y } }
+
+// Reads a step's name or its key, in either case.
+pub fn step_named(word: Str) -> Step? {
+  Step.all.first_where(
+    step => word.equals_no_case_ascii(step.name) or word.equals_no_case_ascii(step.key)
+  )
+}
