@@ -1,3 +1,22 @@
+import ./crowd { Crowd }
 import ./grid { Spot }
+import ./parade { Move, Parade }
+import ./street { Ground, Street }
 
 pub fn spots(pairs: [(Int, Int)]) -> List<Spot> { pairs.map(((x, y)) => Spot { x, y }) }
+
+// Returns a parade whose crowds all wish for a wave, on a street with only these props.
+pub fn parade_on(size: Size, props: [(Int, Int, Ground)] = []) -> Parade {
+  route = Street(Map.of(props, ((x, y, ground)) => (Spot { x, y }, ground)))
+  Parade(size, route, List.filled(5, Crowd(:wave)))
+}
+
+// Plays a turn for each word, which has a step's key for each place from the head on. Apprentices
+// dance the places that are left.
+pub fn play(edit parade: Parade, turns: Str) {
+  for keys in turns.words() {
+    parade.play_turn(List.filled_by(parade.body.size, place => {
+      Move { step: grid.step_named(try keys.slice(place, place + 1)) else panic("not a step") }
+    }))
+  }
+}

@@ -1,0 +1,147 @@
+// One parade down the street, a turn at a time. A dancer's place is its index, and the head's is 0.
+import random
+import ./apprentice
+import ./cloth { is_whole, is_within_reach }
+import ./crowd { Crowd, Reaction }
+import ./cue { Cue, Heard }
+import ./grid { Spot, Step }
+import ./street { Ground, Street }
+
+pub const max_turns = 100
+
+pub data Move { step: Step, cue: Cue? = none }
+
+// What became of a dancer's step.
+pub type Outcome = took(Step) | ran_into(Ground) | held_back
+
+pub type Parade {
+  pub readonly route: Street,
+  pub readonly crowds: List<Crowd>,
+  pub readonly body: List<Spot>,
+  pub readonly turns_played: Size = 0,
+  pub readonly blocks_done: Size = 0,
+  pub readonly applause: Size = 0,
+  first_size: Size,
+  waiting_for_room: Size = 0,  // new apprentices for whom there's no free square by the tail yet
+
+  // What happened in the last turn. The first two have an item for each place.
+  pub readonly outcomes: List<Outcome?>,
+  pub readonly heard: List<Heard>,
+  pub readonly reactions: List<Reaction> = [],
+}
+  claim @body.size > 0 and is_whole(@body)
+  claim @body.size + @waiting_for_room == @first_size + @blocks_done
+  claim @outcomes.size == @body.size and @heard.size == @body.size
+
+// The dragon starts in a straight line down the middle, with its head on row 0.
+pub fn Parade.new(size: Size, take route: Street, take crowds: List<Crowd>) -> Parade {
+  require size > 0
+
+  Parade {
+    route,
+    crowds,
+    body: List.filled_by(size, place => Spot { x: street.width / 2, y: -place }),
+    first_size: size,
+    outcomes: List.filled(size, none),
+    heard: List.filled(size, Heard {}),
+  }
+}
+
+pub fn from_seed(size: Size, seed: Int) -> Parade {
+  var rng = random.new(seed)
+  route = street.lay(edit rng)
+  Parade(size, route, crowd.gather(size, edit rng))
+}
+
+pub fn Parade.has_arrived(self) -> Bool { @blocks_done == street.block_count }
+
+pub fn Parade.is_over(self) -> Bool { @has_arrived() or @turns_played >= max_turns }
+
+// Takes a move for each place, or none where an apprentice is to dance.
+pub fn Parade.play_turn(edit self, chosen: [Move?]) {
+  require chosen.size == @body.size, not @is_over()
+
+  moves = List.filled_by(@body.size, place => chosen[place] else @apprentice_move(place))
+  @dance(moves.map(move => move.step))
+  @heard = cue.pass_along(moves.map(move => move.cue))
+  @reactions = @tread() + @crowds[@blocks_done].watch(@body)
+  if @body[0].y >= (@blocks_done + 1) * street.block_length { @finish_block() }
+  @grow()
+  @applause = crowd.tally(@applause, @reactions)
+  @turns_played += 1
+}
+
+fn Parade.apprentice_move(self, place: Int) -> Move {
+  heard = @heard[place]
+  Move { step: apprentice.step(@route, @body, place, heard), cue: apprentice.relay(heard) }
+}
+
+fn Parade.dance(edit self, steps: [Step]) {
+  require steps.size == @body.size
+
+  targets = List.filled_by(@body.size, place => @body[place].after(steps[place]))
+  wanted = List.filled_by(@body.size, place => if @route.ground(targets[place]).is_open {
+    targets[place]
+  } else {
+    @body[place]
+  })
+
+  @body = cloth.settle(@body, wanted)
+  @outcomes = List.filled_by(@body.size, place => {
+    if @body[place] == targets[place] { return :took(steps[place]) }
+    if wanted[place] == targets[place] {
+      :held_back
+    } else {
+      :ran_into(@route.ground(targets[place]))
+    }
+  })
+}
+
+// Returns the reactions to the squares that dancers have just stepped onto.
+fn Parade.tread(edit self) -> List<Reaction> {
+  var reactions = List<Reaction>()
+  for place, spot in @body {
+    if @outcomes[place] is not some(:took(step)) or step is :stay { continue }
+    if @route.ground(spot) is :puddle { reactions.push(:splash) }
+    if @route.take_lettuce(spot) { reactions.push(:lettuce) }
+  }
+
+  reactions
+}
+
+fn Parade.finish_block(edit self) {
+  @blocks_done += 1
+  @waiting_for_room += 1
+  if @has_arrived() { @reactions.push(:finish) }
+}
+
+fn Parade.grow(edit self) {
+  while @waiting_for_room > 0 and room_by_tail(@route, @body) is some(spot) {
+    @body.push(spot)
+    @outcomes.push(none)
+    @heard.push(Heard {})
+    @waiting_for_room -= 1
+  }
+}
+
+// Returns a free square within reach of the tail: the nearest, and of those the southernmost.
+fn room_by_tail(route: Street, body: [Spot]) -> Spot? {
+  require body.size > 0
+  claim if result is some(spot) {
+    is_within_reach(body[body.size - 1], spot) and not body.has(spot)
+  }
+
+  tail = body[body.size - 1]
+  var around = List<Spot>()
+  for y in tail.y - cloth.reach..=tail.y + cloth.reach {
+    for x in tail.x - cloth.reach..=tail.x + cloth.reach { around.push(Spot { x, y }) }
+  }
+
+  around
+    .filter(
+      spot => spot.distance(tail) <= cloth.reach
+        and route.ground(spot).is_open
+        and not body.has(spot)
+    )
+    .min_by(spot => spot.distance(tail))
+}

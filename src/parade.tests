@@ -1,0 +1,85 @@
+import ./helpers { parade_on, play, spots }
+
+test "a cart stops the head, and the head stops those who follow" {
+  var parade = parade_on(3, [(3, 1, :cart)])
+  play(edit parade, "nnn")
+  expect parade.body == spots([(3, 0), (3, -1), (3, -2)])
+  expect parade.outcomes == [:ran_into(:cart), :held_back, :held_back]
+}
+
+test "a lettuce is taken once, and a puddle splashes for each step into it" {
+  var parade = parade_on(3, [(3, 1, :lettuce), (3, 2, :puddle)])
+  play(edit parade, "nnn nnn")
+  expect parade.applause == 5 - 2
+  play(edit parade, "xxx nxx")
+  expect parade.applause == 3
+  play(edit parade, "nnn")
+  expect parade.reactions == [:splash]
+}
+
+test "a block adds one pair of legs, however often the head crosses its end" {
+  var parade = parade_on(3)
+  play(edit parade, "nnn ".repeat(7))
+  expect parade.body.size == 3
+  play(edit parade, "nnn")
+  expect parade.body == spots([(3, 8), (3, 7), (3, 6), (3, 5)])
+  play(edit parade, "ssss nnn ssss nnn")
+  expect parade.body.size == 4 and parade.body[0].y == 8
+}
+
+test "new legs wait while there's no room by the tail" {
+  var walls = List<(Int, Int, Ground)>()
+  for y in 0..9 { walls.extend([1, 2, 4, 5].map(x => (x, y, Ground.cart))) }
+  var parade = parade_on(3, walls + [(3, 5, :cart), (3, 4, :cart)])
+  parade.body = spots([(3, 8), (3, 7), (3, 6)])
+  play(edit parade, "xxx")
+  expect (parade.blocks_done, parade.body.size) == (1, 3)
+  play(edit parade, "nnn")
+  expect parade.body == spots([(3, 9), (3, 8), (3, 7), (3, 6)])
+}
+
+test "a figure earns applause again in the next block" {
+  var parade = parade_on(3)
+  play(edit parade, "xex xwx xwx xex")
+  expect parade.applause == 3
+  play(edit parade, "nnn ".repeat(8) + "xexx")
+  expect parade.applause == 6
+}
+
+test "the parade ends at the end of the street, or after 100 turns" {
+  var quick = parade_on(8), slow = parade_on(3)
+  play(edit quick, "n ".repeat(39))
+  play(edit slow, "x ".repeat(99))
+  expect not quick.is_over() and not slow.is_over()
+  play(edit quick, "n")
+  play(edit slow, "x")
+  expect quick.is_over() and slow.is_over()
+  expect (quick.body.size, quick.applause, slow.applause) == (13, 20, 0)
+}
+
+test "a cue takes a turn for each apprentice that it passes" {
+  var parade = parade_on(5)
+  parade.play_turn([
+    Move { step: :stay, cue: Cue { way: :back, words: "hi" } },
+    none,
+    none,
+    none,
+    none,
+  ])
+  for place in 1..=5 {
+    expect parade.heard
+      == List.filled_by(5, i => if i == place { Heard { from_ahead: "hi" } } else { Heard {} })
+    play(edit parade, "x")
+  }
+}
+
+test "three friends can cue three apprentices into a tide" {
+  var parade = parade_on(6)
+  turns: List<(Step, Text)> = [(:stay, "x"), (:stay, "e"), (:stay, "w"), (:east, "done")]
+  for (step, words) in turns {
+    third = Move { step, cue: Cue { way: :back, words } }
+    parade.play_turn([Move { step }, Move { step: :stay }, third, none, none, none])
+  }
+
+  expect parade.reactions.has(:figure(:tide))
+}
