@@ -42,6 +42,11 @@ pub fn gather(first_size: Int, edit rng: random.Rng) -> List<Crowd> {
 
 // Returns a reaction to each figure in the body that this crowd hasn't seen before.
 pub fn Crowd.watch(edit self, body: [Spot]) -> List<Reaction> {
+  claim every made: Figure {
+    (result.has(:figure(made)) or result.has(:wish(made)))
+      == (made.is_in(body) and not (old @seen).has(made))
+  }
+
   fresh = Figure.all.filter(each => each.is_in(body) and not @seen.has(each))
   @seen.extend(fresh)
   fresh.map(made => if made == @wish { :wish(made) } else { :figure(made) })

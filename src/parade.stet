@@ -61,6 +61,31 @@ pub fn Parade.is_over(self) -> Bool { @has_arrived() or @turns_played >= max_tur
 pub fn Parade.play_turn(edit self, chosen: [Move?]) {
   require chosen.size == @body.size, not @is_over()
 
+  // A friend's dancer ends up where it stepped or where it stood.
+  claim every i in 0..chosen.size {
+    if chosen[i] is some(move) {
+      @body[i] == (old @body)[i].after(move.step) or @body[i] == (old @body)[i]
+    }
+  }
+
+  // All that a dancer hears is what a neighbor chose to send this turn, or what a neighboring
+  // apprentice had heard in the turn before.
+  claim every i in 0..chosen.size {
+    @heard[i].from_ahead
+      == if i == 0 { none } else { sent_back(chosen[i - 1], (old @heard)[i - 1]) }
+  }
+
+  claim every i in 0..chosen.size {
+    @heard[i].from_behind
+      == if i == chosen.size - 1 { none } else { sent_forward(chosen[i + 1], (old @heard)[i + 1]) }
+  }
+
+  claim every i in chosen.size..@body.size { @heard[i] == Heard {} }
+
+  // A block is done when the head first reaches the next one. The dragon never shrinks.
+  claim @blocks_done == old @blocks_done + Int(@body[0].y >= 8 * (old @blocks_done + 1))
+  claim @body.size >= chosen.size and @first_size == old @first_size
+
   moves = List.filled_by(@body.size, place => chosen[place] else @apprentice_move(place))
   @dance(moves.map(move => move.step))
   @heard = cue.pass_along(moves.map(move => move.cue))
@@ -69,6 +94,16 @@ pub fn Parade.play_turn(edit self, chosen: [Move?]) {
   @grow()
   @applause = crowd.tally(@applause, @reactions)
   @turns_played += 1
+}
+
+spec fn sent_back(chosen: Move?, heard: Heard) -> Text? {
+  move = chosen else return heard.from_ahead
+  if move.cue is some(sent) and sent.way is :back { sent.words } else { none }
+}
+
+spec fn sent_forward(chosen: Move?, heard: Heard) -> Text? {
+  move = chosen else return if heard.from_ahead is none { heard.from_behind } else { none }
+  if move.cue is some(sent) and sent.way is :forward { sent.words } else { none }
 }
 
 fn Parade.apprentice_move(self, place: Int) -> Move {

@@ -83,3 +83,27 @@ test "three friends can cue three apprentices into a tide" {
 
   expect parade.reactions.has(:figure(:tide))
 }
+
+type FirstSize = Int where 3 <= it <= 8
+
+// Dancers mostly follow a head that mostly heads north, so that many of these parades go far.
+test "in a whole parade, nobody jumps or stands on a cart, and the dragon keeps growing" (
+  seed: Int,
+  size: FirstSize,
+) {
+  var parade = from_seed(size, seed), rng = random.new(seed), farthest_row = 0
+  while not parade.is_over() {
+    before = copy parade.body
+    is_head_free = parade.route.ground(before[0].after(:north)).is_open
+    parade.play_turn(List.filled_by(before.size, place => {
+      if place == 0 and is_head_free and rng.chance(0.9) { return Move { step: :north } }
+      if place == 0 or rng.chance(0.05) { Move { step: Step.all[rng.below(5)] } } else { none }
+    }))
+
+    farthest_row = max(farthest_row, parade.body[0].y)
+    expect parade.body.size + parade.waiting_for_room == size + farthest_row / 8
+    expect parade.waiting_for_room == 0 or room_by_tail(parade.route, parade.body) is none
+    expect parade.body.all(spot => parade.route.ground(spot).is_open)
+    for place, spot in before { expect parade.body[place].distance(spot) <= 1 }
+  }
+}
