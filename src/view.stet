@@ -1,0 +1,94 @@
+// What one dancer can see and hear. A player's screen is drawn from a View, and never from the
+// parade itself.
+import ./crowd { Reaction }
+import ./cue { Heard }
+import ./figure { Figure }
+import ./grid { Spot }
+import ./parade { Outcome, Parade }
+import ./street { Ground }
+
+pub const rows_in_sight = 8  // counting the head's own
+
+// Every Spot here is measured from the dancer's own square.
+pub data View {
+  news: News,
+  place: Size,
+  outcome: Outcome?,
+  heard: Heard,
+  underfoot: Ground,
+  ahead: Spot?,
+  behind: Spot?,
+  road: Road?,
+}
+
+// What everyone knows, from the drum and the noise of the crowd.
+pub data News { turn: Int, block: Int, size: Size, applause: Size, reactions: List<Reaction> }
+
+// What only the head knows. `rows` begins with the head's own row, and each runs from west to east.
+pub data Road {
+  wish: Figure,
+  is_wish_granted: Bool,
+  column: Int,
+  rows_to_next_block: Int,
+  rows: List<List<Square>>,
+}
+
+pub data Square { ground: Ground, has_dancer: Bool }
+
+pub fn of(show: Parade, place: Size) -> View {
+  require place < show.body.size, not show.is_over()
+  claim (result.road is not none) == (place == 0)
+
+  here = show.body[place]
+  View {
+    news: news_of(show),
+    place,
+    outcome: show.outcomes[place],
+    heard: show.heard[place],
+    underfoot: show.route.ground(here),
+    ahead: show.body.get(place - 1).map(spot => spot.seen_from(here)),
+    behind: show.body.get(place + 1).map(spot => spot.seen_from(here)),
+    road: if place == 0 { road_of(show) } else { none },
+  }
+}
+
+fn news_of(show: Parade) -> News {
+  News {
+    turn: show.turns_played + 1,
+    block: show.blocks_done + 1,
+    size: show.body.size,
+    applause: show.applause,
+    reactions: show.reactions,
+  }
+}
+
+fn road_of(show: Parade) -> Road {
+  head = show.body[0]
+  crowd = show.crowds[show.blocks_done]
+  Road {
+    wish: crowd.wish,
+    is_wish_granted: crowd.seen.has(crowd.wish),
+    column: head.x,
+    rows_to_next_block: (show.blocks_done + 1) * street.block_length - head.y,
+    rows: List.filled_by(rows_in_sight, row => List.filled_by(street.width, x => {
+      spot = Spot { x, y: head.y + row }
+      Square { ground: show.route.ground(spot), has_dancer: show.body.has(spot) }
+    })),
+  }
+}
+
+// Two parades look the same to a dancer behind the head if they agree on what's listed here. The
+// rest of the street, the crowds' wishes, the other dancers and their cues may all differ.
+pub proof fn only_the_head_sees_the_street(a: Parade, b: Parade, place: Size) {
+  require 0 < place < a.body.size, not a.is_over(), not b.is_over()
+  require a.turns_played == b.turns_played, a.blocks_done == b.blocks_done
+  require a.body.size == b.body.size, a.applause == b.applause, a.reactions == b.reactions
+  require a.outcomes[place] == b.outcomes[place], a.heard[place] == b.heard[place]
+  require a.route.ground(a.body[place]) == b.route.ground(b.body[place])
+  require every i in place - 1..min(place + 2, a.body.size) {
+    a.body[i].x - a.body[place].x == b.body[i].x - b.body[place].x
+      and a.body[i].y - a.body[place].y == b.body[i].y - b.body[place].y
+  }
+
+  claim of(a, place) == of(b, place)
+}
