@@ -1,0 +1,133 @@
+// Draws a dancer's view as plain text, with north at the top.
+import ./cloth
+import ./crowd { Reaction }
+import ./grid { Spot }
+import ./parade { Outcome }
+import ./view { Road, View }
+import ./street
+
+const prompt = "> Your step (n e s w x), and maybe a cue (back WORDS, or forward WORDS)?"
+
+// `names` says who dances each place.
+pub fn turn(seen: View, names: [Text]) -> Text {
+  news = seen.news
+  var lines: List<Text> = [
+    "",
+    "== Turn {news.turn} of {parade.max_turns}, block {news.block} of {street.block_count}, applause {news.applause} ==",
+  ]
+
+  if seen.outcome is some(outcome) { lines.push(describe_outcome(outcome)) }
+  lines.extend(news.reactions.map(describe_reaction))
+  picture = if seen.road is some(road) { draw_road(seen, road) } else { draw_neighbors(seen) }
+  lines.extend(side_by_side(picture, captions(seen, names)))
+  if seen.heard.from_ahead is some(words) { lines.push("Cue from ahead: {words}") }
+  if seen.heard.from_behind is some(words) { lines.push("Cue from behind: {words}") }
+  lines.push(prompt)
+  lines.join("\n") + "\n"
+}
+
+fn describe_outcome(outcome: Outcome) -> Text {
+  match outcome {
+    :took(:stay) => "You stood still."
+    :took(step) => "You stepped {step.name}."
+    :ran_into(ground) => "You ran into the {ground.name}."
+    :held_back => "Your step was canceled: the cloth or another dancer held you back."
+  }
+}
+
+pub fn describe_reaction(reaction: Reaction) -> Text {
+  words = match reaction {
+    :figure(made) => "The crowd applauds your {made.name}!"
+    :wish(made) => "The crowd roars for the {made.name} that it wished for!"
+    :lettuce => "The dragon snaps up a lucky lettuce!"
+    :splash => "Splash! Someone has soaked the front row."
+    :finish => "Firecrackers! The dragon has reached the end of the street!"
+  }
+
+  "{words} ({if reaction.applause() > 0 { "+" } else { "" }}{reaction.applause()})"
+}
+
+fn captions(seen: View, names: [Text]) -> List<Text> {
+  var lines: List<Text> = [
+    "@ you, dancer {seen.place + 1} of {seen.news.size}, {describe_ground(seen)}",
+  ]
+  if seen.ahead is some(spot) {
+    lines.push("A ahead: {names[seen.place - 1]}, {bearing(spot)}")
+  }
+
+  if seen.behind is some(spot) {
+    lines.push("B behind: {names[seen.place + 1]}, {bearing(spot)}")
+  }
+
+  if seen.road is some(road) {
+    lines.push("# cart, ~ puddle, * lettuce, o dancer, + next block")
+    lines.push("")
+    lines.push(
+      if road.is_wish_granted {
+        "This crowd has seen its {road.wish.name}."
+      } else {
+        "This crowd wishes for: {road.wish.name}"
+      }
+    )
+  }
+
+  lines
+}
+
+fn describe_ground(seen: View) -> Text {
+  if seen.underfoot is :cobbles { "on cobbles" } else { "in a {seen.underfoot.name}" }
+}
+
+fn bearing(spot: Spot) -> Text {
+  var parts = List<Text>()
+  if spot.y != 0 {
+    parts.push("{spot.y.abs()} {if spot.y > 0 { "north" } else { "south" }}")
+  }
+
+  if spot.x != 0 {
+    parts.push("{spot.x.abs()} {if spot.x > 0 { "east" } else { "west" }}")
+  }
+
+  parts.join(" and ")
+}
+
+// Returns the mark of the viewer or a neighbor, if one of them stands there.
+fn mark(seen: View, spot: Spot) -> Str? {
+  if spot == Spot { x: 0, y: 0 } { return "@" }
+  if seen.ahead == spot { return "A" }
+  if seen.behind == spot { "B" } else { none }
+}
+
+// Draws a square whose ground can't be seen. A `?` is one where a neighbor may stand.
+fn hidden_square(seen: View, spot: Spot) -> Str {
+  mark(seen, spot) else if spot.distance(Spot { x: 0, y: 0 }) <= cloth.reach { "?" } else { " " }
+}
+
+fn draw_neighbors(seen: View) -> List<Text> {
+  offsets = List.filled_by(2 * cloth.reach + 1, i => i - cloth.reach)
+  offsets.reversed().map(y => offsets.map(x => hidden_square(seen, Spot { x, y })).join(" "))
+}
+
+fn draw_road(seen: View, road: Road) -> List<Text> {
+  var lines = List<Text>()
+  for y in reverse -cloth.reach..road.rows.size {
+    squares = List.filled_by(street.width, column => {
+      spot = Spot { x: column - road.column, y }
+      if y < 0 { return hidden_square(seen, spot) }
+      square = road.rows[y][column]
+      mark(seen, spot) else if square.has_dancer { "o" } else { square.ground.symbol }
+    })
+
+    edge = if y == road.rows_to_next_block { "+" } else { street.Ground.crowd.symbol }
+    lines.push("{edge} {squares.join(" ")} {edge}")
+  }
+
+  lines
+}
+
+// The picture's rows all have the same width.
+fn side_by_side(picture: [Text], words: [Text]) -> List<Text> {
+  require words.size <= picture.size
+
+  List.filled_by(picture.size, row => copy "  {picture[row]}   {words.get(row) else ""}".trim_end())
+}
