@@ -1,25 +1,58 @@
 // Reads the lines that players type.
+import ./cue { Cue, Way }
+import ./grid
+import ./parade { Move }
 
 const max_name_size = 16
+const max_cue_length = 16  // in characters
 
-pub type Command = join(troupe: Text, name: Text) | quit | blank
+pub type Command = join(troupe: Text, name: Text) | act(Action) | quit | blank
+
+// What only a member of a troupe can do.
+pub type Action = start | move(Move) | look
 
 pub table Mistake | advice: Str {
   unknown         | "I don't know that command."
   bad_join        | "Type join TROUPE NAME. Each is 1 to 16 letters, digits or dashes."
+  no_way          | "A cue follows a step, as in: n back coil next, or: x forward wait"
+  long_cue        | "A cue has at most 16 characters. Type your step again."
+  unprintable_cue | "A cue can't have control characters. Type your step again."
 }
 
 pub fn parse(line: [u8]) -> Command fails Mistake {
-  text = (line.utf8() else fail Mistake.unknown).lower_ascii()
-  match text.words().list() {
-    [] => :blank
-    ["quit"] => :quit
+  text = line.utf8() else fail Mistake.unknown
+  words = text.words().list()
+  if grid.step_named(words.first() else return :blank) is some(step) {
+    return :act(:move(Move { step, cue: parse_cue(words[1..]) }))
+  }
+
+  match text.lower_ascii().words().list() {
     ["join", troupe, name] if is_name(troupe) and is_name(name) => :join(troupe, name)
     ["join", ..] => fail Mistake.bad_join
+    ["start"] => :act(:start)
+    ["look"] => :act(:look)
+    ["quit"] => :quit
     else => fail Mistake.unknown
   }
 }
 
 fn is_name(word: Str) -> Bool {
   word.size <= max_name_size and word.bytes.all(byte => byte is 'a'..='z' | '0'..='9' | '-')
+}
+
+// Reads the words that follow a step.
+fn parse_cue(rest: [Str]) -> Cue? fails Mistake {
+  way: Way = match (try rest.first()).lower_ascii()[..] {
+    "back" | "b" => :back
+    "forward" | "f" => :forward
+    else => fail Mistake.no_way
+  }
+
+  words = rest[1..].join(" ")
+  if words.is_empty() { fail Mistake.no_way }
+  if words.char_count() > max_cue_length { fail Mistake.long_cue }
+
+  // With a control character, a cue could draw over the rest of a neighbor's screen.
+  if words.char_list().any(char => char.is_unsafe_to_print()) { fail Mistake.unprintable_cue }
+  Cue { way, words }
 }

@@ -7,3 +7,25 @@ expect parse("quit") == :quit
 expect parse("  ") == :blank
 expect parse("dance") fails :unknown
 expect parse([0xff]) fails :unknown
+
+fn cue_in(line: Str) -> Cue? {
+  :act(:move(move)) = parse(line) else panic("not a move")
+  move.cue
+}
+
+expect parse("North") == :act(:move(Move { step: :north }))
+expect parse("x") == :act(:move(Move { step: :stay }))
+expect cue_in("e BACK  Coil \t now ") == Cue { way: :back, words: "Coil now" }
+expect cue_in("w f {"龙".repeat(16)}") == Cue { way: :forward, words: "龙".repeat(16) }
+expect parse("n back 12345678901234567") fails :long_cue
+expect parse("n back") fails :no_way
+expect parse("n coil") fails :no_way
+
+test "a cue can't move a neighbor's cursor or reorder their screen" {
+  control = each("\u{1b}", "\u{8}", "\u{7f}", "\u{9b}", "\u{202e}")
+  expect parse("n b a{control}z") fails :unprintable_cue
+}
+
+test "no line makes the parser panic" (line: List<u8>) {
+  _ = parse(concat([each("", "n b ", "join a "), line])) catch _ {}
+}

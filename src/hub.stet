@@ -1,6 +1,7 @@
 // The state that all connections share: the troupes, and what each player has yet to be sent.
 import shared_state { SharedState, Table, Tx, Visitor }
 import tasks
+import ./command { Action }
 import ./troupe { Notice, Refusal, Troupe }
 
 pub const max_outbox_size = 64 << 10  // A player who falls further behind is disconnected.
@@ -35,6 +36,11 @@ pub fn Hub.leave(edit self, edit tx: Tx, player: Player) {
   @outboxes.remove(player)
   @deliver(edit tx, player.troupe, notices)
   if @troupes.at(player.troupe).is_empty() { @troupes.remove(player.troupe) }
+}
+
+pub fn Hub.act(edit self, edit tx: Tx, player: Player, action: Action, seed: Int) fails Refusal {
+  notices = @troupes.at_to_edit(player.troupe).act(player.name, action, seed)
+  @deliver(edit tx, player.troupe, notices)
 }
 
 pub fn Hub.has_output(self, player: Player) -> Bool { @outboxes.at(player).text != "" }

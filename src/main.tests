@@ -71,3 +71,48 @@ test "a shutdown says goodbye, and doesn't wait for an idle player" with scenari
     expect receive("ann") == "! The server is shutting down.\n"
   })
 }
+
+const trio = ["ann", "bob", "cy"]
+
+// Starts a parade of ann, bob and cy, and returns their first screens.
+fn start_trio() -> List<Text> {
+  for name in trio { _ = join("red", name) }
+  for name in trio { _ = receive(name) }
+  trio.map(name => send(name, if name == "ann" { "start\n" } else { "" }))
+}
+
+// Sends each friend's move, and returns the screens that follow.
+fn play_turn(ann: Str, bob: Str, cy: Str) -> List<Text> {
+  expect send("ann", "{ann}\n") == "* Waiting for bob, cy.\n"
+  expect send("bob", "{bob}\n") == "* Waiting for cy.\n"
+  last = send("cy", "{cy}\n")
+  [receive("ann"), receive("bob"), last]
+}
+
+test "only the head is sent the street and the crowd's wish" with scenarios {
+  with_server(() => {
+    screens = start_trio()
+    expect screens.all(text => text.contains("== Turn 1 of 100"))
+    expect screens.map(text => text.contains("# # #")) == [true, false, false]
+    expect screens.map(text => text.contains("wishes for")) == [true, false, false]
+  })
+}
+
+test "a cue needs two turns to get from the head to the third dancer" with scenarios {
+  with_server(() => {
+    _ = start_trio()
+    first = play_turn("x back arch", "x", "x")
+    expect first.map(text => text.contains("Cue from ahead: arch\n")) == [false, true, false]
+    second = play_turn("x", "e back arch", "x")
+    expect second.map(text => text.contains("Cue from ahead: arch\n")) == [false, false, true]
+    expect second.all(text => text.contains("The crowd "))
+  })
+}
+
+test "friends who step at once play exactly one turn" with scenarios {
+  with_server(() => {
+    _ = start_trio()
+    replies = simulate(only: [], () => tasks.map(trio, name => send(name, "n\n") + receive(name)))
+    expect replies.all(text => text.count("== Turn") == 1 and text.contains("You stepped north."))
+  })
+}

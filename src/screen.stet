@@ -2,7 +2,7 @@
 import ./cloth
 import ./crowd { Reaction }
 import ./grid { Spot }
-import ./parade { Outcome }
+import ./parade { Outcome, Parade }
 import ./view { Road, View }
 import ./street
 
@@ -26,6 +26,45 @@ pub fn turn(seen: View, names: [Text]) -> Text {
   lines.join("\n") + "\n"
 }
 
+// Once the parade is over, everyone may see the whole dragon.
+pub fn finale(show: Parade) -> Text {
+  require show.is_over()
+
+  var lines: List<Text> = ["", "== The parade is over, after {show.turns_played} turns =="]
+  lines.extend(show.reactions.map(describe_reaction))
+  if not show.has_arrived() {
+    lines.push("The drums stop with the dragon still in block {show.blocks_done + 1}.")
+  }
+
+  lines.extend(draw_dancers(show.body))
+  lines.push("Applause: {show.applause}. {verdict(show.applause)}")
+  lines.join("\n") + "\n"
+}
+
+table verdict(applause: Size) -> Str {
+  0..=49    => "Somebody's aunt claps politely."
+  50..=99   => "The children run after you all the way home."
+  100..=159 => "The street will be lucky all year."
+  else      => "They'll be talking about this dragon for a generation."
+}
+
+// Numbers the dancers from the head on, in the smallest box that holds them.
+fn draw_dancers(body: [Spot]) -> List<Text> {
+  xs = body.map(spot => spot.x).sorted()
+  ys = body.map(spot => spot.y).sorted()
+  var lines = List<Text>()
+  for y in reverse ys[0]..=ys[ys.size - 1] {
+    var line = ""
+    for x in xs[0]..=xs[xs.size - 1] {
+      line.add((body.find(Spot { x, y }).map(place => "{place + 1}") else ".").pad_start(3))
+    }
+
+    lines.push(line)
+  }
+
+  lines
+}
+
 fn describe_outcome(outcome: Outcome) -> Text {
   match outcome {
     :took(:stay) => "You stood still."
@@ -35,7 +74,7 @@ fn describe_outcome(outcome: Outcome) -> Text {
   }
 }
 
-pub fn describe_reaction(reaction: Reaction) -> Text {
+fn describe_reaction(reaction: Reaction) -> Text {
   words = match reaction {
     :figure(made) => "The crowd applauds your {made.name}!"
     :wish(made) => "The crowd roars for the {made.name} that it wished for!"

@@ -53,6 +53,7 @@ fn serve_visitor(edit connection: listener.Connection) -> Membership? {
 
         return Membership { player }
       }
+      :act(_) => advise(edit connection, "First type: join TROUPE NAME")
       :quit => return none
       :blank => {}
     }
@@ -69,6 +70,15 @@ fn serve_player(edit connection: listener.Connection, player: Player) {
     line = read_line_or_notice(edit connection, player) else continue
     match parse_or_advise(edit connection, line) else continue {
       :join(_, _) => advise(edit connection, "You're already in a troupe.")
+      :act(action) => {
+        seed = Random.below(1 << 62)
+        shared_state.change(
+          Shared,
+          (state, tx) => state.act(edit tx, player, action, seed),
+        ) catch refusal {
+          advise(edit connection, refusal.advice)
+        }
+      }
       :quit => return
       :blank => {}
     }

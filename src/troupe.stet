@@ -1,5 +1,10 @@
 // A group of friends who carry one dragon. Each method returns what the friends have to be told.
+import ./command { Action }
+import ./parade { Move, Parade }
+import ./screen
+import ./view
 
+const min_friends = 3
 const max_friends = 8
 
 pub data Notice { to: Text, text: Text }
@@ -7,11 +12,18 @@ pub data Notice { to: Text, text: Text }
 pub table Refusal | advice: Str {
   name_taken      | "Someone in that troupe already has that name."
   troupe_full     | "That troupe already has eight friends."
+  too_few         | "It takes at least three friends to start."
+  already_started | "The parade has already started."
+  not_started     | "There's no parade yet. Type start when everyone is here."
+  no_place        | "You're still waiting for a place in the dragon."
+  nobody_there    | "There's nobody on that side of you. Type your step again."
 }
 
-type Friend { name: Text }
+// `move` is the friend's secret until the turn is played.
+type Friend { name: Text, place: Size? = none, move: Move? = none }
 
-pub type Troupe { friends: List<Friend> = [] }
+// The friends are in the order in which they'll line up for the next parade.
+pub type Troupe { friends: List<Friend> = [], show: Parade? = none }
   claim @friends.size <= max_friends
 
 pub fn Troupe.new() -> Troupe { Troupe {} }
@@ -27,11 +39,101 @@ pub fn Troupe.join(edit self, name: Str) -> List<Notice> fails Refusal {
 
 pub fn Troupe.leave(edit self, name: Str) -> List<Notice> {
   @friends.retain(friend => friend.name != name)
-  @tell_all("* {name} left. {@roll_call()}")
+  @tell_all("* {name} left. {@roll_call()}") + @play_if_ready()
+}
+
+// `seed` lays out the street, if the action starts a parade.
+pub fn Troupe.act(edit self, name: Str, action: Action, seed: Int) -> List<Notice> fails Refusal {
+  index = @friends.find_where(friend => friend.name == name) else panic("only a member can act")
+  match action {
+    :start => @start(seed)
+    :move(move) => @choose(index, move)
+    :look => @look(@friends[index])
+  }
+}
+
+fn Troupe.start(edit self, seed: Int) -> List<Notice> fails Refusal {
+  if @show is not none { fail Refusal.already_started }
+  if @friends.size < min_friends { fail Refusal.too_few }
+  @show = parade.from_seed(@friends.size, seed)
+  for place in 0..@friends.size { @friends[place].place = place }
+  @tell_all("* The drums begin, and {@friends[0].name} lifts the head.\n") + @screens()
+}
+
+fn Troupe.look(self, friend: Friend) -> List<Notice> fails Refusal {
+  if @show is none {
+    return [Notice { to: friend.name, text: "* {@roll_call()}" }]
+  }
+
+  [@screen_for(friend) else fail Refusal.no_place]
+}
+
+// A friend may choose again, until the last of them has chosen.
+fn Troupe.choose(edit self, index: Int, move: Move) -> List<Notice> fails Refusal {
+  size = (@show else fail Refusal.not_started).body.size
+  place = @friends[index].place else fail Refusal.no_place
+  if move.cue is some(cue) and place == if cue.way is :back { size - 1 } else { 0 } {
+    fail Refusal.nobody_there
+  }
+
+  @friends[index].move = move
+  undecided = @undecided()
+  if undecided.is_empty() { return @play_turn() }
+  [Notice { to: @friends[index].name, text: "* Waiting for {undecided.join(", ")}.\n" }]
+}
+
+// Returns the names of the dancers who have yet to choose a move.
+fn Troupe.undecided(self) -> List<Text> {
+  @friends
+    .filter(friend => friend.place is not none and friend.move is none)
+    .map(friend => friend.name)
+}
+
+// Whether someone has chosen a move, and is waiting for the turn to be played.
+pub fn Troupe.is_waiting(self) -> Bool { @friends.any(friend => friend.move is not none) }
+
+fn Troupe.play_if_ready(edit self) -> List<Notice> {
+  if @is_waiting() and @undecided().is_empty() { @play_turn() } else { [] }
+}
+
+fn Troupe.play_turn(edit self) -> List<Notice> {
+  edit show = @show else panic("moves are only chosen in a parade")
+  var chosen: List<Move?> = List.filled(show.body.size, none)
+  for edit friend in @friends {
+    if friend.place is some(place) { chosen[place] = friend.move.take() }
+  }
+
+  show.play_turn(chosen)
+  if show.is_over() { @finish() } else { @screens() }
+}
+
+// Ends the parade, and gives the next friend a turn as the head.
+fn Troupe.finish(edit self) -> List<Notice> {
+  show = @show.take() else panic("there's a parade to finish")
+  for edit friend in @friends { friend.place = none }
+  @friends.push(@friends.remove(0))
+  @tell_all(
+    "{screen.finale(show)}* Type start for another parade, with {@friends[0].name} as the head.\n"
+  )
+}
+
+fn Troupe.screens(self) -> List<Notice> { @friends.filter_map(friend => @screen_for(friend)) }
+
+fn Troupe.screen_for(self, friend: Friend) -> Notice? {
+  show = try @show
+  names: List<Text> =
+    List.filled_by(show.body.size, place => @friend_at(place)?.name else "an apprentice")
+  Notice { to: friend.name, text: screen.turn(view.of(show, try friend.place), names) }
+}
+
+fn Troupe.friend_at(self, place: Size) -> read Friend? {
+  @friends.first_where(friend => friend.place == place)
 }
 
 fn Troupe.roll_call(self) -> Text {
-  "The troupe is {@friends.map(friend => friend.name).join(", ")}.\n"
+  names = @friends.map(friend => friend.name).join(", ")
+  can_start = @show is none and @friends.size >= min_friends
+  "The troupe is {names}.{if can_start { " Type start when everyone is here." } else { "" }}\n"
 }
 
 fn Troupe.tell_all(self, text: Str) -> List<Notice> {

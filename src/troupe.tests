@@ -1,0 +1,74 @@
+fn gathered(names: Str) -> Troupe {
+  var troupe = Troupe()
+  for name in names.words() { _ = troupe.join(name) }
+  troupe
+}
+
+fn started(names: Str) -> Troupe {
+  var troupe = gathered(names)
+  _ = troupe.start(1)
+  troupe
+}
+
+fn Troupe.say(edit self, name: Str, line: Str) -> List<Notice> {
+  :act(action) = command.parse(line) else panic("not an action")
+  @act(name, action, 1)
+}
+
+fn told(notices: [Notice], name: Str) -> Text {
+  notices.filter(notice => notice.to == name).map(notice => notice.text).join("")
+}
+
+test "a parade takes three friends, and starts once" {
+  var troupe = gathered("ann bob")
+  expect troupe.say("ann", "start") fails Refusal.too_few
+  expect troupe.say("ann", "n") fails Refusal.not_started
+  _ = troupe.join("cy")
+  expect troupe.say("cy", "start").size == 6
+  expect troupe.say("ann", "start") fails Refusal.already_started
+}
+
+test "a move is secret, and can be changed until the turn is played" {
+  var troupe = started("ann bob cy")
+  before = troupe.say("bob", "look")
+  expect troupe.say("ann", "e back oops")
+    == [Notice { to: "ann", text: "* Waiting for bob, cy.\n" }]
+  expect troupe.say("bob", "look") == before
+  _ = troupe.say("ann", "n") + troupe.say("bob", "n")
+  notices = troupe.say("cy", "n")
+  expect told(notices, "ann").contains("You stepped north.")
+  expect not told(notices, "bob").contains("oops")
+}
+
+test "a cue can't be passed off either end" {
+  var troupe = started("ann bob cy")
+  expect troupe.say("ann", "n forward hi") fails Refusal.nobody_there
+  expect troupe.say("cy", "n back hi") fails Refusal.nobody_there
+  expect not troupe.is_waiting()
+}
+
+test "when the last to choose leaves, an apprentice dances and the turn is played" {
+  var troupe = started("ann bob cy")
+  _ = troupe.say("ann", "n") + troupe.say("cy", "n")
+  expect told(troupe.leave("bob"), "cy").contains("A ahead: an apprentice, 1 north")
+}
+
+test "after a parade, everyone sees the dragon and the next friend gets the head" {
+  var troupe = started("ann bob cy"), notices = List<Notice>()
+  for _ in 0..100 {
+    for name in ["ann", "bob", "cy"] { notices = troupe.say(name, "x") }
+  }
+
+  expect told(notices, "cy") == """
+
+    == The parade is over, after 100 turns ==
+    The drums stop with the dragon still in block 1.
+      1
+      2
+      3
+    Applause: 0. Somebody's aunt claps politely.
+    * Type start for another parade, with bob as the head.
+
+    """
+  expect told(troupe.say("ann", "start"), "bob").contains("dancer 1 of 3")
+}
