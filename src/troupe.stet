@@ -34,12 +34,20 @@ pub fn Troupe.join(edit self, name: Str) -> List<Notice> fails Refusal {
   if @friends.any(friend => friend.name == name) { fail Refusal.name_taken }
   if @friends.size >= max_friends { fail Refusal.troupe_full }
   @friends.push(Friend { name })
-  @tell_all("* {name} joined. {@roll_call()}")
+  var notices = @tell_all("* {name} joined. {@roll_call()}") + @fill_places_and_show()
+  if @show is not none and @friends[@friends.size - 1].place is none {
+    notices.push(Notice {
+      to: name,
+      text: "* You'll get the next place that opens in the dragon.\n",
+    })
+  }
+
+  notices
 }
 
 pub fn Troupe.leave(edit self, name: Str) -> List<Notice> {
   @friends.retain(friend => friend.name != name)
-  @tell_all("* {name} left. {@roll_call()}") + @play_if_ready()
+  @tell_all("* {name} left. {@roll_call()}") + @fill_places_and_show() + @play_if_ready()
 }
 
 // `seed` lays out the street, if the action starts a parade.
@@ -58,6 +66,43 @@ fn Troupe.start(edit self, seed: Int) -> List<Notice> fails Refusal {
   @show = parade.from_seed(@friends.size, seed)
   for place in 0..@friends.size { @friends[place].place = place }
   @tell_all("* The drums begin, and {@friends[0].name} lifts the head.\n") + @screens()
+}
+
+// Gives an empty head to the foremost friend, and apprentices' places to friends who have none.
+// Returns the indexes of those who got a new place.
+fn Troupe.fill_places(edit self) -> List<Int> {
+  size = (@show else return []).body.size
+  var placed = List<Int>()
+  if @friend_at(0) is none
+      and @friends.find_min_by(friend => friend.place else size) is some(index) {
+    @friends[index].place = 0
+    @friends[index].move = none  // It was meant for the old place.
+    placed.push(index)
+  }
+
+  for place in 1..size {
+    if @friend_at(place) is not none { continue }
+    index = @friends.find_where(friend => friend.place is none) else break
+    @friends[index].place = place
+    placed.push(index)
+  }
+
+  placed
+}
+
+fn Troupe.announce_places(self, placed: [Int]) -> List<Notice> {
+  placed.flat_map(index => {
+    friend = @friends[index]
+    place = friend.place else panic("this friend was just given a place")
+    @tell_all(
+      "* {friend.name} takes over {if place == 0 { "the head" } else { "as dancer {place + 1}" }}.\n"
+    )
+  })
+}
+
+fn Troupe.fill_places_and_show(edit self) -> List<Notice> {
+  placed = @fill_places()
+  @announce_places(placed) + placed.filter_map(index => @screen_for(@friends[index]))
 }
 
 fn Troupe.look(self, friend: Friend) -> List<Notice> fails Refusal {
@@ -104,7 +149,9 @@ fn Troupe.play_turn(edit self) -> List<Notice> {
   }
 
   show.play_turn(chosen)
-  if show.is_over() { @finish() } else { @screens() }
+  if show.is_over() { return @finish() }
+  placed = @fill_places()
+  @announce_places(placed) + @screens()
 }
 
 // Ends the parade, and gives the next friend a turn as the head.

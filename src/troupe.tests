@@ -1,3 +1,6 @@
+import random
+import ./helpers
+
 fn gathered(names: Str) -> Troupe {
   var troupe = Troupe()
   for name in names.words() { _ = troupe.join(name) }
@@ -71,4 +74,62 @@ test "after a parade, everyone sees the dragon and the next friend gets the head
 
     """
   expect told(troupe.say("ann", "start"), "bob").contains("dancer 1 of 3")
+}
+
+test "when the head leaves, the foremost friend takes it and chooses again" {
+  var troupe = started("ann bob cy")
+  _ = troupe.say("bob", "e") + troupe.say("cy", "x")
+  notices = troupe.leave("ann")
+  expect told(notices, "bob").contains("@ you, dancer 1 of 3")
+  expect told(notices, "cy").ends_with("* bob takes over the head.\n")
+  expect told(troupe.say("bob", "n"), "cy").contains("== Turn 2")
+}
+
+test "a friend who comes back takes over from the apprentice" {
+  var troupe = started("ann bob cy")
+  _ = troupe.leave("bob")
+  expect told(troupe.join("bob"), "bob").contains("@ you, dancer 2 of 3")
+}
+
+test "a latecomer sees nothing until the dragon grows, and then gets the new legs" {
+  var troupe = started("ann bob cy"), notices = List<Notice>()
+  troupe.show = helpers.parade_on(3)
+  expect told(troupe.join("dee"), "dee").ends_with("next place that opens in the dragon.\n")
+  expect troupe.say("dee", each("look", "n")) fails Refusal.no_place
+  for _ in 0..8 {
+    expect told(notices, "dee") == ""
+    for name in ["ann", "bob", "cy"] { notices = troupe.say(name, "n") }
+  }
+
+  expect told(notices, "dee").contains("@ you, dancer 4 of 4")
+}
+
+test "whoever comes, goes or steps, the places stay in order and only the head sees the road" (
+  seed: Int,
+) {
+  var troupe = Troupe(), rng = random.new(seed)
+  lines = ["start", "look", "n", "n", "n", "e b x", "w f hi", "n b n"]
+  for _ in 0..400 {
+    name = "p{rng.below(6)}"
+    notices = if not troupe.friends.any(friend => friend.name == name) {
+      troupe.join(name)
+    } else if rng.chance(0.05) {
+      troupe.leave(name)
+    } else {
+      troupe.say(name, lines[rng.below(lines.size)]) catch _ { continue }
+    }
+
+    head = troupe.friend_at(0)?.name
+    for notice in notices {
+      expect troupe.friends.any(friend => friend.name == notice.to)
+      if notice.text.contains("# cart") { expect head == notice.to[..] }
+    }
+
+    if troupe.is_empty() { troupe = Troupe() }
+    size = troupe.show?.body.size else continue
+    places = troupe.friends.filter_map(friend => friend.place)
+    expect places.has(0) and Set.of(places).size == places.size
+    expect places.size == min(size, troupe.friends.size)
+    expect not troupe.undecided().is_empty()
+  }
 }
