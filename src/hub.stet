@@ -1,5 +1,5 @@
 // The state that all connections share: the troupes, and what each player has yet to be sent.
-import shared_state { SharedState, Table, Tx, Visitor }
+import shared_state { KeyQueue, SharedState, Table, Tx, Visitor }
 import tasks
 import ./command { Action }
 import ./troupe { Notice, Refusal, Troupe }
@@ -16,14 +16,24 @@ pub data Outbox { text: Text = "", is_last: Bool = false }
 
 pub shared port Shared = SharedState<Hub>
 
-pub type Hub { troupes: Table<Text, Troupe> = Table(), outboxes: Table<Player, Outbox> = Table() }
+pub type Hub {
+  patience: Duration,  // how long a turn waits for the others, once someone has chosen a move
+  troupes: Table<Text, Troupe> = Table(),
+  outboxes: Table<Player, Outbox> = Table(),
+  deadlines: Table<Text, MonotonicTime> = Table(),  // for each troupe in which someone is waiting
+  waiting: KeyQueue<Text> = KeyQueue(),  // the same troupes, with the earliest deadline first
+}
 
 fn Hub.visit_tables(edit self, edit visitor: Visitor) {
   @troupes.visit(edit visitor)
   @outboxes.visit(edit visitor)
+  @deadlines.visit(edit visitor)
+  @waiting.visit(edit visitor)
 }
 
-pub fn new() -> SharedState<Hub> { shared_state.new(Hub {}, Hub.visit_tables) }
+pub fn new(patience: Duration) -> SharedState<Hub> {
+  shared_state.new(Hub { patience }, Hub.visit_tables)
+}
 
 pub fn Hub.join(edit self, edit tx: Tx, player: Player) fails Refusal {
   notices = @troupes.get_or_insert(player.troupe, Troupe()).join(player.name)
@@ -35,12 +45,56 @@ pub fn Hub.leave(edit self, edit tx: Tx, player: Player) {
   notices = @troupes.at_to_edit(player.troupe).leave(player.name)
   @outboxes.remove(player)
   @deliver(edit tx, player.troupe, notices)
+  @update_deadline(player.troupe)
   if @troupes.at(player.troupe).is_empty() { @troupes.remove(player.troupe) }
 }
 
 pub fn Hub.act(edit self, edit tx: Tx, player: Player, action: Action, seed: Int) fails Refusal {
   notices = @troupes.at_to_edit(player.troupe).act(player.name, action, seed)
   @deliver(edit tx, player.troupe, notices)
+  @update_deadline(player.troupe)
+}
+
+fn Hub.update_deadline(edit self, troupe_name: Str) {
+  if not @troupes.at(troupe_name).is_waiting() {
+    @deadlines.remove(troupe_name)
+    @waiting.remove(troupe_name)
+  } else if not @deadlines.has(troupe_name) {
+    @deadlines.put(troupe_name, Clock.monotonic() + @patience)
+    @waiting.push_back(troupe_name)
+  }
+}
+
+fn Hub.is_overdue(self, troupe_name: Str) -> Bool {
+  @deadlines.get(troupe_name) is some(deadline) and deadline <= Clock.monotonic()
+}
+
+fn Hub.pop_overdue(edit self) -> Text? {
+  if @is_overdue(try @waiting.first()) { @waiting.pop_front() } else { none }
+}
+
+fn Hub.play_if_overdue(edit self, edit tx: Tx, troupe_name: Str) {
+  if not @is_overdue(troupe_name) { return }  // The last friend chose just in time.
+  notices = @troupes.at_to_edit(troupe_name).stop_waiting()
+  @deliver(edit tx, troupe_name, notices)
+  @update_deadline(troupe_name)
+}
+
+// Plays the turns that have waited too long. A troupe leaves the queue in a change of its own, so
+// that a panic in its turn can't hold up the troupes behind it.
+pub fn beat_drum() {
+  while tasks.sleep(250ms) is :woke {
+    while shared_state.change(Shared, (state, _) => state.pop_overdue()) is some(troupe_name) {
+      tasks.isolated(
+        () => shared_state.change(
+          Shared,
+          (state, tx) => state.play_if_overdue(edit tx, troupe_name),
+        )
+      ) catch why {
+        Log.line("couldn't play an overdue turn: {why}")
+      }
+    }
+  }
 }
 
 pub fn Hub.has_output(self, player: Player) -> Bool { @outboxes.at(player).text != "" }

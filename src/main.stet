@@ -7,14 +7,17 @@ import server/listener
 import ./hub { Shared }
 import ./talk
 
+type Patience = Duration where it >= 1s, "has to be at least 1s"
+
 // Serves The Growing Parade Dragon to line-by-line clients, such as nc.
 data Options is cli.Cli {
-  listen: net.Address,  // where players connect
+  listen: net.Address,       // where players connect
+  patience: Patience = 45s,  // how long a turn waits for the others once someone has stepped
 }
 
 fn main() {
-  Options { listen: address } = cli.read<Options>("dragon")
-  with Shared = hub.new() {
+  Options { listen: address, patience } = cli.read<Options>("dragon")
+  with Shared = hub.new(patience) {
     has_listened = listener.serve(
       address.host,
       address.port,
@@ -22,6 +25,7 @@ fn main() {
       port => Console.line("listening on {address.line_with_port(port)}"),
       connection => talk.handle_connection(edit connection),
       talk.send_goodbye,
+      background: hub.beat_drum,
     )
     if not has_listened { tasks.quit(1) }
   }

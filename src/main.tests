@@ -1,6 +1,6 @@
 // These tests run the real main on a simulated network and clock.
 import tasks
-import server/scenarios { checkpoint, close, send_sigterm, write_bytes }
+import server/scenarios { checkpoint, close, send_sigterm, wait, write_bytes }
 
 fn with_server(scenario: fn()) {
   scenarios.run(main, settings: ["--listen", "127.0.0.1:8090"], scenario)
@@ -114,5 +114,45 @@ test "friends who step at once play exactly one turn" with scenarios {
     _ = start_trio()
     replies = simulate(only: [], () => tasks.map(trio, name => send(name, "n\n") + receive(name)))
     expect replies.all(text => text.count("== Turn") == 1 and text.contains("You stepped north."))
+  })
+}
+
+test "a turn waits 45 seconds from the first move, however often that's changed" with scenarios {
+  with_server(() => {
+    _ = start_trio()
+    wait(20m)
+    expect send("ann", "e\n") == "* Waiting for bob, cy.\n"
+    wait(40s)
+    expect send("ann", "n\n") == "* Waiting for bob, cy.\n"
+    wait(3s)
+    expect receive("bob") == ""
+    wait(1s)
+    expect receive("bob").starts_with(
+      "* The drum won't wait. An apprentice stands in for bob, cy.\n\n== Turn 2 of 100"
+    )
+    wait(20m)
+    expect receive("cy").count("== Turn") == 1
+  })
+}
+
+test "a turn that's played in time doesn't hurry the next" with scenarios {
+  with_server(() => {
+    _ = start_trio()
+    _ = play_turn("x", "x", "x")
+    wait(30s)
+    _ = send("ann", "x\n")
+    wait(40s)
+    expect receive("bob") == ""
+  })
+}
+
+test "a turn goes on when one friend drops out just as another steps" with scenarios {
+  with_server(() => {
+    _ = start_trio()
+    _ = send("ann", "n\n")
+    simulate(only: [], () => { _ = tasks.all(() => close("bob"), () => send("cy", "n\n")) })
+    expect receive("ann").count("== Turn") == 1
+    wait(1m)
+    expect receive("ann") == ""
   })
 }

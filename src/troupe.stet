@@ -141,6 +141,14 @@ fn Troupe.play_if_ready(edit self) -> List<Notice> {
   if @is_waiting() and @undecided().is_empty() { @play_turn() } else { [] }
 }
 
+// Plays the turn without those who haven't chosen a move.
+pub fn Troupe.stop_waiting(edit self) -> List<Notice> {
+  require @is_waiting()
+
+  @tell_all("* The drum won't wait. An apprentice stands in for {@undecided().join(", ")}.\n")
+    + @play_turn()
+}
+
 fn Troupe.play_turn(edit self) -> List<Notice> {
   edit show = @show else panic("moves are only chosen in a parade")
   var chosen: List<Move?> = List.filled(show.body.size, none)
