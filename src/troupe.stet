@@ -6,6 +6,7 @@ import ./view
 
 const min_friends = 3
 const max_friends = 8
+const max_missed_turns = 2  // A friend who misses this many in a row sits out.
 
 pub data Notice { to: Text, text: Text }
 
@@ -20,7 +21,9 @@ pub table Refusal | advice: Str {
 }
 
 // `move` is the friend's secret until the turn is played.
-type Friend { name: Text, place: Size? = none, move: Move? = none }
+type Friend { name: Text, place: Size? = none, move: Move? = none, missed_turns: Size = 0 }
+
+fn Friend.is_sitting_out(self) -> Bool { @missed_turns >= max_missed_turns }
 
 // The friends are in the order in which they'll line up for the next parade.
 pub type Troupe { friends: List<Friend> = [], show: Parade? = none }
@@ -34,15 +37,15 @@ pub fn Troupe.join(edit self, name: Str) -> List<Notice> fails Refusal {
   if @friends.any(friend => friend.name == name) { fail Refusal.name_taken }
   if @friends.size >= max_friends { fail Refusal.troupe_full }
   @friends.push(Friend { name })
-  var notices = @tell_all("* {name} joined. {@roll_call()}") + @fill_places_and_show()
-  if @show is not none and @friends[@friends.size - 1].place is none {
-    notices.push(Notice {
-      to: name,
-      text: "* You'll get the next place that opens in the dragon.\n",
-    })
-  }
+  @tell_all("* {name} joined. {@roll_call()}") + @find_place_for(@friends.size - 1)
+}
 
+fn Troupe.find_place_for(edit self, index: Int) -> List<Notice> {
+  notices = @fill_places_and_show()
+  friend = @friends[index]
+  if @show is none or friend.place is not none { return notices }
   notices
+    + [Notice { to: friend.name, text: "* You'll get the next place that opens in the dragon.\n" }]
 }
 
 pub fn Troupe.leave(edit self, name: Str) -> List<Notice> {
@@ -53,6 +56,13 @@ pub fn Troupe.leave(edit self, name: Str) -> List<Notice> {
 // `seed` lays out the street, if the action starts a parade.
 pub fn Troupe.act(edit self, name: Str, action: Action, seed: Int) -> List<Notice> fails Refusal {
   index = @friends.find_where(friend => friend.name == name) else panic("only a member can act")
+
+  // A friend who comes back has to see the dragon again before choosing a step.
+  if @friends[index].is_sitting_out() {
+    @friends[index].missed_turns = 0
+    return @find_place_for(index)
+  }
+
   match action {
     :start => @start(seed)
     :move(move) => @choose(index, move)
@@ -74,15 +84,17 @@ fn Troupe.fill_places(edit self) -> List<Int> {
   size = (@show else return []).body.size
   var placed = List<Int>()
   if @friend_at(0) is none
-      and @friends.find_min_by(friend => friend.place else size) is some(index) {
+      and @friends.find_min_by(friend => friend.place else size) is some(index)
+      and @friends[index].place is not none {
     @friends[index].place = 0
     @friends[index].move = none  // It was meant for the old place.
     placed.push(index)
   }
 
-  for place in 1..size {
+  for place in 0..size {
     if @friend_at(place) is not none { continue }
-    index = @friends.find_where(friend => friend.place is none) else break
+    index =
+      @friends.find_where(friend => friend.place is none and not friend.is_sitting_out()) else break
     @friends[index].place = place
     placed.push(index)
   }
@@ -122,6 +134,7 @@ fn Troupe.choose(edit self, index: Int, move: Move) -> List<Notice> fails Refusa
   }
 
   @friends[index].move = move
+  @friends[index].missed_turns = 0
   undecided = @undecided()
   if undecided.is_empty() { return @play_turn() }
   [Notice { to: @friends[index].name, text: "* Waiting for {undecided.join(", ")}.\n" }]
@@ -145,8 +158,17 @@ fn Troupe.play_if_ready(edit self) -> List<Notice> {
 pub fn Troupe.stop_waiting(edit self) -> List<Notice> {
   require @is_waiting()
 
-  @tell_all("* The drum won't wait. An apprentice stands in for {@undecided().join(", ")}.\n")
-    + @play_turn()
+  var news = "* The drum won't wait. An apprentice stands in for {@undecided().join(", ")}.\n"
+  for edit friend in @friends {
+    if friend.place is none or friend.move is not none { continue }
+    friend.missed_turns += 1
+    if friend.is_sitting_out() {
+      friend.place = none
+      news.add("* {friend.name} sits out, and can type look to come back.\n")
+    }
+  }
+
+  @tell_all(news) + @play_turn()
 }
 
 fn Troupe.play_turn(edit self) -> List<Notice> {
@@ -165,7 +187,7 @@ fn Troupe.play_turn(edit self) -> List<Notice> {
 // Ends the parade, and gives the next friend a turn as the head.
 fn Troupe.finish(edit self) -> List<Notice> {
   show = @show.take() else panic("there's a parade to finish")
-  for edit friend in @friends { friend.place = none }
+  for edit friend in @friends { friend = Friend { name: friend.name } }
   @friends.push(@friends.remove(0))
   @tell_all(
     "{screen.finale(show)}* Type start for another parade, with {@friends[0].name} as the head.\n"

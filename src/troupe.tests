@@ -113,6 +113,8 @@ test "whoever comes, goes or steps, the places stay in order and only the head s
     name = "p{rng.below(6)}"
     notices = if not troupe.friends.any(friend => friend.name == name) {
       troupe.join(name)
+    } else if troupe.is_waiting() and rng.chance(0.1) {
+      troupe.stop_waiting()
     } else if rng.chance(0.05) {
       troupe.leave(name)
     } else {
@@ -128,8 +130,38 @@ test "whoever comes, goes or steps, the places stay in order and only the head s
     if troupe.is_empty() { troupe = Troupe() }
     size = troupe.show?.body.size else continue
     places = troupe.friends.filter_map(friend => friend.place)
-    expect places.has(0) and Set.of(places).size == places.size
-    expect places.size == min(size, troupe.friends.size)
-    expect not troupe.undecided().is_empty()
+    expect Set.of(places).size == places.size
+    expect places.size == min(size, troupe.friends.count(friend => not friend.is_sitting_out()))
+    if places.is_empty() {
+      expect not troupe.is_waiting()
+    } else {
+      expect places.has(0) and not troupe.undecided().is_empty()
+    }
   }
+}
+
+fn Troupe.play_without_ann(edit self) -> List<Notice> {
+  _ = @say("bob", "x") + @say("cy", "x")
+  @stop_waiting()
+}
+
+test "a head who misses two turns in a row sits out, and can come back to another place" {
+  var troupe = started("ann bob cy")
+  _ = troupe.play_without_ann()
+  for name in ["ann", "bob", "cy"] { _ = troupe.say(name, "x") }
+  expect not told(troupe.play_without_ann(), "ann").contains("sits out")
+
+  notices = troupe.play_without_ann()
+  expect told(notices, "ann").contains("* ann sits out")
+  expect told(notices, "bob").contains("@ you, dancer 1 of 3")
+  expect told(troupe.say("bob", "x"), "bob") == "* Waiting for cy.\n"
+  expect told(troupe.say("ann", each("look", "n")), "ann").contains("@ you, dancer 2 of 3")
+  expect troupe.undecided() == ["ann", "cy"]
+}
+
+test "a friend who sat out can take the head of a dragon that everyone else has left" {
+  var troupe = started("ann bob cy")
+  _ = troupe.play_without_ann() + troupe.play_without_ann()
+  _ = troupe.leave("bob") + troupe.leave("cy")
+  expect told(troupe.say("ann", "look"), "ann").contains("@ you, dancer 1 of 3")
 }
