@@ -6,13 +6,13 @@ import ./parade { Move }
 const max_name_size = 16
 const max_cue_length = 16  // in characters
 
-pub type Command = join(troupe: Text, name: Text) | act(Action) | quit | blank
+pub type Command = join(troupe: Text, name: Text) | act(Action) | help | figures | quit | blank
 
 // What only a member of a troupe can do.
 pub type Action = start | move(Move) | look
 
 pub table Mistake | advice: Str {
-  unknown         | "I don't know that command."
+  unknown         | "I don't know that command. Type help for a list."
   bad_join        | "Type join TROUPE NAME. Each is 1 to 16 letters, digits or dashes."
   no_way          | "A cue follows a step, as in: n back coil next, or: x forward wait"
   long_cue        | "A cue has at most 16 characters. Type your step again."
@@ -31,6 +31,8 @@ pub fn parse(line: [u8]) -> Command fails Mistake {
     ["join", ..] => fail Mistake.bad_join
     ["start"] => :act(:start)
     ["look"] => :act(:look)
+    ["help" | "?"] => :help
+    ["figures"] => :figures
     ["quit"] => :quit
     else => fail Mistake.unknown
   }

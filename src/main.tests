@@ -156,3 +156,12 @@ test "a turn goes on when one friend drops out just as another steps" with scena
     expect receive("ann") == ""
   })
 }
+
+test "help and the figures can be read before joining, and in a parade" with scenarios {
+  with_server(() => {
+    _ = start_trio()
+    reader = each("visitor", "bob")
+    expect send(reader, "help\n").contains("Dance 5 blocks north in 100 turns")
+    expect send(reader, "figures\n").contains("wave: 6\n  .  2  .  4\n  1  .  3  .\n")
+  })
+}

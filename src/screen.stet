@@ -49,7 +49,7 @@ table verdict(applause: Size) -> Str {
 }
 
 // Numbers the dancers from the head on, in the smallest box that holds them.
-fn draw_dancers(body: [Spot]) -> List<Text> {
+pub fn draw_dancers(body: [Spot]) -> List<Text> {
   xs = body.map(spot => spot.x).sorted()
   ys = body.map(spot => spot.y).sorted()
   var lines = List<Text>()

@@ -4,15 +4,10 @@ import shared_state
 import tasks
 import server/listener
 import ./command { Command }
+import ./help
 import ./hub { Player, Shared }
 
 const max_line_size = 256
-
-const welcome = """
-  THE GROWING PARADE DRAGON
-  Agree on a troupe's name with your friends, and type: join TROUPE NAME
-
-  """
 
 pub const options: listener.Options = listener.Options {
   idle_timeout: 10m,  // Time enough to read the rules before joining.
@@ -30,7 +25,7 @@ fn leave(player: Player) {
 }
 
 pub fn handle_connection(edit connection: listener.Connection) {
-  connection.send(welcome)
+  connection.send(help.welcome)
   membership = serve_visitor(edit connection) else return
   connection.idle_timeout = forever  // Friends may be late. TCP keepalive drops a dead connection.
   serve_player(edit connection, membership.player)
@@ -54,6 +49,8 @@ fn serve_visitor(edit connection: listener.Connection) -> Membership? {
         return Membership { player }
       }
       :act(_) => advise(edit connection, "First type: join TROUPE NAME")
+      :help => connection.send(help.rules())
+      :figures => connection.send(help.figures())
       :quit => return none
       :blank => {}
     }
@@ -79,6 +76,8 @@ fn serve_player(edit connection: listener.Connection, player: Player) {
           advise(edit connection, refusal.advice)
         }
       }
+      :help => connection.send(help.rules())
+      :figures => connection.send(help.figures())
       :quit => return
       :blank => {}
     }
