@@ -101,13 +101,12 @@ fn captions(seen: View, names: [Text]) -> List<Text> {
   if seen.road is some(road) {
     lines.push("# cart, ~ puddle, * lettuce, o dancer, + next block")
     lines.push("")
-    lines.push(
-      if road.is_wish_granted {
-        "This crowd has seen its {road.wish.name}."
-      } else {
-        "This crowd wishes for: {road.wish.name}"
-      }
-    )
+    if road.is_wish_granted {
+      lines.push("This crowd has seen its {road.wish.name}.")
+    } else {
+      lines.push("This crowd wishes for: {road.wish.name}")
+      lines.extend(draw_dancers(road.wish.shape()))
+    }
   }
 
   lines

@@ -1,3 +1,5 @@
+import ./crowd { Crowd }
+import ./figure { Figure }
 import ./cue { Cue }
 import ./helpers { parade_on, play }
 import ./parade { Move }
@@ -17,8 +19,8 @@ test "the head's screen shows the road ahead, and none of it behind" {
       | . . . . . . . |   # cart, ~ puddle, * lettuce, o dancer, + next block
       | . . . . . . . |
       | . . . . . . * |   This crowd wishes for: wave
-      | . . . . . . . |
-      | . . # # . . . |
+      | . . . . . . . |     .  2  .  4
+      | . . # # . . . |     1  .  3  .
       | ~ . . . @ . . |
       |       B ? ?   |
       |         ?     |
@@ -51,4 +53,16 @@ test "another dancer's screen shows neighbors, cues and the ground underfoot" {
     {prompt}
 
     """
+}
+
+test "every wish fits beside the road, in 80 columns" {
+  show = Parade(3, street.Street(Map()), [Crowd(each(Figure.all))])
+  text = turn(view.of(show, 0), List.filled(3, "a".repeat(16)))
+  expect text.lines().all(line => line.size <= 80)
+}
+
+test "the head is told once the wish has been granted" {
+  var show = parade_on(4)
+  play(edit show, "exex")
+  expect turn(view.of(show, 0), trio).contains("This crowd has seen its wave.\n")
 }
