@@ -68,6 +68,19 @@ pub fn Parade.play_turn(edit self, chosen: [Move?]) {
     }
   }
 
+  // Two friends whose steps would stretch the cloth between them too far both stay.
+  claim every i in 1..chosen.size {
+    if chosen[i - 1] is some(first) and chosen[i] is some(second) {
+      a = (old @body)[i - 1].after(first.step)
+      b = (old @body)[i].after(second.step)
+      if (old @route).ground(a).is_open
+          and (old @route).ground(b).is_open
+          and not is_within_reach(a, b) {
+        @body[i - 1] == (old @body)[i - 1] and @body[i] == (old @body)[i]
+      }
+    }
+  }
+
   // All that a dancer hears is what a neighbor chose to send this turn, or what a neighboring
   // apprentice had heard in the turn before.
   claim every i in 0..chosen.size {
@@ -113,6 +126,14 @@ fn Parade.apprentice_move(self, place: Int) -> Move {
 
 fn Parade.dance(edit self, steps: [Step]) {
   require steps.size == @body.size
+
+  // Nobody is held back if all the steps fit, and nobody steps onto a cart or into the crowd.
+  spec aimed = range_list(0, steps.size).map(i => (old @body)[i].after(steps[i]))
+  claim @body.size == steps.size
+  claim if is_whole(aimed) and aimed.all(spot => @route.ground(spot).is_open) { @body == aimed }
+  claim every i in 0..steps.size {
+    @body[i] == (old @body)[i] or @route.ground(@body[i]).is_open
+  }
 
   targets = List.filled_by(@body.size, place => @body[place].after(steps[place]))
   wanted = List.filled_by(@body.size, place => if @route.ground(targets[place]).is_open {
