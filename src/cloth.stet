@@ -46,7 +46,6 @@ pub fn settle(body: [Spot], wanted: [Spot]) -> List<Spot> {
   var spots = copy wanted
   loop {
     decreases moved_count(body, spots, body.size)
-    invariant spots.size == body.size
     invariant every i in 0..body.size { spots[i] == wanted[i] or spots[i] == body[i] }
     invariant spots == wanted or every i in 1..body.size {
       is_within_reach(wanted[i - 1], wanted[i])

@@ -122,6 +122,8 @@ pub proof fn turning_keeps_figures(
   claim if figure.is_in(body) { figure.is_in(moved) }
 
   turning_keeps_shape(figure.shape(), body, moved, turn, shift)
+
+  // A figure also counts from its other end.
   turning_keeps_shape(figure.shape().reversed(), body, moved, turn, shift)
 }
 
