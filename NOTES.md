@@ -9,6 +9,9 @@
   north, east, south or west.
 - **Whose steps are "canceled together"?** Here it's those of both dancers at an overstretched piece
   of cloth, and then any others that their staying put makes impossible. The rest still move.
+- **May the body hear the crowd?** Here everyone learns the turn, the block, the dragon's length, and
+  each figure, lettuce and splash, though not who caused it. A dancer who runs into a cart or the
+  crowd is told which.
 
 ## Rules that must always hold
 
@@ -17,8 +20,32 @@
 2. I end a turn where I stepped or where I stood. If my neighbor and I pull the cloth too far, both
    our steps are canceled, and no step is canceled when they all fit.
 3. A cue moves exactly one dancer along the body in a turn, the way it was sent.
-4. Unless I'm the head, I see only my neighbors and the ground beneath me. Nobody learns my step or
-   my cue before the turn is played.
+4. Until the parade is over, unless I'm the head, I see only my neighbors and the ground beneath
+   me. Nobody learns my step or my cue before the turn is played.
 5. A figure counts in any rotation or reflection, anywhere on the street.
 6. The dragon gains one pair of legs for each block, and never loses any.
 7. A friend who leaves or goes quiet can't stop the turns for the rest of us.
+
+## Other rules
+
+- Names are 1 to 16 letters, digits or dashes, and are shown in lower case.
+- Friends line up in the order that they joined. After a parade, the first goes to the back.
+- A move can be changed until the last friend has chosen. One that arrives after its turn has timed
+  out counts for the next turn.
+- A cue that's too long, has control characters or has nobody to go to is refused, with its step.
+- A step into a cart or the crowd counts as standing still, before the cloth is considered.
+- Two dancers may trade squares, and the cloth may pass over carts and other dancers.
+- A block is eight rows, and is finished when the head first reaches the next one. Figures made on
+  that turn count for the old block, and before the new legs join.
+- If there's no free square within reach of the tail, new legs wait until there is.
+- Applause never falls below 0.
+- An apprentice who hears two cues passes on only the one from ahead.
+- A parade is paused for as long as nobody chooses a step.
+- An apprentice dances for a friend who misses a turn, and at the head it stands still. A friend who
+  misses two in a row sits out. Their next step, `look` or `start` only asks for a place again.
+- When the head leaves or sits out, the foremost friend takes it, and has to choose again. A parade
+  goes on with fewer than three friends, and is forgotten when the last one leaves.
+- A friend with no place sees nothing of the parade, and gets the foremost place that opens.
+- Everyone sees the whole dragon once the parade is over.
+- A visitor is disconnected after 10 silent minutes, or a line over 256 bytes, before joining. A
+  player is disconnected for falling 64 KB behind in reading.
