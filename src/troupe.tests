@@ -132,11 +132,9 @@ test "whoever comes, goes or steps, the places stay in order and only the head s
     places = troupe.friends.filter_map(friend => friend.place)
     expect Set.of(places).size == places.size
     expect places.size == min(size, troupe.friends.count(friend => not friend.is_sitting_out()))
-    if places.is_empty() {
-      expect not troupe.is_waiting()
-    } else {
-      expect places.has(0) and not troupe.undecided().is_empty()
-    }
+    expect places.has(0) == not places.is_empty()
+    expect troupe.undecided().is_empty() == places.is_empty()
+    expect not (troupe.is_waiting() and places.is_empty())
   }
 }
 
@@ -163,5 +161,6 @@ test "a friend who sat out can take the head of a dragon that everyone else has 
   var troupe = started("ann bob cy")
   _ = troupe.play_without_ann() + troupe.play_without_ann()
   _ = troupe.leave("bob") + troupe.leave("cy")
+  expect not troupe.is_waiting()
   expect told(troupe.say("ann", "look"), "ann").contains("@ you, dancer 1 of 3")
 }
