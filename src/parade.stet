@@ -68,6 +68,11 @@ pub fn Parade.play_turn(edit self, chosen: [Move?]) {
     }
   }
 
+  // Nobody steps onto a cart or into the crowd.
+  claim every i in 0..chosen.size {
+    @body[i] == (old @body)[i] or (old @route).ground(@body[i]).is_open
+  }
+
   // Two friends whose steps would stretch the cloth between them too far both stay.
   claim every i in 1..chosen.size {
     if chosen[i - 1] is some(first) and chosen[i] is some(second) {
