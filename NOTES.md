@@ -22,7 +22,7 @@
 3. A cue moves exactly one dancer along the body in a turn, the way it was sent.
 4. Until the parade is over, unless I'm the head, I see only my neighbors and the ground beneath
    me. Nobody learns my step or my cue before the turn is played.
-5. A figure counts in any rotation or reflection, anywhere on the street.
+5. A figure counts in any rotation or reflection, anywhere on the street and anywhere along the body.
 6. The dragon gains one pair of legs for each block, and never loses any.
 7. A friend who leaves or goes quiet can't stop the turns for the rest of us.
 

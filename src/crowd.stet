@@ -47,6 +47,16 @@ pub fn Crowd.watch(edit self, body: [Spot]) -> List<Reaction> {
       == (made.is_in(body) and not (old @seen).has(made))
   }
 
+  claim every made: Figure {
+    not result.has(if made == @wish { :figure(made) } else { :wish(made) })
+  }
+
+  claim every made: Figure {
+    @seen.has(made) == ((old @seen).has(made) or made.is_in(body))
+  }
+
+  claim @wish == old @wish
+
   fresh = Figure.all.filter(each => each.is_in(body) and not @seen.has(each))
   @seen.extend(fresh)
   fresh.map(made => if made == @wish { :wish(made) } else { :figure(made) })

@@ -4,6 +4,7 @@ import ./apprentice
 import ./cloth { is_whole, is_within_reach }
 import ./crowd { Crowd, Reaction }
 import ./cue { Cue, Heard }
+import ./figure { Figure }
 import ./grid { Spot, Step }
 import ./street { Ground, Street }
 
@@ -100,6 +101,26 @@ pub fn Parade.play_turn(edit self, chosen: [Move?]) {
 
   claim every i in chosen.size..@body.size { @heard[i] == Heard {} }
 
+  // The crowd of the block that the turn began in sees every dancer who danced it, where they ended
+  // up, and none of the new legs. It reacts to each figure that's new to it, and remembers it.
+  spec audience = (old @crowds)[old @blocks_done]
+  claim every made: Figure {
+    is_new = made.is_in(@body[..chosen.size]) and not audience.seen.has(made)
+    @reactions.has(:wish(made)) == (is_new and made == audience.wish)
+      and @reactions.has(:figure(made)) == (is_new and made != audience.wish)
+  }
+
+  claim @crowds.size == old @crowds.size
+  claim every made: Figure {
+    @crowds[old @blocks_done].seen.has(made)
+      == (audience.seen.has(made) or made.is_in(@body[..chosen.size]))
+  }
+
+  claim every block in 0..@crowds.size {
+    @crowds[block].wish == (old @crowds)[block].wish
+      and (block == old @blocks_done or @crowds[block] == (old @crowds)[block])
+  }
+
   // A block is done when the head first reaches the next one. The dragon never shrinks.
   claim @blocks_done == old @blocks_done + Int(@body[0].y >= 8 * (old @blocks_done + 1))
   claim @body.size >= chosen.size and @first_size == old @first_size
@@ -108,8 +129,10 @@ pub fn Parade.play_turn(edit self, chosen: [Move?]) {
   @dance(moves.map(move => move.step))
   @heard = cue.pass_along(moves.map(move => move.cue))
   @reactions = @tread() + @crowds[@blocks_done].watch(@body)
+  spec danced = @body
   if @body[0].y >= (@blocks_done + 1) * street.block_length { @finish_block() }
   @grow()
+  prove @body[..chosen.size] == danced
   @applause = crowd.tally(@applause, @reactions)
   @turns_played += 1
 }
@@ -160,6 +183,8 @@ fn Parade.dance(edit self, steps: [Step]) {
 
 // Returns the reactions to the squares that dancers have just stepped onto.
 fn Parade.tread(edit self) -> List<Reaction> {
+  claim every reaction in result { reaction is :splash | :lettuce }
+
   var reactions = List<Reaction>()
   for place, spot in @body {
     if @outcomes[place] is not some(:took(step)) or step is :stay { continue }
@@ -177,6 +202,8 @@ fn Parade.finish_block(edit self) {
 }
 
 fn Parade.grow(edit self) {
+  claim @body.size >= old @body.size and @body[..old @body.size] == old @body
+
   while @waiting_for_room > 0 and room_by_tail(@route, @body) is some(spot) {
     @body.push(spot)
     @outcomes.push(none)

@@ -46,6 +46,42 @@ test "a figure earns applause again in the next block" {
   expect parade.applause == 6
 }
 
+test "a figure counts wherever it is along a dragon of twelve" {
+  figure = each(Figure.all)
+  var parade = parade_on(12), body = figure.shape()
+  for _ in 0..each(0..=12 - body.size) { add_legs(edit body) }
+  body.reverse()
+  while body.size < 12 { add_legs(edit body) }
+  parade.body = body
+  play(edit parade, "x".repeat(12))
+  expect parade.reactions.has(if figure is :wave { :wish(figure) } else { :figure(figure) })
+}
+
+fn add_legs(edit body: List<Spot>) {
+  body.push(room_by_tail(Street(Map()), body) else panic("an empty street has room"))
+}
+
+test "a figure that's made as a block ends counts for that block's crowd" {
+  var parade = parade_on(3)
+  parade.crowds[0] = Crowd(:arch)
+  parade.body = spots([(3, 7), (4, 7), (3, 6)])
+  play(edit parade, "nxx")
+  expect (parade.blocks_done, parade.reactions) == (1, [:wish(:arch)])
+  play(edit parade, "xxxx")
+  expect parade.reactions == [:figure(:arch)]
+}
+
+test "a figure that needs the new legs doesn't count until they've danced a turn" {
+  // Carts leave the new legs only one square next to the tail, and it closes a coil.
+  var parade = parade_on(3, [(4, 6, :cart), (5, 7, :cart)])
+  parade.body = spots([(3, 7), (4, 8), (4, 7)])
+  play(edit parade, "nxx")
+  expect parade.body == spots([(3, 8), (4, 8), (4, 7), (3, 7)])
+  expect parade.reactions == []
+  play(edit parade, "xxxx")
+  expect parade.reactions == [:figure(:coil)]
+}
+
 test "the parade ends at the end of the street, or after 100 turns" {
   var quick = parade_on(8), slow = parade_on(3)
   play(edit quick, "n ".repeat(39))
