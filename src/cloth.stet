@@ -19,6 +19,16 @@ spec fn cannot_stand(i: Int, a: Spot, j: Int, b: Spot) -> Bool {
   i != j and (a == b or ((i - j).abs() == 1 and not is_within_reach(a, b)))
 }
 
+// Whether each step was taken, or else canceled because of where someone else stepped or ended up.
+pub spec fn cancels_only_clashes(wanted: [Spot], ended: [Spot]) -> Bool {
+  opaque
+  ended.size == wanted.size and every i in 0..wanted.size {
+    ended[i] == wanted[i] or any j in 0..wanted.size {
+      cannot_stand(i, wanted[i], j, wanted[j]) or cannot_stand(i, wanted[i], j, ended[j])
+    }
+  }
+}
+
 // Returns where the dancers end up, when each tries to get to the square that it wants. All steps
 // that clash are canceled at once, so nobody has priority. That can make others clash in turn.
 pub fn settle(body: [Spot], wanted: [Spot]) -> List<Spot> {
@@ -36,12 +46,7 @@ pub fn settle(body: [Spot], wanted: [Spot]) -> List<Spot> {
     }
   }
 
-  // A step is only canceled because of where someone else stepped or ended up.
-  claim every i in 0..body.size {
-    result[i] == wanted[i] or any j in 0..body.size {
-      cannot_stand(i, wanted[i], j, wanted[j]) or cannot_stand(i, wanted[i], j, result[j])
-    }
-  }
+  claim cancels_only_clashes(wanted, result)
 
   var spots = copy wanted
   loop {

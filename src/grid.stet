@@ -13,6 +13,8 @@ pub table Step | key: Str | x: Int | y: Int {
 
 pub fn Spot.after(self, step: Step) -> Spot {
   claim result.distance(self) == if step is :stay { 0 } else { 1 }
+  claim result.x - @x == Int(step is :east) - Int(step is :west)
+  claim result.y - @y == Int(step is :north) - Int(step is :south)
 
   Spot { x: @x + step.x, y: @y + step.y }
 }

@@ -1,7 +1,7 @@
 // One parade down the street, a turn at a time. A dancer's place is its index, and the head's is 0.
 import random
 import ./apprentice
-import ./cloth { is_whole, is_within_reach }
+import ./cloth { cancels_only_clashes, is_whole, is_within_reach }
 import ./crowd { Crowd, Reaction }
 import ./cue { Cue, Heard }
 import ./figure { Figure }
@@ -87,6 +87,12 @@ pub fn Parade.play_turn(edit self, chosen: [Move?]) {
     }
   }
 
+  // No step is canceled when they all fit. When they don't, a step is only canceled because of
+  // where another dancer stepped or ended up.
+  spec aims = range_list(0, chosen.size).map(i => (old self).aim(i, chosen[i]))
+  claim if is_whole(aims) { @body[..chosen.size] == aims }
+  claim cancels_only_clashes(aims, @body[..chosen.size])
+
   // All that a dancer hears is what a neighbor chose to send this turn, or what a neighboring
   // apprentice had heard in the turn before.
   claim every i in 0..chosen.size {
@@ -126,15 +132,38 @@ pub fn Parade.play_turn(edit self, chosen: [Move?]) {
   claim @body.size >= chosen.size and @first_size == old @first_size
 
   moves = List.filled_by(@body.size, place => chosen[place] else @apprentice_move(place))
-  @dance(moves.map(move => move.step))
+  steps = moves.map(move => move.step)
+  prove range_list(0, steps.size).map(i => landing(@route, @body[i], steps[i])) == aims
+  prove every i in 0..chosen.size {
+    if chosen[i] is some(move) { steps[i] == move.step }
+  }
+
+  @dance(steps)
   @heard = cue.pass_along(moves.map(move => move.cue))
   @reactions = @tread() + @crowds[@blocks_done].watch(@body)
   spec danced = @body
   if @body[0].y >= (@blocks_done + 1) * street.block_length { @finish_block() }
   @grow()
   prove @body[..chosen.size] == danced
+  prove every i in 0..chosen.size { @body[i] == danced[i] }
   @applause = crowd.tally(@applause, @reactions)
   @turns_played += 1
+}
+
+// The square that a dancer tries for, with a friend's step or an apprentice's.
+spec fn Parade.aim(self, place: Int, chosen: Move?) -> Spot {
+  step = if chosen is some(move) {
+    move.step
+  } else {
+    apprentice.step(@route, @body, place, @heard[place])
+  }
+
+  landing(@route, @body[place], step)
+}
+
+// A step into a cart or the crowd counts as standing still.
+spec fn landing(route: Street, from: Spot, step: Step) -> Spot {
+  if route.ground(from.after(step)).is_open { from.after(step) } else { from }
 }
 
 spec fn sent_back(chosen: Move?, heard: Heard) -> Text? {
@@ -156,9 +185,20 @@ fn Parade.dance(edit self, steps: [Step]) {
   require steps.size == @body.size
 
   // Nobody is held back if all the steps fit, and nobody steps onto a cart or into the crowd.
-  spec aimed = range_list(0, steps.size).map(i => (old @body)[i].after(steps[i]))
+  spec aims = range_list(0, steps.size).map(i => landing(old @route, (old @body)[i], steps[i]))
   claim @body.size == steps.size
-  claim if is_whole(aimed) and aimed.all(spot => @route.ground(spot).is_open) { @body == aimed }
+  claim if is_whole(aims) { @body == aims }
+  claim cancels_only_clashes(aims, @body)
+  claim every i in 0..steps.size {
+    @body[i] == (old @body)[i].after(steps[i]) or @body[i] == (old @body)[i]
+  }
+
+  claim every i in 1..steps.size {
+    a = landing(@route, (old @body)[i - 1], steps[i - 1])
+    b = landing(@route, (old @body)[i], steps[i])
+    is_within_reach(a, b) or (@body[i - 1] == (old @body)[i - 1] and @body[i] == (old @body)[i])
+  }
+
   claim every i in 0..steps.size {
     @body[i] == (old @body)[i] or @route.ground(@body[i]).is_open
   }
@@ -170,6 +210,7 @@ fn Parade.dance(edit self, steps: [Step]) {
     @body[place]
   })
 
+  prove wanted == aims
   @body = cloth.settle(@body, wanted)
   @outcomes = List.filled_by(@body.size, place => {
     if @body[place] == targets[place] { return :took(steps[place]) }
@@ -203,6 +244,8 @@ fn Parade.finish_block(edit self) {
 
 fn Parade.grow(edit self) {
   claim @body.size >= old @body.size and @body[..old @body.size] == old @body
+  claim @heard[..old @heard.size] == old @heard
+  claim every i in old @heard.size..@heard.size { @heard[i] == Heard {} }
 
   while @waiting_for_room > 0 and room_by_tail(@route, @body) is some(spot) {
     @body.push(spot)

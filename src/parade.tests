@@ -7,6 +7,14 @@ test "a cart stops the head, and the head stops those who follow" {
   expect parade.outcomes == [:ran_into(:cart), :held_back, :held_back]
 }
 
+test "a step into a cart or the crowd doesn't hold back steps that fit" {
+  var parade = parade_on(3, [(5, 1, :cart)])
+  parade.body = spots([(5, 0), (6, -1), (6, -2)])
+  play(edit parade, "nes")
+  expect parade.body == spots([(5, 0), (6, -1), (6, -3)])
+  expect parade.outcomes == [:ran_into(:cart), :ran_into(:crowd), :took(:south)]
+}
+
 test "a lettuce is taken once, and a puddle splashes for each step into it" {
   var parade = parade_on(3, [(3, 1, :lettuce), (3, 2, :puddle)])
   play(edit parade, "nnn nnn")
