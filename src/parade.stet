@@ -131,6 +131,12 @@ pub fn Parade.play_turn(edit self, chosen: [Move?]) {
   claim @blocks_done == old @blocks_done + Int(@body[0].y >= 8 * (old @blocks_done + 1))
   claim @body.size >= chosen.size and @first_size == old @first_size
 
+  // New legs stand on open ground, and only wait if there's no free square within the tail's reach.
+  claim every i in chosen.size..@body.size { @route.ground(@body[i]).is_open }
+  claim @waiting_for_room == 0 or has_no_room(@route, @body)
+
+  claim @turns_played == old @turns_played + 1
+
   moves = List.filled_by(@body.size, place => chosen[place] else @apprentice_move(place))
   steps = moves.map(move => move.step)
   prove range_list(0, steps.size).map(i => landing(@route, @body[i], steps[i])) == aims
@@ -164,6 +170,13 @@ spec fn Parade.aim(self, place: Int, chosen: Move?) -> Spot {
 // A step into a cart or the crowd counts as standing still.
 spec fn landing(route: Street, from: Spot, step: Step) -> Spot {
   if route.ground(from.after(step)).is_open { from.after(step) } else { from }
+}
+
+spec fn has_no_room(route: Street, body: [Spot]) -> Bool {
+  opaque
+  body.last() is some(tail) and every spot: Spot {
+    if is_within_reach(tail, spot) { body.has(spot) or not route.ground(spot).is_open }
+  }
 }
 
 spec fn sent_back(chosen: Move?, heard: Heard) -> Text? {
@@ -246,6 +259,8 @@ fn Parade.grow(edit self) {
   claim @body.size >= old @body.size and @body[..old @body.size] == old @body
   claim @heard[..old @heard.size] == old @heard
   claim every i in old @heard.size..@heard.size { @heard[i] == Heard {} }
+  claim every i in old @body.size..@body.size { @route.ground(@body[i]).is_open }
+  claim @waiting_for_room == 0 or has_no_room(@route, @body)
 
   while @waiting_for_room > 0 and room_by_tail(@route, @body) is some(spot) {
     @body.push(spot)
@@ -259,8 +274,10 @@ fn Parade.grow(edit self) {
 fn room_by_tail(route: Street, body: [Spot]) -> Spot? {
   require body.size > 0
   claim if result is some(spot) {
-    is_within_reach(body[body.size - 1], spot) and not body.has(spot)
+    is_within_reach(body[body.size - 1], spot) and not body.has(spot) and route.ground(spot).is_open
   }
+
+  claim if result is none { has_no_room(route, body) }
 
   tail = body[body.size - 1]
   var around = List<Spot>()
