@@ -56,6 +56,9 @@ pub fn Crowd.watch(edit self, body: [Spot]) -> List<Reaction> {
   }
 
   claim @wish == old @wish
+  claim every made: Figure {
+    result.count_of(:wish(made)) + result.count_of(:figure(made)) <= 1
+  }
 
   fresh = Figure.all.filter(each => each.is_in(body) and not @seen.has(each))
   @seen.extend(fresh)

@@ -127,6 +127,13 @@ pub fn Parade.play_turn(edit self, chosen: [Move?]) {
       and (block == old @blocks_done or @crowds[block] == (old @crowds)[block])
   }
 
+  // The applause changes by what this turn's reactions are worth, and stops at 0.
+  claim @applause == max(0, old @applause + @reactions.sum(reaction => reaction.applause()))
+  claim @reactions.count_of(:finish) == Int(@blocks_done == 5)
+  claim every made: Figure {
+    @reactions.count_of(:wish(made)) + @reactions.count_of(:figure(made)) <= 1
+  }
+
   // A block is done when the head first reaches the next one. The dragon never shrinks.
   claim @blocks_done == old @blocks_done + Int(@body[0].y >= 8 * (old @blocks_done + 1))
   claim @body.size >= chosen.size and @first_size == old @first_size

@@ -25,6 +25,15 @@ test "a lettuce is taken once, and a puddle splashes for each step into it" {
   expect parade.reactions == [:splash]
 }
 
+test "every dancer's step splashes or takes a lettuce, unless it's canceled" {
+  var parade = parade_on(12, [(4, 0, :lettuce), (4, -10, :puddle), (4, -11, :puddle)])
+  play(edit parade, "exxxxxxxxxee")
+  expect parade.reactions == [:lettuce, :splash, :splash]
+  play(edit parade, "xxxxxxxxxxen")
+  expect parade.outcomes[10..] == [:held_back, :held_back]
+  expect (parade.reactions, parade.applause) == ([], 1)
+}
+
 test "a block adds one pair of legs, however often the head crosses its end" {
   var parade = parade_on(3)
   play(edit parade, "nnn ".repeat(7))

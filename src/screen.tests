@@ -66,3 +66,18 @@ test "the head is told once the wish has been granted" {
   play(edit show, "exex")
   expect turn(view.of(show, 0), trio).contains("This crowd has seen its wave.\n")
 }
+
+test "the finale greets a dragon that reached the end" {
+  var show = parade_on(3)
+  play(edit show, "n ".repeat(40))
+  expect finale(show).starts_with("""
+
+    == The parade is over, after 40 turns ==
+    Firecrackers! The dragon has reached the end of the street! (+20)
+      1
+
+    """)
+}
+
+expect [49, 50, 99, 100, 159, 160].map(applause => verdict(applause).first_bytes(7))
+  == ["Somebod", "The chi", "The chi", "The str", "The str", "They'll"]
