@@ -164,3 +164,59 @@ test "a friend who sat out can take the head of a dragon that everyone else has 
   expect not troupe.is_waiting()
   expect told(troupe.say("ann", "look"), "ann").contains("@ you, dancer 1 of 3")
 }
+
+// Something that can happen to a troupe. A friend who isn't in it yet joins, whatever the case.
+type Event = says(Text) | moves | leaves | times_out
+
+fn draw_event(edit rng: random.Rng) -> Event {
+  match rng.below(20) {
+    0 => :leaves
+    1 | 2 => :times_out
+    3 | 4 => :says("start")
+    5..=7 => :says("look")
+    else => :moves
+  }
+}
+
+// Returns the notices, or a refusal as a notice to whoever was refused.
+fn Troupe.undergo(edit self, name: Str, event: Event, move: Str) -> List<Notice> {
+  {
+    if not @friends.any(friend => friend.name == name) { return @join(name) }
+    match event {
+      :says(line) => @say(name, line)
+      :moves => @say(name, move)
+      :leaves => @leave(name)
+      :times_out => if @is_waiting() { @stop_waiting() } else { [] }
+    }
+  } catch Refusal(refusal) {
+    [Notice { to: name, text: refusal.advice }]
+  }
+}
+
+// Returns a move with any step, and any cue that has somebody to go to.
+fn Troupe.draw_move(self, name: Str, edit rng: random.Rng) -> Text {
+  step = ["n", "n", "n", "e", "s", "w", "x"][rng.below(7)]
+  place = @friends.first_where(friend => friend.name == name)?.place
+  size = @show?.body.size else 0
+  match rng.below(3) {
+    0 if place != size - 1 => "{step} back {rng.below(99)}"
+    1 if place != 0 => "{step} forward {rng.below(99)}"
+    else => step
+  }
+}
+
+test "until a turn is played, friends are told the same whatever has been chosen" (seed: Int) {
+  var rng = random.new(seed), troupe = Troupe(), twin = Troupe()
+  for _ in 0..300 {
+    (name, event) = ("p{rng.below(6)}", draw_event(edit rng))
+    turn = troupe.show?.turns_played
+    notices = troupe.undergo(name, event, troupe.draw_move(name, edit rng))
+    twin_notices = twin.undergo(name, event, twin.draw_move(name, edit rng))
+    expect troupe.show?.turns_played == twin.show?.turns_played
+    if turn is none or troupe.show?.turns_played == turn {
+      expect notices == twin_notices
+    } else {
+      twin = copy troupe
+    }
+  }
+}
