@@ -111,7 +111,7 @@ test "whoever comes, goes or steps, the places stay in order and only the head s
   lines = ["start", "look", "n", "n", "n", "e b x", "w f hi", "n b n"]
   for _ in 0..400 {
     name = "p{rng.below(6)}"
-    notices = if not troupe.friends.any(friend => friend.name == name) {
+    notices = if not troupe.lineup.friends.any(friend => friend.name == name) {
       troupe.join(name)
     } else if troupe.is_waiting() and rng.chance(0.1) {
       troupe.stop_waiting()
@@ -121,19 +121,20 @@ test "whoever comes, goes or steps, the places stay in order and only the head s
       troupe.say(name, lines[rng.below(lines.size)]) catch _ { continue }
     }
 
-    head = troupe.friend_at(0)?.name
+    head = troupe.lineup.friend_at(0)?.name
     for notice in notices {
-      expect troupe.friends.any(friend => friend.name == notice.to)
+      expect troupe.lineup.friends.any(friend => friend.name == notice.to)
       if notice.text.contains("# cart") { expect head == notice.to[..] }
     }
 
     if troupe.is_empty() { troupe = Troupe() }
     size = troupe.show?.body.size else continue
-    places = troupe.friends.filter_map(friend => friend.place)
+    places = troupe.lineup.friends.filter_map(friend => friend.place)
     expect Set.of(places).size == places.size
-    expect places.size == min(size, troupe.friends.count(friend => not friend.is_sitting_out()))
+    expect places.size
+      == min(size, troupe.lineup.friends.count(friend => not friend.is_sitting_out()))
     expect places.has(0) == not places.is_empty()
-    expect troupe.undecided().is_empty() == places.is_empty()
+    expect troupe.lineup.undecided().is_empty() == places.is_empty()
     expect not (troupe.is_waiting() and places.is_empty())
   }
 }
@@ -154,7 +155,7 @@ test "a head who misses two turns in a row sits out, and can come back to anothe
   expect told(notices, "bob").contains("@ you, dancer 1 of 3")
   expect told(troupe.say("bob", "x"), "bob") == "* Waiting for cy.\n"
   expect told(troupe.say("ann", each("look", "n")), "ann").contains("@ you, dancer 2 of 3")
-  expect troupe.undecided() == ["ann", "cy"]
+  expect troupe.lineup.undecided() == ["ann", "cy"]
 }
 
 test "a friend who sat out can take the head of a dragon that everyone else has left" {
@@ -181,7 +182,7 @@ fn draw_event(edit rng: random.Rng) -> Event {
 // Returns the notices, or a refusal as a notice to whoever was refused.
 fn Troupe.undergo(edit self, name: Str, event: Event, move: Str) -> List<Notice> {
   {
-    if not @friends.any(friend => friend.name == name) { return @join(name) }
+    if not @lineup.friends.any(friend => friend.name == name) { return @join(name) }
     match event {
       :says(line) => @say(name, line)
       :moves => @say(name, move)
@@ -196,7 +197,7 @@ fn Troupe.undergo(edit self, name: Str, event: Event, move: Str) -> List<Notice>
 // Returns a move with any step, and any cue that has somebody to go to.
 fn Troupe.draw_move(self, name: Str, edit rng: random.Rng) -> Text {
   step = ["n", "n", "n", "e", "s", "w", "x"][rng.below(7)]
-  place = @friends.first_where(friend => friend.name == name)?.place
+  place = @lineup.friends.first_where(friend => friend.name == name)?.place
   size = @show?.body.size else 0
   match rng.below(3) {
     0 if place != size - 1 => "{step} back {rng.below(99)}"

@@ -1,0 +1,130 @@
+// Who is in a troupe, where each of them dances, and who has chosen a move. All the friends may
+// know all of this. Keep the street and the moves out of it, so that its notices can't leak them.
+
+pub const max_friends = 8
+const max_missed_turns = 2  // A friend who misses this many in a row sits out.
+
+pub data Notice { to: Text, text: Text }
+
+pub data Friend {
+  name: Text,
+  place: Size? = none,
+  has_chosen: Bool = false,
+  missed_turns: Size = 0,
+}
+
+pub fn Friend.is_sitting_out(self) -> Bool { @missed_turns >= max_missed_turns }
+
+// A friend who has a place.
+pub data Dancer { name: Text, place: Size }
+
+// The friends are in the order in which they'll line up for the next parade.
+pub type Lineup { pub readonly friends: List<Friend> = [] }
+  claim @friends.size <= max_friends
+
+pub fn Lineup.new() -> Lineup { Lineup {} }
+
+pub fn Lineup.add(edit self, name: Str) {
+  require @friends.size < max_friends
+
+  @friends.push(Friend { name })
+}
+
+pub fn Lineup.remove(edit self, name: Str) { @friends.retain(friend => friend.name != name) }
+
+pub fn Lineup.begin_parade(edit self) {
+  for place in 0..@friends.size { @friends[place].place = place }
+}
+
+// Gives the next friend a turn as the head.
+pub fn Lineup.end_parade(edit self) {
+  for edit friend in @friends { friend = Friend { name: friend.name } }
+  @friends.push(@friends.remove(0))
+}
+
+pub fn Lineup.come_back(edit self, index: Int) { @friends[index].missed_turns = 0 }
+
+pub fn Lineup.note_choice(edit self, index: Int) {
+  @friends[index].has_chosen = true
+  @friends[index].missed_turns = 0
+}
+
+pub fn Lineup.forget_choices(edit self) {
+  for edit friend in @friends { friend.has_chosen = false }
+}
+
+// Counts a missed turn for each dancer who hasn't chosen a move, and returns the news of that.
+pub fn Lineup.note_missed_turn(edit self) -> Text {
+  var news = "* The drum won't wait. An apprentice stands in for {@undecided().join(", ")}.\n"
+  for edit friend in @friends {
+    if friend.place is none or friend.has_chosen { continue }
+    friend.missed_turns += 1
+    if friend.is_sitting_out() {
+      friend.place = none
+      news.add("* {friend.name} sits out, and can type look to come back.\n")
+    }
+  }
+
+  news
+}
+
+// Gives an empty head to the foremost friend, and apprentices' places to friends who have none.
+// Returns those who got a new place.
+pub fn Lineup.fill_places(edit self, size: Size) -> List<Dancer> {
+  var placed = List<Dancer>()
+  if @friend_at(0) is none
+      and @friends.find_min_by(friend => friend.place else size) is some(index)
+      and @friends[index].place is not none {
+    @friends[index].place = 0
+    @friends[index].has_chosen = false  // The move was meant for the old place.
+    placed.push(Dancer { name: @friends[index].name, place: 0 })
+  }
+
+  for place in 0..size {
+    if @friend_at(place) is not none { continue }
+    index =
+      @friends.find_where(friend => friend.place is none and not friend.is_sitting_out()) else break
+    @friends[index].place = place
+    placed.push(Dancer { name: @friends[index].name, place })
+  }
+
+  placed
+}
+
+pub fn Lineup.friend_at(self, place: Size) -> read Friend? {
+  @friends.first_where(friend => friend.place == place)
+}
+
+pub fn Lineup.dancers(self) -> List<Dancer> {
+  @friends.filter_map(friend => Dancer { name: friend.name, place: try friend.place })
+}
+
+// Says who dances each place of a dragon.
+pub fn Lineup.names_by_place(self, size: Size) -> List<Text> {
+  List.filled_by(size, place => @friend_at(place)?.name else "an apprentice")
+}
+
+// Returns the names of the dancers who have yet to choose a move.
+pub fn Lineup.undecided(self) -> List<Text> {
+  @friends
+    .filter(friend => friend.place is not none and not friend.has_chosen)
+    .map(friend => friend.name)
+}
+
+pub fn Lineup.is_waiting(self) -> Bool { @friends.any(friend => friend.has_chosen) }
+
+pub fn Lineup.roll_call(self, can_start: Bool) -> Text {
+  names = @friends.map(friend => friend.name).join(", ")
+  "The troupe is {names}.{if can_start { " Type start when everyone is here." } else { "" }}\n"
+}
+
+pub fn Lineup.announce_places(self, placed: [Dancer]) -> List<Notice> {
+  placed.flat_map(dancer => {
+    role = if dancer.place == 0 { "the head" } else { "as dancer {dancer.place + 1}" }
+    @tell_all("* {dancer.name} takes over {role}.\n")
+  })
+}
+
+pub fn Lineup.tell_all(self, text: Str) -> List<Notice> {
+  @friends.map(friend => Notice { to: friend.name, text })
+}
