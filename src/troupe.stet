@@ -1,4 +1,6 @@
 // A group of friends who carry one dragon. Each method returns what the friends have to be told.
+part secrecy
+
 import ./command { Action }
 import ./lineup { Dancer, Friend, Lineup, Notice, max_friends }
 import ./parade { Move, Parade }
@@ -121,6 +123,8 @@ pub fn Troupe.stop_waiting(edit self) -> List<Notice> {
 }
 
 fn Troupe.play_turn(edit self) -> List<Notice> {
+  claim was_played(old @show, @show)
+
   edit show = @show else panic("moves are only chosen in a parade")
   chosen: List<Move?> = List.filled_by(show.body.size, place => {
     friend = try @lineup.friend_at(place)
@@ -133,6 +137,10 @@ fn Troupe.play_turn(edit self) -> List<Notice> {
   if show.is_over() { return @finish() }
   placed = @lineup.fill_places(show.body.size)
   @lineup.announce_places(placed) + screens(show, @lineup, @lineup.dancers())
+}
+
+spec fn was_played(before: Parade?, after: Parade?) -> Bool {
+  before is some(show) and after?.turns_played != show.turns_played
 }
 
 fn Troupe.finish(edit self) -> List<Notice> {

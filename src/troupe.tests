@@ -167,9 +167,9 @@ test "a friend who sat out can take the head of a dragon that everyone else has 
 }
 
 // Something that can happen to a troupe. A friend who isn't in it yet joins, whatever the case.
-type Event = says(Text) | moves | leaves | times_out
+type Happening = says(Text) | moves | leaves | times_out
 
-fn draw_event(edit rng: random.Rng) -> Event {
+fn draw_happening(edit rng: random.Rng) -> Happening {
   match rng.below(20) {
     0 => :leaves
     1 | 2 => :times_out
@@ -180,10 +180,10 @@ fn draw_event(edit rng: random.Rng) -> Event {
 }
 
 // Returns the notices, or a refusal as a notice to whoever was refused.
-fn Troupe.undergo(edit self, name: Str, event: Event, move: Str) -> List<Notice> {
+fn Troupe.undergo(edit self, name: Str, happening: Happening, move: Str) -> List<Notice> {
   {
     if not @lineup.friends.any(friend => friend.name == name) { return @join(name) }
-    match event {
+    match happening {
       :says(line) => @say(name, line)
       :moves => @say(name, move)
       :leaves => @leave(name)
@@ -209,10 +209,10 @@ fn Troupe.draw_move(self, name: Str, edit rng: random.Rng) -> Text {
 test "until a turn is played, friends are told the same whatever has been chosen" (seed: Int) {
   var rng = random.new(seed), troupe = Troupe(), twin = Troupe()
   for _ in 0..300 {
-    (name, event) = ("p{rng.below(6)}", draw_event(edit rng))
+    (name, happening) = ("p{rng.below(6)}", draw_happening(edit rng))
     turn = troupe.show?.turns_played
-    notices = troupe.undergo(name, event, troupe.draw_move(name, edit rng))
-    twin_notices = twin.undergo(name, event, twin.draw_move(name, edit rng))
+    notices = troupe.undergo(name, happening, troupe.draw_move(name, edit rng))
+    twin_notices = twin.undergo(name, happening, twin.draw_move(name, edit rng))
     expect troupe.show?.turns_played == twin.show?.turns_played
     if turn is none or troupe.show?.turns_played == turn {
       expect notices == twin_notices
