@@ -21,11 +21,21 @@ pub data Dancer { name: Text, place: Size }
 // The friends are in the order in which they'll line up for the next parade.
 pub type Lineup { pub readonly friends: List<Friend> = [] }
   claim @friends.size <= max_friends
+  // No two friends share a name or a place, and only a friend who has a place can have chosen.
+  claim every i in 0..@friends.size {
+    every j in 0..i {
+      @friends[i].name != @friends[j].name
+        and (@friends[i].place is none or @friends[i].place != @friends[j].place)
+    }
+  }
+
+  claim every friend in @friends { friend.place is not none or not friend.has_chosen }
 
 pub fn Lineup.new() -> Lineup { Lineup {} }
 
 pub fn Lineup.add(edit self, name: Str) {
   require @friends.size < max_friends
+  proved require every friend in @friends { friend.name != name }
 
   @friends.push(Friend { name })
 }
@@ -45,6 +55,8 @@ pub fn Lineup.end_parade(edit self) {
 pub fn Lineup.come_back(edit self, index: Int) { @friends[index].missed_turns = 0 }
 
 pub fn Lineup.note_choice(edit self, index: Int) {
+  require 0 <= index < @friends.size, @friends[index].place is not none
+
   @friends[index].has_chosen = true
   @friends[index].missed_turns = 0
 }
@@ -71,6 +83,9 @@ pub fn Lineup.note_missed_turn(edit self) -> Text {
 // Gives an empty head to the foremost friend, and apprentices' places to friends who have none.
 // Returns those who got a new place.
 pub fn Lineup.fill_places(edit self, size: Size) -> List<Dancer> {
+  claim every dancer in result { @has(dancer) }
+  claim if result.is_empty() { self == old self } else { not @has_everyone_chosen() }
+
   var placed = List<Dancer>()
   if @friend_at(0) is none
       and @friends.find_min_by(friend => friend.place else size) is some(index)
@@ -95,7 +110,22 @@ pub fn Lineup.friend_at(self, place: Size) -> read Friend? {
   @friends.first_where(friend => friend.place == place)
 }
 
+pub spec fn Lineup.has(self, dancer: Dancer) -> Bool {
+  any friend in @friends { friend.name == dancer.name and friend.place == dancer.place }
+}
+
+pub spec fn Lineup.has_everyone_chosen(self) -> Bool {
+  every friend in @friends { friend.place is none or friend.has_chosen }
+}
+
 pub fn Lineup.dancers(self) -> List<Dancer> {
+  claim every dancer in result { @has(dancer) }
+  claim every friend in @friends {
+    if friend.place is some(place) {
+      any dancer in result { dancer.name == friend.name and dancer.place == place }
+    }
+  }
+
   @friends.filter_map(friend => Dancer { name: friend.name, place: try friend.place })
 }
 
@@ -106,6 +136,8 @@ pub fn Lineup.names_by_place(self, size: Size) -> List<Text> {
 
 // Returns the names of the dancers who have yet to choose a move.
 pub fn Lineup.undecided(self) -> List<Text> {
+  claim result.is_empty() == @has_everyone_chosen()
+
   @friends
     .filter(friend => friend.place is not none and not friend.has_chosen)
     .map(friend => friend.name)

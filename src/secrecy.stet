@@ -35,7 +35,7 @@ pub fn chosen_moves_stay_secret(
   seed: Int,
 ) -> ProofOnly<Bool> fails nothing {
   proved require differ_only_in_moves(a, b)
-  claim result
+  claim result by { cases event }
 
   spec before = a.show
   (first, second) = (a.reply_to(event, seed), b.reply_to(event, seed))

@@ -26,11 +26,28 @@ pub type Troupe {
   moves: Map<Text, Move> = Map(),  // by name, and only read for a friend who `has_chosen`
 }
 
+// Whether a turn that nobody is holding up has been left unplayed.
+spec fn Troupe.is_stalled(self) -> Bool { @is_waiting() and @lineup.has_everyone_chosen() }
+
+// Whether the turn is held up by nobody but this friend.
+spec fn Troupe.waits_only_for(self, name: Str) -> Bool {
+  every friend in @lineup.friends {
+    friend.name == name or friend.place is none or friend.has_chosen
+  }
+}
+
+spec fn was_played(before: Parade?, after: Parade?) -> Bool {
+  before is some(show) and after?.turns_played != show.turns_played
+}
+
 pub fn Troupe.new() -> Troupe { Troupe {} }
 
 pub fn Troupe.is_empty(self) -> Bool { @lineup.friends.is_empty() }
 
 pub fn Troupe.join(edit self, name: Str) -> List<Notice> fails Refusal {
+  claim identical(@show, old @show)
+  claim (old self).is_stalled() or not @is_stalled()
+
   if @lineup.friends.any(friend => friend.name == name) { fail Refusal.name_taken }
   if @lineup.friends.size >= max_friends { fail Refusal.troupe_full }
   @lineup.add(name)
@@ -46,6 +63,10 @@ fn Troupe.find_place_for(edit self, index: Int) -> List<Notice> {
 }
 
 pub fn Troupe.leave(edit self, name: Str) -> List<Notice> {
+  claim every friend in @lineup.friends { friend.name != name }
+  claim if was_played(old @show, @show) { (old self).waits_only_for(name) }
+  claim not @is_stalled()
+
   @lineup.remove(name)
   @moves.swap_remove(name)
   @lineup.tell_all("* {name} left. {@roll_call()}") + @fill_places_and_show() + @play_if_ready()
@@ -53,6 +74,11 @@ pub fn Troupe.leave(edit self, name: Str) -> List<Notice> {
 
 // `seed` lays out the street, if the action starts a parade.
 pub fn Troupe.act(edit self, name: Str, action: Action, seed: Int) -> List<Notice> fails Refusal {
+  // It takes the last friend's move to play a turn, and that always plays it.
+  claim if was_played(old @show, @show) { action is :move(_) and (old self).waits_only_for(name) }
+  claim (old self).is_stalled() or not @is_stalled()
+  claim if fails { identical(self, old self) }
+
   index =
     @lineup.friends.find_where(friend => friend.name == name) else panic("only a member can act")
 
@@ -117,13 +143,14 @@ fn Troupe.play_if_ready(edit self) -> List<Notice> {
 // Plays the turn without those who haven't chosen a move.
 pub fn Troupe.stop_waiting(edit self) -> List<Notice> {
   require @is_waiting()
+  claim was_played(old @show, @show) and not @is_waiting()
 
   news = @lineup.note_missed_turn()
   @lineup.tell_all(news) + @play_turn()
 }
 
 fn Troupe.play_turn(edit self) -> List<Notice> {
-  claim was_played(old @show, @show)
+  claim was_played(old @show, @show) and not @is_waiting()
 
   edit show = @show else panic("moves are only chosen in a parade")
   chosen: List<Move?> = List.filled_by(show.body.size, place => {
@@ -137,10 +164,6 @@ fn Troupe.play_turn(edit self) -> List<Notice> {
   if show.is_over() { return @finish() }
   placed = @lineup.fill_places(show.body.size)
   @lineup.announce_places(placed) + screens(show, @lineup, @lineup.dancers())
-}
-
-spec fn was_played(before: Parade?, after: Parade?) -> Bool {
-  before is some(show) and after?.turns_played != show.turns_played
 }
 
 fn Troupe.finish(edit self) -> List<Notice> {
