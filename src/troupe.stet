@@ -36,6 +36,21 @@ spec fn Troupe.waits_only_for(self, name: Str) -> Bool {
   }
 }
 
+spec fn Troupe.move_of(self, friend: Friend) -> Move? {
+  if friend.has_chosen { @moves.get(friend.name) } else { none }
+}
+
+// Whether all that has changed about the friends' places and moves is that one has chosen `move`.
+spec fn has_noted(before: Troupe, after: Troupe, name: Str, move: Move) -> Bool {
+  after.lineup.friends.size == before.lineup.friends.size
+    and every i, was in before.lineup.friends {
+      now = after.lineup.friends[i]
+      now.name == was.name
+        and now.place == was.place
+        and after.move_of(now) == if was.name == name { some(move) } else { before.move_of(was) }
+    }
+}
+
 spec fn was_played(before: Parade?, after: Parade?) -> Bool {
   before is some(show) and after?.turns_played != show.turns_played
 }
@@ -78,6 +93,16 @@ pub fn Troupe.act(edit self, name: Str, action: Action, seed: Int) -> List<Notic
   claim if was_played(old @show, @show) { action is :move(_) and (old self).waits_only_for(name) }
   claim (old self).is_stalled() or not @is_stalled()
   claim if fails { identical(self, old self) }
+
+  // A move is kept for the friend who chose it, and everyone else's is left as it was.
+  claim before Troupe.play_turn(troupe) {
+    action is :move(move) and has_noted(old self, troupe, name, move)
+  }
+
+  claim if succeeds and action is :move(move) and not was_played(old @show, @show) {
+    (any friend in old @lineup.friends { friend.name == name and friend.is_sitting_out() })
+      or has_noted(old self, self, name, move)
+  }
 
   index =
     @lineup.friends.find_where(friend => friend.name == name) else panic("only a member can act")
@@ -151,6 +176,16 @@ pub fn Troupe.stop_waiting(edit self) -> List<Notice> {
 
 fn Troupe.play_turn(edit self) -> List<Notice> {
   claim was_played(old @show, @show) and not @is_waiting()
+
+  // Each friend's move goes to that friend's dancer, and apprentices dance the other places.
+  claim Parade.play_turn.calls.size == 1
+  claim before Parade.play_turn(_, chosen) {
+    every place in 0..chosen.size {
+      (every friend in old @lineup.friends {
+        if friend.place == place { chosen[place] == (old self).move_of(friend) }
+      }) and (chosen[place] is none or any friend in old @lineup.friends { friend.place == place })
+    }
+  }
 
   edit show = @show else panic("moves are only chosen in a parade")
   chosen: List<Move?> = List.filled_by(show.body.size, place => {

@@ -197,7 +197,7 @@ fn Troupe.undergo(edit self, name: Str, happening: Happening, move: Str) -> List
 // Returns a move with any step, and any cue that has somebody to go to.
 fn Troupe.draw_move(self, name: Str, edit rng: random.Rng) -> Text {
   step = ["n", "n", "n", "e", "s", "w", "x"][rng.below(7)]
-  place = @lineup.friends.first_where(friend => friend.name == name)?.place
+  place = @place_of(name)
   size = @show?.body.size else 0
   match rng.below(3) {
     0 if place != size - 1 => "{step} back {rng.below(99)}"
@@ -219,5 +219,54 @@ test "until a turn is played, friends are told the same whatever has been chosen
     } else {
       twin = copy troupe
     }
+  }
+}
+
+fn Troupe.place_of(self, name: Str) -> Size? {
+  @lineup.friends.first_where(friend => friend.name == name)?.place
+}
+
+fn Troupe.expect_own_screens(self, notices: [Notice]) {
+  show = @show else return
+  var names: List<Text> = List.filled(show.body.size, "an apprentice")
+  for friend in @lineup.friends { names[friend.place else continue] = friend.name }
+  for friend in @lineup.friends {
+    text = told(notices, friend.name)
+    expect text.count("== Turn") == Int(friend.place is not none)
+    expect text.ends_with(screen.turn(view.of(show, friend.place else continue), names))
+  }
+}
+
+test "whoever comes or goes, a turn is danced with each friend's latest move" (seed: Int) {
+  var rng = random.new(seed), troupe = Troupe()
+  var latest = Map<Text, (Size, Move)>()  // each friend's move, and the place that it was meant for
+  for _ in 0..400 {
+    (name, happening) = ("p{rng.below(8)}", draw_happening(edit rng))
+    line = troupe.draw_move(name, edit rng)
+    if happening is :leaves { latest.swap_remove(name) }
+    if happening is :moves and troupe.place_of(name) is some(place) {
+      :act(:move(move)) = command.parse(line) else panic("not a move")
+      latest[name] = (place, move)
+    }
+
+    before = copy troupe.show
+    notices = troupe.undergo(name, happening, line)
+    var expected = before else continue
+    show = troupe.show else {
+      latest.clear()
+      continue
+    }
+
+    if show.turns_played > expected.turns_played {
+      var chosen: List<Move?> = List.filled(expected.body.size, none)
+      for _, (place, move) in latest { chosen[place] = move }
+      expected.play_turn(chosen)
+      latest.clear()
+      troupe.expect_own_screens(notices)
+    }
+
+    expect (show.body, show.heard) == (expected.body, expected.heard)
+    latest.retain((friend, (place, _)) => troupe.place_of(friend) == place)
+    for friend in troupe.lineup.friends { expect friend.has_chosen == latest.has(friend.name) }
   }
 }
