@@ -2,8 +2,7 @@
 import shared_state { KeyQueue, SharedState, Table, Tx, Visitor }
 import tasks
 import ./command { Action }
-import ./lineup { Notice }
-import ./troupe { Refusal, Troupe }
+import ./troupe { Notice, Refusal, Troupe }
 
 pub const max_outbox_size = 64 << 10  // A player who falls further behind is disconnected.
 const output_added = tasks.Notify.new()

@@ -1,10 +1,16 @@
 // Who is in a troupe, where each of them dances, and who has chosen a move. All the friends may
-// know all of this. Keep the street and the moves out of it, so that its notices can't leak them.
+// know all of this. Keep the street and the moves out of it, so that its messages can't leak them.
 
 pub const max_friends = 8
 const max_missed_turns = 2  // A friend who misses this many in a row sits out.
 
-pub data Notice { to: Text, text: Text }
+// A screen is only drawn once the troupe has stopped changing, for the place that `to` then has.
+pub type Content = words(Text) | screen
+pub data Message { to: Text, content: Content }
+
+pub fn tell(name: Str, text: Str) -> Message { Message { to: name, content: :words(text) } }
+
+pub fn screen_for(name: Str) -> Message { Message { to: name, content: :screen } }
 
 pub data Friend {
   name: Text,
@@ -83,7 +89,7 @@ pub fn Lineup.note_missed_turn(edit self) -> Text {
 // Gives an empty head to the foremost friend, and apprentices' places to friends who have none.
 // Returns those who got a new place.
 pub fn Lineup.fill_places(edit self, size: Size) -> List<Dancer> {
-  claim every dancer in result { @has(dancer) }
+  claim every dancer in result { @place_of(dancer.name) == dancer.place }
   claim if result.is_empty() { self == old self } else { not @has_everyone_chosen() }
 
   var placed = List<Dancer>()
@@ -110,23 +116,20 @@ pub fn Lineup.friend_at(self, place: Size) -> read Friend? {
   @friends.first_where(friend => friend.place == place)
 }
 
-pub spec fn Lineup.has(self, dancer: Dancer) -> Bool {
-  any friend in @friends { friend.name == dancer.name and friend.place == dancer.place }
+pub fn Lineup.place_of(self, name: Str) -> Size? {
+  @friends.first_where(friend => friend.name == name)?.place
 }
 
 pub spec fn Lineup.has_everyone_chosen(self) -> Bool {
   every friend in @friends { friend.place is none or friend.has_chosen }
 }
 
-pub fn Lineup.dancers(self) -> List<Dancer> {
-  claim every dancer in result { @has(dancer) }
+pub fn Lineup.screens(self) -> List<Message> {
   claim every friend in @friends {
-    if friend.place is some(place) {
-      any dancer in result { dancer.name == friend.name and dancer.place == place }
-    }
+    result.has(screen_for(friend.name)) == (friend.place is not none)
   }
 
-  @friends.filter_map(friend => Dancer { name: friend.name, place: try friend.place })
+  @friends.filter(friend => friend.place is not none).map(friend => screen_for(friend.name))
 }
 
 // Says who dances each place of a dragon.
@@ -150,13 +153,13 @@ pub fn Lineup.roll_call(self, can_start: Bool) -> Text {
   "The troupe is {names}.{if can_start { " Type start when everyone is here." } else { "" }}\n"
 }
 
-pub fn Lineup.announce_places(self, placed: [Dancer]) -> List<Notice> {
+pub fn Lineup.announce_places(self, placed: [Dancer]) -> List<Message> {
   placed.flat_map(dancer => {
     role = if dancer.place == 0 { "the head" } else { "as dancer {dancer.place + 1}" }
     @tell_all("* {dancer.name} takes over {role}.\n")
   })
 }
 
-pub fn Lineup.tell_all(self, text: Str) -> List<Notice> {
-  @friends.map(friend => Notice { to: friend.name, text })
+pub fn Lineup.tell_all(self, text: Str) -> List<Message> {
+  @friends.map(friend => tell(friend.name, text))
 }

@@ -2,12 +2,14 @@
 part secrecy
 
 import ./command { Action }
-import ./lineup { Dancer, Friend, Lineup, Notice, max_friends }
+import ./lineup { Friend, Lineup, Message, max_friends, screen_for, tell }
 import ./parade { Move, Parade }
 import ./screen
 import ./view
 
 const min_friends = 3
+
+pub data Notice { to: Text, text: Text }
 
 pub table Refusal | advice: Str {
   name_taken      | "Someone in that troupe already has that name."
@@ -66,15 +68,16 @@ pub fn Troupe.join(edit self, name: Str) -> List<Notice> fails Refusal {
   if @lineup.friends.any(friend => friend.name == name) { fail Refusal.name_taken }
   if @lineup.friends.size >= max_friends { fail Refusal.troupe_full }
   @lineup.add(name)
-  @lineup.tell_all("* {name} joined. {@roll_call()}") + @find_place_for(@lineup.friends.size - 1)
+  messages =
+    @lineup.tell_all("* {name} joined. {@roll_call()}") + @find_place_for(@lineup.friends.size - 1)
+  write_out(messages, @lineup, @show)
 }
 
-fn Troupe.find_place_for(edit self, index: Int) -> List<Notice> {
-  notices = @fill_places_and_show()
+fn Troupe.find_place_for(edit self, index: Int) -> List<Message> {
+  messages = @fill_places_and_show()
   friend = @lineup.friends[index]
-  if @show is none or friend.place is not none { return notices }
-  notices
-    + [Notice { to: friend.name, text: "* You'll get the next place that opens in the dragon.\n" }]
+  if @show is none or friend.place is not none { return messages }
+  messages + [tell(friend.name, "* You'll get the next place that opens in the dragon.\n")]
 }
 
 pub fn Troupe.leave(edit self, name: Str) -> List<Notice> {
@@ -84,7 +87,9 @@ pub fn Troupe.leave(edit self, name: Str) -> List<Notice> {
 
   @lineup.remove(name)
   @moves.swap_remove(name)
-  @lineup.tell_all("* {name} left. {@roll_call()}") + @fill_places_and_show() + @play_if_ready()
+  messages =
+    @lineup.tell_all("* {name} left. {@roll_call()}") + @fill_places_and_show() + @play_if_ready()
+  write_out(messages, @lineup, @show)
 }
 
 // `seed` lays out the street, if the action starts a parade.
@@ -108,43 +113,42 @@ pub fn Troupe.act(edit self, name: Str, action: Action, seed: Int) -> List<Notic
     @lineup.friends.find_where(friend => friend.name == name) else panic("only a member can act")
 
   // A friend who comes back has to see the dragon again before choosing a step.
-  if @lineup.friends[index].is_sitting_out() {
+  messages = if @lineup.friends[index].is_sitting_out() {
     @lineup.come_back(index)
-    return @find_place_for(index)
+    @find_place_for(index)
+  } else {
+    match action {
+      :start => @start(seed)
+      :move(move) => @choose(index, move)
+      :look => @look(@lineup.friends[index])
+    }
   }
 
-  match action {
-    :start => @start(seed)
-    :move(move) => @choose(index, move)
-    :look => @look(@lineup.friends[index])
-  }
+  write_out(messages, @lineup, @show)
 }
 
-fn Troupe.start(edit self, seed: Int) -> List<Notice> fails Refusal {
+fn Troupe.start(edit self, seed: Int) -> List<Message> fails Refusal {
   if @show is not none { fail Refusal.already_started }
   if @lineup.friends.size < min_friends { fail Refusal.too_few }
-  show = parade.from_seed(@lineup.friends.size, seed)
+  @show = parade.from_seed(@lineup.friends.size, seed)
   @lineup.begin_parade()
-  notices = @lineup.tell_all("* The drums begin, and {@lineup.friends[0].name} lifts the head.\n")
-    + screens(show, @lineup, @lineup.dancers())
-  @show = show
-  notices
+  @lineup.tell_all("* The drums begin, and {@lineup.friends[0].name} lifts the head.\n")
+    + @lineup.screens()
 }
 
-fn Troupe.fill_places_and_show(edit self) -> List<Notice> {
-  show = @show else return []
-  placed = @lineup.fill_places(show.body.size)
-  @lineup.announce_places(placed) + screens(show, @lineup, placed)
+fn Troupe.fill_places_and_show(edit self) -> List<Message> {
+  placed = @lineup.fill_places((@show else return []).body.size)
+  @lineup.announce_places(placed) + placed.map(dancer => screen_for(dancer.name))
 }
 
-fn Troupe.look(self, friend: Friend) -> List<Notice> fails Refusal {
-  show = @show else return [Notice { to: friend.name, text: "* {@roll_call()}" }]
-  place = friend.place else fail Refusal.no_place
-  screens(show, @lineup, [Dancer { name: friend.name, place }])
+fn Troupe.look(self, friend: Friend) -> List<Message> fails Refusal {
+  if @show is none { return [tell(friend.name, "* {@roll_call()}")] }
+  if friend.place is none { fail Refusal.no_place }
+  [screen_for(friend.name)]
 }
 
 // A friend may choose again, until the last of them has chosen.
-fn Troupe.choose(edit self, index: Int, move: Move) -> List<Notice> fails Refusal {
+fn Troupe.choose(edit self, index: Int, move: Move) -> List<Message> fails Refusal {
   size = (@show else fail Refusal.not_started).body.size
   place = @lineup.friends[index].place else fail Refusal.no_place
   if move.cue is some(cue) and place == if cue.way is :back { size - 1 } else { 0 } {
@@ -155,13 +159,13 @@ fn Troupe.choose(edit self, index: Int, move: Move) -> List<Notice> fails Refusa
   @lineup.note_choice(index)
   undecided = @lineup.undecided()
   if undecided.is_empty() { return @play_turn() }
-  [Notice { to: @lineup.friends[index].name, text: "* Waiting for {undecided.join(", ")}.\n" }]
+  [tell(@lineup.friends[index].name, "* Waiting for {undecided.join(", ")}.\n")]
 }
 
 // Whether someone has chosen a move, and is waiting for the turn to be played.
 pub fn Troupe.is_waiting(self) -> Bool { @lineup.is_waiting() }
 
-fn Troupe.play_if_ready(edit self) -> List<Notice> {
+fn Troupe.play_if_ready(edit self) -> List<Message> {
   if @is_waiting() and @lineup.undecided().is_empty() { @play_turn() } else { [] }
 }
 
@@ -171,10 +175,11 @@ pub fn Troupe.stop_waiting(edit self) -> List<Notice> {
   claim was_played(old @show, @show) and not @is_waiting()
 
   news = @lineup.note_missed_turn()
-  @lineup.tell_all(news) + @play_turn()
+  messages = @lineup.tell_all(news) + @play_turn()
+  write_out(messages, @lineup, @show)
 }
 
-fn Troupe.play_turn(edit self) -> List<Notice> {
+fn Troupe.play_turn(edit self) -> List<Message> {
   claim was_played(old @show, @show) and not @is_waiting()
 
   // Each friend's move goes to that friend's dancer, and apprentices dance the other places.
@@ -198,10 +203,10 @@ fn Troupe.play_turn(edit self) -> List<Notice> {
   show.play_turn(chosen)
   if show.is_over() { return @finish() }
   placed = @lineup.fill_places(show.body.size)
-  @lineup.announce_places(placed) + screens(show, @lineup, @lineup.dancers())
+  @lineup.announce_places(placed) + @lineup.screens()
 }
 
-fn Troupe.finish(edit self) -> List<Notice> {
+fn Troupe.finish(edit self) -> List<Message> {
   show = @show.take() else panic("there's a parade to finish")
   @lineup.end_parade()
   @lineup.tell_all(
@@ -209,12 +214,16 @@ fn Troupe.finish(edit self) -> List<Notice> {
   )
 }
 
-fn screens(show: Parade, cast: Lineup, dancers: [Dancer]) -> List<Notice> {
-  names = cast.names_by_place(show.body.size)
-  dancers.map(dancer => Notice {
-    to: dancer.name,
-    text: screen.turn(view.of(show, dancer.place), names),
-  })
+// Draws the screens among the messages, each from the place of the friend that it's for.
+fn write_out(messages: [Message], cast: Lineup, show: Parade?) -> List<Notice> {
+  messages.map(message => Notice { to: message.to, text: text_of(message, cast, show) })
+}
+
+fn text_of(message: Message, cast: Lineup, show: Parade?) -> Text {
+  if message.content is :words(text) { return text }
+  dragon = show else panic("there are only screens in a parade")
+  place = cast.place_of(message.to) else panic("only a dancer has a screen")
+  screen.turn(view.of(dragon, place), cast.names_by_place(dragon.body.size))
 }
 
 fn Troupe.roll_call(self) -> Text {

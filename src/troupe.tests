@@ -197,7 +197,7 @@ fn Troupe.undergo(edit self, name: Str, happening: Happening, move: Str) -> List
 // Returns a move with any step, and any cue that has somebody to go to.
 fn Troupe.draw_move(self, name: Str, edit rng: random.Rng) -> Text {
   step = ["n", "n", "n", "e", "s", "w", "x"][rng.below(7)]
-  place = @place_of(name)
+  place = @lineup.place_of(name)
   size = @show?.body.size else 0
   match rng.below(3) {
     0 if place != size - 1 => "{step} back {rng.below(99)}"
@@ -222,10 +222,6 @@ test "until a turn is played, friends are told the same whatever has been chosen
   }
 }
 
-fn Troupe.place_of(self, name: Str) -> Size? {
-  @lineup.friends.first_where(friend => friend.name == name)?.place
-}
-
 fn Troupe.expect_own_screens(self, notices: [Notice]) {
   show = @show else return
   var names: List<Text> = List.filled(show.body.size, "an apprentice")
@@ -244,7 +240,7 @@ test "whoever comes or goes, a turn is danced with each friend's latest move" (s
     (name, happening) = ("p{rng.below(8)}", draw_happening(edit rng))
     line = troupe.draw_move(name, edit rng)
     if happening is :leaves { latest.swap_remove(name) }
-    if happening is :moves and troupe.place_of(name) is some(place) {
+    if happening is :moves and troupe.lineup.place_of(name) is some(place) {
       :act(:move(move)) = command.parse(line) else panic("not a move")
       latest[name] = (place, move)
     }
@@ -266,7 +262,7 @@ test "whoever comes or goes, a turn is danced with each friend's latest move" (s
     }
 
     expect (show.body, show.heard) == (expected.body, expected.heard)
-    latest.retain((friend, (place, _)) => troupe.place_of(friend) == place)
+    latest.retain((friend, (place, _)) => troupe.lineup.place_of(friend) == place)
     for friend in troupe.lineup.friends { expect friend.has_chosen == latest.has(friend.name) }
   }
 }
