@@ -67,8 +67,13 @@ pub fn Lineup.note_choice(edit self, index: Int) {
   @friends[index].missed_turns = 0
 }
 
-pub fn Lineup.forget_choices(edit self) {
+// Has everyone choose again, in a dragon that now has `size` places.
+pub fn Lineup.next_turn(edit self, size: Size) -> List<Message> {
+  claim not @is_waiting() and @has_same_friends(old self)
+
   for edit friend in @friends { friend.has_chosen = false }
+  placed = @fill_places(size)
+  @announce_places(placed) + @screens()
 }
 
 // Counts a missed turn for each dancer who hasn't chosen a move, and returns the news of that.
@@ -89,6 +94,7 @@ pub fn Lineup.note_missed_turn(edit self) -> Text {
 // Gives an empty head to the foremost friend, and apprentices' places to friends who have none.
 // Returns those who got a new place.
 pub fn Lineup.fill_places(edit self, size: Size) -> List<Dancer> {
+  claim @has_same_friends(old self)
   claim every dancer in result { @place_of(dancer.name) == dancer.place }
   claim if result.is_empty() { self == old self } else { not @has_everyone_chosen() }
 
@@ -118,6 +124,11 @@ pub fn Lineup.friend_at(self, place: Size) -> read Friend? {
 
 pub fn Lineup.place_of(self, name: Str) -> Size? {
   @friends.first_where(friend => friend.name == name)?.place
+}
+
+spec fn Lineup.has_same_friends(self, other: Lineup) -> Bool {
+  @friends.size == other.friends.size
+    and every i in 0..@friends.size { @friends[i].name == other.friends[i].name }
 }
 
 pub spec fn Lineup.has_everyone_chosen(self) -> Bool {

@@ -67,3 +67,88 @@ pub fn choosing_tells_nothing(
       or (first == second and differ_only_in_moves(a, b))
   )
 }
+
+spec fn sent_to(name: Str, notices: [Notice]) -> [Notice] {
+  opaque
+  notices.filter(notice => notice.to == name)
+}
+
+spec fn Reply.is_alike(self, other: Reply, name: Str) -> Bool {
+  match self {
+    :told(notices) => other is :told(others) and sent_to(name, notices) == sent_to(name, others)
+    :refused(refusal) => other is :refused(same) and same == refusal
+  }
+}
+
+// Whether both parades are under way with as many dancers, and a friend either has no place, or is
+// behind the head and has the same surroundings in both.
+spec fn cannot_tell_apart(a: Parade?, b: Parade?, cast: Lineup, name: Str) -> Bool {
+  one = a else return false
+  other = b else return false
+  one.body.size == other.body.size
+    and if cast.place_of(name) is some(place) { view.look_alike(one, other, place) }
+}
+
+// Take two troupes whose streets, wishes, dancers and moves differ in any way. If a friend isn't
+// the head, and has the same surroundings in both after an event, that event tells them the same.
+pub fn only_the_head_is_told_of_the_street(
+  edit a: Troupe,
+  edit b: Troupe,
+  event: Event,
+  seed: Int,
+  other_seed: Int,
+  viewer: Str,
+) -> ProofOnly<Bool> fails nothing {
+  proved require identical(a.lineup, b.lineup) and a.show?.body.size == b.show?.body.size
+  claim result by { cases event }
+
+  (first, second) = (a.reply_to(event, seed), b.reply_to(event, other_seed))
+  prove every messages: List<Message> {
+    if cannot_tell_apart(a.show, b.show, a.lineup, viewer)
+        and write_out(messages, a.lineup, a.show) returns x
+        and write_out(messages, a.lineup, b.show) returns y {
+      sent_to(viewer, x) == sent_to(viewer, y)
+    }
+  } by {
+    written_out_alike(messages, a.lineup, a.show, b.show, viewer)
+  }
+
+  spec is_kept = not cannot_tell_apart(a.show, b.show, a.lineup, viewer)
+    or (first.is_alike(second, viewer) and identical(a.lineup, b.lineup))
+
+  // Each kind of event is quick to prove alone, but together they're too much for one search.
+  prove if event is :joins(_) { is_kept }
+  prove if event is :leaves(_) { is_kept }
+  prove if event is :times_out { is_kept }
+  prove if event is :acts(_, :look) { is_kept }
+  prove if event is :acts(_, :start) { is_kept }
+  prove if event is :acts(_, :move(_)) { is_kept }
+  proof_only(is_kept)
+}
+
+proof fn same_items_same_sent(a: [Notice], b: [Notice], name: Str) {
+  require a.size == b.size
+  require every i in 0..a.size { a[i].to == b[i].to and (a[i].to != name or a[i] == b[i]) }
+  claim sent_to(name, a) == sent_to(name, b)
+
+  if a.size > 0 { same_items_same_sent(a[..a.size - 1], b[..b.size - 1], name) }
+}
+
+proof fn written_out_alike(messages: [Message], cast: Lineup, a: Parade?, b: Parade?, name: Str) {
+  require cannot_tell_apart(a, b, cast, name)
+  claim if write_out(messages, cast, a) returns first
+      and write_out(messages, cast, b) returns second {
+    sent_to(name, first) == sent_to(name, second)
+  }
+
+  if write_out(messages, cast, a) returns first and write_out(messages, cast, b) returns second {
+    same_items_same_sent(first, second, name)
+  }
+}
+
+// A claim can't call a method that edits, so this calls it on a copy.
+fn next_turn_of(before: Lineup, size: Size) -> (Lineup, List<Message>) {
+  var cast = copy before
+  messages = cast.next_turn(size)
+  (cast, messages)
+}

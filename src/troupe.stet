@@ -182,6 +182,12 @@ pub fn Troupe.stop_waiting(edit self) -> List<Notice> {
 fn Troupe.play_turn(edit self) -> List<Message> {
   claim was_played(old @show, @show) and not @is_waiting()
 
+  // Unless the parade ends, the dragon's length is all that the lineup and the messages depend on.
+  claim if @show is some(show) {
+    (cast, messages) = next_turn_of(old @lineup, show.body.size)
+    identical(@lineup, cast) and identical(result, messages)
+  }
+
   // Each friend's move goes to that friend's dancer, and apprentices dance the other places.
   claim Parade.play_turn.calls.size == 1
   claim before Parade.play_turn(_, chosen) {
@@ -198,15 +204,14 @@ fn Troupe.play_turn(edit self) -> List<Message> {
     if friend.has_chosen { @moves[friend.name] } else { none }
   })
 
-  @lineup.forget_choices()
   @moves.clear()
   show.play_turn(chosen)
-  if show.is_over() { return @finish() }
-  placed = @lineup.fill_places(show.body.size)
-  @lineup.announce_places(placed) + @lineup.screens()
+  if show.is_over() { @finish() } else { @lineup.next_turn(show.body.size) }
 }
 
 fn Troupe.finish(edit self) -> List<Message> {
+  claim @show is none
+
   show = @show.take() else panic("there's a parade to finish")
   @lineup.end_parade()
   @lineup.tell_all(

@@ -77,18 +77,26 @@ fn road_of(show: Parade) -> Road {
   }
 }
 
-// Two parades look the same to a dancer behind the head if they agree on what's listed here. The
-// rest of the street, the crowds' wishes, the other dancers and their cues may all differ.
-pub proof fn only_the_head_sees_the_street(a: Parade, b: Parade, place: Size) {
-  require 0 < place < a.body.size, not a.is_over(), not b.is_over()
-  require a.turns_played == b.turns_played, a.blocks_done == b.blocks_done
-  require a.body.size == b.body.size, a.applause == b.applause, a.reactions == b.reactions
-  require a.outcomes[place] == b.outcomes[place], a.heard[place] == b.heard[place]
-  require a.route.ground(a.body[place]) == b.route.ground(b.body[place])
-  require every i in place - 1..min(place + 2, a.body.size) {
-    a.body[i].x - a.body[place].x == b.body[i].x - b.body[place].x
-      and a.body[i].y - a.body[place].y == b.body[i].y - b.body[place].y
-  }
+// Whether two parades agree on all that a dancer behind the head may know. The rest of the street,
+// the crowds' wishes, the other dancers and their cues may all differ.
+pub spec fn look_alike(a: Parade, b: Parade, place: Int) -> Bool {
+  opaque
+  0 < place < a.body.size
+    and a.turns_played == b.turns_played
+    and a.blocks_done == b.blocks_done
+    and a.body.size == b.body.size
+    and a.applause == b.applause
+    and a.reactions == b.reactions
+    and a.outcomes[place] == b.outcomes[place]
+    and a.heard[place] == b.heard[place]
+    and a.route.ground(a.body[place]) == b.route.ground(b.body[place])
+    and every i in place - 1..min(place + 2, a.body.size) {
+      a.body[i].x - a.body[place].x == b.body[i].x - b.body[place].x
+        and a.body[i].y - a.body[place].y == b.body[i].y - b.body[place].y
+    }
+}
 
+pub proof fn only_the_head_sees_the_street(a: Parade, b: Parade, place: Size) {
+  require look_alike(a, b, place), not a.is_over(), not b.is_over()
   claim of(a, place) == of(b, place)
 }
