@@ -5,6 +5,7 @@ import ./command { Action }
 import ./troupe { Notice, Refusal, Troupe }
 
 pub const max_outbox_size = 64 << 10  // A player who falls further behind is disconnected.
+const goodbye = "! You fell too far behind.\n"
 const output_added = tasks.Notify.new()
 
 pub data Player { troupe: Text, name: Text }
@@ -36,12 +37,24 @@ pub fn new(patience: Duration) -> SharedState<Hub> {
 }
 
 pub fn Hub.join(edit self, edit tx: Tx, player: Player) fails Refusal {
+  claim if succeeds {
+    last Troupe.join(_, name) returned notices
+      and name == player.name
+      and has_delivered(old @outboxes, @outboxes, player.troupe, notices, but: player)
+      and @outboxes.get(player) is some(outbox)
+      and has_gained(Outbox {}, outbox, text_for(player, player.troupe, notices))
+  }
+
   notices = @troupes.get_or_insert(player.troupe, Troupe()).join(player.name)
   @outboxes.put(player, Outbox {})
   @deliver(edit tx, player.troupe, notices)
 }
 
 pub fn Hub.leave(edit self, edit tx: Tx, player: Player) {
+  claim last Troupe.leave(_, name) returned notices
+    and name == player.name
+    and has_delivered(old @outboxes, @outboxes, player.troupe, notices, but: player)
+
   notices = @troupes.at_to_edit(player.troupe).leave(player.name)
   @outboxes.remove(player)
   @deliver(edit tx, player.troupe, notices)
@@ -50,6 +63,15 @@ pub fn Hub.leave(edit self, edit tx: Tx, player: Player) {
 }
 
 pub fn Hub.act(edit self, edit tx: Tx, player: Player, action: Action, seed: Int) fails Refusal {
+  claim if succeeds {
+    last Troupe.act(_, name, passed, _) returned notices
+      and name == player.name
+      and passed == action
+      and has_delivered(old @outboxes, @outboxes, player.troupe, notices, but: none)
+  }
+
+  claim if fails { identical(@outboxes, old @outboxes) }
+
   notices = @troupes.at_to_edit(player.troupe).act(player.name, action, seed)
   @deliver(edit tx, player.troupe, notices)
   @update_deadline(player.troupe)
@@ -74,6 +96,10 @@ fn Hub.pop_overdue(edit self) -> Text? {
 }
 
 fn Hub.play_if_overdue(edit self, edit tx: Tx, troupe_name: Str) {
+  claim identical(@outboxes, old @outboxes)
+    or (last Troupe.stop_waiting returned notices
+      and has_delivered(old @outboxes, @outboxes, troupe_name, notices, but: none))
+
   if not @is_overdue(troupe_name) { return }  // The last friend chose just in time.
   notices = @troupes.at_to_edit(troupe_name).stop_waiting()
   @deliver(edit tx, troupe_name, notices)
@@ -104,12 +130,54 @@ pub fn Hub.take_outbox(edit self, player: Player) -> Outbox {
 }
 
 fn Hub.deliver(edit self, edit tx: Tx, troupe_name: Str, notices: [Notice]) {
-  for notice in notices {
+  claim has_delivered(old @outboxes, @outboxes, troupe_name, notices, but: none)
+
+  for at, notice in notices {
+    invariant has_delivered(old @outboxes, @outboxes, troupe_name, notices[..at], but: none)
+
     player = Player { troupe: troupe_name, name: notice.to }
     edit outbox = @outboxes.at_to_edit(player)
     if outbox.is_last { continue }
     outbox.is_last = outbox.text.size + notice.text.size > max_outbox_size
-    outbox.text.add(if outbox.is_last { "! You fell too far behind.\n" } else { notice.text })
+    outbox.text.add(if outbox.is_last { goodbye } else { notice.text })
     tx.wake_all(player.doorbell())
+  }
+}
+
+// Whether each outbox has gained just its own player's notices, in order. `but` is left out, for a
+// player who is joining or leaving.
+spec fn has_delivered(
+  before: Table<Player, Outbox>,
+  after: Table<Player, Outbox>,
+  troupe_name: Str,
+  notices: [Notice],
+  but: Player?,
+) -> Bool {
+  every player: Player {
+    if but != player and before.get(player) is some(was) {
+      after.get(player) is some(now)
+        and has_gained(was, now, text_for(player, troupe_name, notices))
+    }
+  }
+}
+
+// An outbox that would pass 64 KB gets only the start of the text, and then a goodbye.
+spec fn has_gained(was: Outbox, now: Outbox, text: [u8]) -> Bool {
+  whole = was.text.bytes + text
+  if was.is_last { return now == was }
+  if not now.is_last { return now.text.bytes == whole }
+  kept = now.text.size - goodbye.size
+  whole.size > 65_536
+    and 0 <= kept <= whole.size
+    and now.text.bytes == whole[..kept] + goodbye.bytes
+}
+
+spec fn text_for(player: Player, troupe_name: Str, notices: [Notice]) -> [u8] {
+  last = notices.last() else return []
+  earlier = text_for(player, troupe_name, notices[..notices.size - 1])
+  if player.troupe == troupe_name and player.name == last.to {
+    earlier + last.text.bytes
+  } else {
+    earlier
   }
 }
