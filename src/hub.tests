@@ -1,3 +1,4 @@
+import random
 import ./parade { Move }
 
 const ann = Player { troupe: "red", name: "ann" }
@@ -25,4 +26,52 @@ test "the outbox of a player who doesn't read stops growing" {
   outbox = hub.take_outbox(ann)
   expect outbox.is_last and outbox.text.ends_with(".\n! You fell too far behind.\n")
   expect outbox.text.size < max_outbox_size + 100
+}
+
+test "a turn is played 45 seconds after its first move, whoever comes and goes" (seed: Int) {
+  var hub = Hub { patience: 45s }, tx = Tx.for_test(), rng = random.new(seed)
+  var waiting_since = Map<Text, MonotonicTime>()
+  names = ["red", "gold", "jade"]
+  for _ in 0..300 {
+    player = Player { troupe: names[rng.below(3)], name: "p{rng.below(5)}" }
+    if not hub.outboxes.has(player) {
+      hub.join(edit tx, player)
+    } else if rng.chance(0.15) {
+      hub.leave(edit tx, player)
+    } else {
+      action: Action = if rng.chance(0.2) { :start } else { :move(Move { step: :stay }) }
+      hub.act(edit tx, player, action, 1) catch _ {}
+    }
+
+    if not hub.is_waiting(player.troupe) {
+      waiting_since.swap_remove(player.troupe)
+    } else if not waiting_since.has(player.troupe) {
+      waiting_since[player.troupe] = Clock.monotonic()
+    }
+
+    _ = tasks.sleep(1s * rng.below(10))
+    while hub.pop_overdue() is some(name) { hub.play_if_overdue(edit tx, name) }
+    waiting_since.retain((_, since) => Clock.monotonic() - since < 45s)
+    for name in names { expect hub.is_waiting(name) == waiting_since.has(name) }
+  }
+}
+
+fn Hub.is_waiting(self, name: Str) -> Bool { @troupes.get(name)?.is_waiting() else false }
+
+test "a turn that's played just as it falls due isn't played again" {
+  var hub = Hub { patience: 45s }, tx = Tx.for_test()
+  players = [ann, bob, Player { troupe: "red", name: "cy" }]
+  stand: Action = :move(Move { step: :stay })
+  for player in players { hub.join(edit tx, player) }
+  hub.act(edit tx, ann, :start, 1)
+  hub.act(edit tx, ann, stand, 1)
+  _ = tasks.sleep(45s)
+  expect hub.pop_overdue() == "red"
+
+  // Before the drum gets to it, the turn is played and the next one begins to wait.
+  for player in players[1..] + [ann] { hub.act(edit tx, player, stand, 1) }
+  hub.play_if_overdue(edit tx, "red")
+  expect hub.take_outbox(bob).text.count("== Turn") == 2
+  _ = tasks.sleep(45s)
+  expect hub.pop_overdue() == "red"
 }

@@ -157,6 +157,62 @@ test "a turn goes on when one friend drops out just as another steps" with scena
   })
 }
 
+// Has guests come and go until cy, who doesn't read, has been told about `size` bytes.
+fn flood_cy(size: Int) {
+  var told = 0
+  while told < size {
+    for _ in 0..20 {
+      _ = write_bytes("guest", "join red a-very-long-name\nquit\n", 1ms)
+      close("guest")
+    }
+
+    told += receive("ann").size
+    _ = receive("bob")
+  }
+}
+
+test "a friend who stops reading can't stop the turns" with scenarios {
+  with_server(() => {
+    _ = start_trio()
+    flood_cy(80_000)
+    expect send("ann", "x\n") == "* Waiting for bob, cy.\n"
+    _ = send("bob", "x\n")
+    wait(45s)
+    expect receive("ann").contains("== Turn 2")
+  })
+}
+
+test "a friend who falls 64 KB behind in reading is dropped" with scenarios {
+  with_server(() => {
+    _ = start_trio()
+    flood_cy(140_000)  // The network holds another 64 KB.
+    expect receive("cy").ends_with("! You fell too far behind.\n")
+    expect receive("ann") == "* cy left. The troupe is ann, bob.\n"
+  })
+}
+
+test "a refused move is told to nobody else, and leaves the last one standing" with scenarios {
+  with_server(() => {
+    _ = start_trio()
+    _ = send("ann", "e\n")
+    expect send("ann", "w forward hi\n").starts_with("! There's nobody on that side of you.")
+    expect send("bob", "x\n") == "* Waiting for cy.\n"
+    _ = send("cy", "x\n")
+    expect receive("ann").contains("You stepped east.")
+  })
+}
+
+test "a visitor can't act, and is let go after ten silent minutes" with scenarios {
+  with_server(() => {
+    _ = receive("visitor")
+    expect send("visitor", "n\n") == "! First type: join TROUPE NAME\n"
+    wait(9m)
+    expect receive("visitor") == ""
+    wait(1m)
+    expect receive("visitor") == "! You didn't join a troupe in time.\n"
+  })
+}
+
 test "help and the figures can be read before joining, and in a parade" with scenarios {
   with_server(() => {
     _ = start_trio()
