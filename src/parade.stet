@@ -158,7 +158,6 @@ pub fn Parade.play_turn(edit self, chosen: [Move?]) {
   if @body[0].y >= (@blocks_done + 1) * street.block_length { @finish_block() }
   @grow()
   prove @body[..chosen.size] == danced
-  prove every i in 0..chosen.size { @body[i] == danced[i] }
   @applause = crowd.tally(@applause, @reactions)
   @turns_played += 1
 }

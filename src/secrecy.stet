@@ -39,10 +39,12 @@ pub fn chosen_moves_stay_secret(
 
   spec before = a.show
   (first, second) = (a.reply_to(event, seed), b.reply_to(event, seed))
-  proof_only(
-    (was_played(before, a.show) and was_played(before, b.show))
-      or (first == second and differ_only_in_moves(a, b))
-  )
+  spec is_kept = (was_played(before, a.show) and was_played(before, b.show))
+    or (first == second and differ_only_in_moves(a, b))
+
+  // Leaving takes the longest search, so it's proved by itself.
+  prove if event is :leaves(_) { is_kept }
+  proof_only(is_kept)
 }
 
 // The same goes for the move that's being chosen, unless its cue has nobody to go to.

@@ -181,6 +181,9 @@ pub fn Troupe.stop_waiting(edit self) -> List<Notice> {
 
 fn Troupe.play_turn(edit self) -> List<Message> {
   claim was_played(old @show, @show) and not @is_waiting()
+  claim every friend in @lineup.friends {
+    any was in old @lineup.friends { was.name == friend.name }
+  }
 
   // Unless the parade ends, the dragon's length is all that the lineup and the messages depend on.
   claim if @show is some(show) {
