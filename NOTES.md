@@ -30,6 +30,7 @@
 
 - Names are 1 to 16 letters, digits or dashes, and are shown in lower case.
 - Friends line up in the order that they joined. After a parade, the first goes to the back.
+- Friends are told who has yet to choose a move.
 - A move can be changed until the last friend has chosen. One that arrives after its turn has timed
   out counts for the next turn.
 - A cue that's too long, has control characters or has nobody to go to is refused, with its step.
@@ -48,4 +49,5 @@
 - A friend with no place sees nothing of the parade, and gets the foremost place that opens.
 - Everyone sees the whole dragon once the parade is over.
 - A visitor is disconnected after 10 silent minutes, or a line over 256 bytes, before joining. A
-  player is disconnected for falling 64 KB behind in reading.
+  player is disconnected for falling 64 KB behind in reading, or for reading nothing for a minute
+  once the connection is backed up.
