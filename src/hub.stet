@@ -101,6 +101,8 @@ fn Hub.play_if_overdue(edit self, edit tx: Tx, troupe_name: Str) {
       and has_delivered(old @outboxes, @outboxes, troupe_name, notices, but: none))
 
   if not @is_overdue(troupe_name) { return }  // The last friend chose just in time.
+
+  // allow(slow-guard): it looks at no more than eight friends.
   notices = @troupes.at_to_edit(troupe_name).stop_waiting()
   @deliver(edit tx, troupe_name, notices)
   @update_deadline(troupe_name)
