@@ -166,6 +166,15 @@ test "a friend who sat out can take the head of a dragon that everyone else has 
   expect told(troupe.say("ann", "look"), "ann").contains("@ you, dancer 1 of 3")
 }
 
+test "a friend who takes over the head isn't told the old head's step as their own" {
+  var troupe = started("ann bob cy")
+  _ = troupe.say("ann", "e") + troupe.say("bob", "x") + troupe.say("cy", "x")
+  expect not told(troupe.leave("ann"), "bob").contains("You stepped east.")
+  expect not told(troupe.say("bob", "look"), "bob").contains("You stepped east.")
+  _ = troupe.say("bob", "n")
+  expect told(troupe.say("cy", "n"), "bob").contains("You stepped north.")
+}
+
 // Something that can happen to a troupe. A friend who isn't in it yet joins, whatever the case.
 type Happening = says(Text) | moves | leaves | times_out
 
