@@ -275,3 +275,31 @@ test "whoever comes or goes, a turn is danced with each friend's latest move" (s
     for friend in troupe.lineup.friends { expect friend.has_chosen == latest.has(friend.name) }
   }
 }
+
+// Returns the lines that say what became of a step.
+fn outcomes_in(text: Str) -> List<Text> {
+  text.lines().filter(line => line.starts_with("You")).map(line => copy line)
+}
+
+test "whoever comes or goes, friends are told what became of their own steps, and no others" (
+  seed: Int,
+) {
+  var rng = random.new(seed), troupe = Troupe()
+  var danced = Map<Text, Size>()  // the friends who still have the place that they last danced
+  for _ in 0..400 {
+    name = "p{rng.below(6)}"
+    before = copy troupe
+    notices = troupe.undergo(name, draw_happening(edit rng), troupe.draw_move(name, edit rng))
+    if before.show is some(earlier) and troupe.show?.turns_played != earlier.turns_played {
+      for friend in before.lineup.friends { danced[friend.name] = friend.place else continue }
+    }
+
+    danced.retain((friend, place) => troupe.lineup.place_of(friend) == place)
+    show = troupe.show else continue
+    names = troupe.lineup.names_by_place(show.body.size)
+    for notice in notices.filter(notice => notice.text.contains("== Turn")) {
+      own = danced.get(notice.to).map(place => screen.turn(view.of(show, place), names)) else ""
+      expect outcomes_in(notice.text) == outcomes_in(own)
+    }
+  }
+}
