@@ -15,6 +15,7 @@ pub fn screen_for(name: Str) -> Message { Message { to: name, content: :screen }
 pub data Friend {
   name: Text,
   place: Size? = none,
+  has_danced: Bool = false,  // whether the friend had this place when the last turn was played
   has_chosen: Bool = false,
   missed_turns: Size = 0,
 }
@@ -71,7 +72,11 @@ pub fn Lineup.note_choice(edit self, index: Int) {
 pub fn Lineup.next_turn(edit self, size: Size) -> List<Message> {
   claim not @is_waiting() and @has_same_friends(old self)
 
-  for edit friend in @friends { friend.has_chosen = false }
+  for edit friend in @friends {
+    friend.has_danced = friend.place is not none
+    friend.has_chosen = false
+  }
+
   placed = @fill_places(size)
   @announce_places(placed) + @screens()
 }
@@ -103,6 +108,7 @@ pub fn Lineup.fill_places(edit self, size: Size) -> List<Dancer> {
       and @friends.find_min_by(friend => friend.place else size) is some(index)
       and @friends[index].place is not none {
     @friends[index].place = 0
+    @friends[index].has_danced = false
     @friends[index].has_chosen = false  // The move was meant for the old place.
     placed.push(Dancer { name: @friends[index].name, place: 0 })
   }
@@ -124,6 +130,10 @@ pub fn Lineup.friend_at(self, place: Size) -> read Friend? {
 
 pub fn Lineup.place_of(self, name: Str) -> Size? {
   @friends.first_where(friend => friend.name == name)?.place
+}
+
+pub fn Lineup.has_danced(self, name: Str) -> Bool {
+  @friends.any(friend => friend.name == name and friend.has_danced)
 }
 
 spec fn Lineup.has_same_friends(self, other: Lineup) -> Bool {

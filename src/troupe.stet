@@ -231,7 +231,9 @@ fn text_of(message: Message, cast: Lineup, show: Parade?) -> Text {
   if message.content is :words(text) { return text }
   dragon = show else panic("there are only screens in a parade")
   place = cast.place_of(message.to) else panic("only a dancer has a screen")
-  screen.turn(view.of(dragon, place), cast.names_by_place(dragon.body.size))
+  var seen = view.of(dragon, place)
+  if not cast.has_danced(message.to) { seen.outcome = none }  // That step was someone else's.
+  screen.turn(seen, cast.names_by_place(dragon.body.size))
 }
 
 fn Troupe.roll_call(self) -> Text {

@@ -231,14 +231,16 @@ test "until a turn is played, friends are told the same whatever has been chosen
   }
 }
 
-fn Troupe.expect_own_screens(self, notices: [Notice]) {
+fn Troupe.expect_own_screens(self, notices: [Notice], earlier: Lineup) {
   show = @show else return
   var names: List<Text> = List.filled(show.body.size, "an apprentice")
   for friend in @lineup.friends { names[friend.place else continue] = friend.name }
   for friend in @lineup.friends {
     text = told(notices, friend.name)
     expect text.count("== Turn") == Int(friend.place is not none)
-    expect text.ends_with(screen.turn(view.of(show, friend.place else continue), names))
+    var seen = view.of(show, friend.place else continue)
+    if earlier.place_of(friend.name) != friend.place { seen.outcome = none }
+    expect text.ends_with(screen.turn(seen, names))
   }
 }
 
@@ -254,9 +256,9 @@ test "whoever comes or goes, a turn is danced with each friend's latest move" (s
       latest[name] = (place, move)
     }
 
-    before = copy troupe.show
+    before = copy troupe
     notices = troupe.undergo(name, happening, line)
-    var expected = before else continue
+    var expected = copy (before.show else continue)
     show = troupe.show else {
       latest.clear()
       continue
@@ -267,7 +269,7 @@ test "whoever comes or goes, a turn is danced with each friend's latest move" (s
       for _, (place, move) in latest { chosen[place] = move }
       expected.play_turn(chosen)
       latest.clear()
-      troupe.expect_own_screens(notices)
+      troupe.expect_own_screens(notices, before.lineup)
     }
 
     expect (show.body, show.heard) == (expected.body, expected.heard)
