@@ -44,6 +44,15 @@ test "a mistake gets advice, and the player can try again" with scenarios {
   })
 }
 
+test "a friend who is partway through a long line still gets notices" with scenarios {
+  with_server(() => {
+    _ = join("red", "ann")
+    expect send("ann", "x".repeat(300)) == ""
+    _ = join("red", "bob")
+    expect receive("ann") == "* bob joined. The troupe is ann, bob.\n"
+  })
+}
+
 test "a web page can't join a troupe" with scenarios {
   with_server(() => {
     _ = join("red", "ann")
