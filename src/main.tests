@@ -1,4 +1,5 @@
 // These tests run the real main on a simulated network and clock.
+import random
 import tasks
 import server/scenarios { checkpoint, close, send_sigterm, wait, write_bytes }
 
@@ -50,6 +51,36 @@ test "a friend who is partway through a long line still gets notices" with scena
     expect send("ann", "x".repeat(300)) == ""
     _ = join("red", "bob")
     expect receive("ann") == "* bob joined. The troupe is ann, bob.\n"
+  })
+}
+
+// Each line ends in a command, which mustn't be obeyed if the line is too long.
+test "however lines are cut up, each gets one answer, and no notice waits for them" (seed: Int)
+    with scenarios {
+  with_server(() => {
+    var rng = random.new(seed), input = ""
+    var answers = List<(Int, Text)>()  // each with the position of the newline that causes it
+    for _ in 0..6 {
+      size = [4, 255, 256, 257, 258, 512, 513, 4 + rng.below(2000)][rng.below(8)]
+      input.add("look".pad_start(size) + ["\n", "\r\n"][rng.below(2)])
+      answer = if size <= 256 { "* The troupe is ann.\n" } else { "! That line is too long.\n" }
+      answers.push((input.size - 1, answer))
+    }
+
+    _ = join("red", "ann")
+    var sent = 0
+    while sent < input.size {
+      rest_of_line = input[sent..].find_or_end('\n')
+      end = min(input.size, sent + [1, rest_of_line, rng.below(900)][rng.below(3)])
+      due = answers.filter(((at, _)) => sent <= at < end).map(((_, answer)) => answer)
+      expect send("ann", input[sent..end]) == due.join("")
+      sent = end
+
+      _ = send("bob", "join red bob\nquit\n")
+      close("bob")
+      expect receive("ann")
+        == "* bob joined. The troupe is ann, bob.\n* bob left. The troupe is ann.\n"
+    }
   })
 }
 
