@@ -58,13 +58,14 @@ fn serve_visitor(edit connection: listener.Connection) -> Membership? {
 }
 
 fn serve_player(edit connection: listener.Connection, player: Player) {
+  var is_skipping = false
   loop {
     outbox = shared_state.change(Shared, (state, _) => state.take_outbox(player))
     connection.send(outbox.text)
     if outbox.is_last { return }
 
     connection.mark_idle()
-    line = read_line_or_notice(edit connection, player) else continue
+    line = read_line_or_notice(edit connection, player, edit is_skipping) else continue
     match parse_or_advise(edit connection, line) else continue {
       :join(_, _) => advise(edit connection, "You're already in a troupe.")
       :act(action) => {
@@ -84,17 +85,27 @@ fn serve_player(edit connection: listener.Connection, player: Player) {
   }
 }
 
-// Returns none if there's a notice to send first, or if the line was too long.
-fn read_line_or_notice(edit connection: listener.Connection, player: Player) -> List<u8>? {
-  connection.read_line_or(
+// Returns none if there's a notice to send first, or if the line is too long. Such a line is
+// skipped a piece at a time, over several calls, so that notices needn't wait for its end.
+fn read_line_or_notice(
+  edit connection: listener.Connection,
+  player: Player,
+  edit is_skipping: Bool,
+) -> List<u8>? {
+  line = connection.read_line_or(
     max_line_size,
     player.doorbell(),
     () => shared_state.read(Shared, state => state.has_output(player)),
   ) catch :too_long {
-    connection.skip_line()
-    advise(edit connection, "That line is too long.")
+    connection.skip(max_line_size)
+    is_skipping = true
     none
   }
+
+  if line is none or not is_skipping { return line }
+  is_skipping = false
+  advise(edit connection, "That line is too long.")
+  none
 }
 
 fn parse_or_advise(edit connection: listener.Connection, line: [u8]) -> Command? {
