@@ -104,6 +104,13 @@ test "a latecomer sees nothing until the dragon grows, and then gets the new leg
   expect told(notices, "dee").contains("@ you, dancer 4 of 4")
 }
 
+test "only one latecomer is promised the next place" {
+  var troupe = started("ann bob cy")
+  expect told(troupe.join("dee"), "dee").contains("the next place")
+  expect not told(troupe.join("eve"), "eve").contains("the next place")
+  expect told(troupe.leave("cy"), "eve").ends_with("* dee takes over as dancer 3.\n")
+}
+
 test "whoever comes, goes or steps, the places stay in order and only the head sees the road" (
   seed: Int,
 ) {
