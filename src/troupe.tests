@@ -312,3 +312,22 @@ test "whoever comes or goes, friends are told what became of their own steps, an
     }
   }
 }
+
+test "a friend who waits for a place is only passed over for those they were told of" (seed: Int) {
+  var rng = random.new(seed), troupe = started("p0 p1 p2")
+  var last_word = Map<Text, Text>()  // what each friend was last told about the wait
+  for _ in 0..400 {
+    name = "p{rng.below(8)}"
+    before = copy troupe.lineup
+    notices = troupe.undergo(name, draw_happening(edit rng), troupe.draw_move(name, edit rng))
+    for notice in notices {
+      if notice.text.starts_with("* You") { last_word[notice.to] = notice.text }
+    }
+
+    friends = troupe.lineup.friends
+    placed = friends.filter(each => each.place is not none and before.place_of(each.name) is none)
+    for friend in friends.filter(each => each.place is none and not each.is_sitting_out()) {
+      for other in placed { expect last_word[friend.name].contains(other.name) }
+    }
+  }
+}
