@@ -22,6 +22,8 @@ pub data Friend {
 
 pub fn Friend.is_sitting_out(self) -> Bool { @missed_turns >= max_missed_turns }
 
+fn Friend.is_in_line(self) -> Bool { @place is none and not @is_sitting_out() }
+
 // A friend who has a place.
 pub data Dancer { name: Text, place: Size }
 
@@ -115,8 +117,7 @@ pub fn Lineup.fill_places(edit self, size: Size) -> List<Dancer> {
 
   for place in 0..size {
     if @friend_at(place) is not none { continue }
-    index =
-      @friends.find_where(friend => friend.place is none and not friend.is_sitting_out()) else break
+    index = @friends.find_where(friend => friend.is_in_line()) else break
     @friends[index].place = place
     placed.push(Dancer { name: @friends[index].name, place })
   }
@@ -178,6 +179,18 @@ pub fn Lineup.announce_places(self, placed: [Dancer]) -> List<Message> {
   placed.flat_map(dancer => {
     role = if dancer.place == 0 { "the head" } else { "as dancer {dancer.place + 1}" }
     @tell_all("* {dancer.name} takes over {role}.\n")
+  })
+}
+
+// Tells each friend who is waiting for a place who will get one first.
+pub fn Lineup.announce_line(self) -> List<Message> {
+  line = @friends.filter(friend => friend.is_in_line()).map(friend => friend.name)
+  List.filled_by(line.size, at => {
+    if at == 0 {
+      return tell(line[at], "* You'll get the next place that opens in the dragon.\n")
+    }
+
+    tell(line[at], "* You're in line for a place, behind {line[..at].join(", ")}.\n")
   })
 }
 

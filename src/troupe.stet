@@ -75,9 +75,8 @@ pub fn Troupe.join(edit self, name: Str) -> List<Notice> fails Refusal {
 
 fn Troupe.find_place_for(edit self, index: Int) -> List<Message> {
   messages = @fill_places_and_show()
-  friend = @lineup.friends[index]
-  if @show is none or friend.place is not none { return messages }
-  messages + [tell(friend.name, "* You'll get the next place that opens in the dragon.\n")]
+  if @show is none or @lineup.friends[index].place is not none { return messages }
+  messages + @lineup.announce_line()
 }
 
 pub fn Troupe.leave(edit self, name: Str) -> List<Notice> {
