@@ -1,6 +1,8 @@
+import random
 import ./crowd { Crowd }
 import ./figure { Figure }
 import ./cue { Cue }
+import ./grid { Step }
 import ./helpers { parade_on, play }
 import ./parade { Move }
 
@@ -81,3 +83,49 @@ test "the finale greets a dragon that reached the end" {
 
 expect [49, 50, 99, 100, 159, 160].map(applause => verdict(applause).first_bytes(7))
   == ["Somebod", "The chi", "The chi", "The str", "The str", "They'll"]
+
+test "each dancer is told what stopped their step" {
+  var show = parade_on(3, [(6, 1, :cart)])
+  play(edit show, "eee eee eee nen")
+  expect List.filled_by(3, place => copy turn(view.of(show, place), trio).lines()[2]) == [
+    "You ran into the cart.",
+    "You ran into the crowd.",
+    "Your step was canceled: the cloth or another dancer held you back.",
+  ]
+}
+
+// Reads the road off the head's screen, and compares it with the parade itself, not with a view.
+fn expect_true_road(show: Parade, text: Str) {
+  rows = text.lines().filter(line => line.starts_with("  | ") or line.starts_with("  + "))
+  for ahead, row in rows[..8].reversed() {
+    y = show.body[0].y + ahead
+    edge = if y == 8 * (show.blocks_done + 1) { "+" } else { "|" }
+    squares = List.filled_by(7, x => match show.body.find(Spot { x, y }) {
+      none => show.route.ground(Spot { x, y }).symbol
+      some(0) => "@"
+      some(1) => "B"
+      some(_) => "o"
+    })
+
+    expect row.starts_with("  {edge} {squares.join(" ")} {edge}")
+  }
+
+  Crowd { wish, seen } = show.crowds[show.blocks_done]
+  expect text.contains("This crowd has seen its {wish.name}.\n") == seen.has(wish)
+  expect text.contains("This crowd wishes for: {wish.name}\n") == not seen.has(wish)
+}
+
+// The head mostly goes north, but wanders enough to get behind its own body.
+test "all the way up a street, screens show the road and the ground as they are" (seed: Int) {
+  var show = parade.from_seed(4, seed), rng = random.new(seed)
+  while not show.is_over() {
+    names: List<Text> = List.filled(show.body.size, "ann")
+    expect_true_road(show, turn(view.of(show, 0), names))
+    for place, spot in show.body {
+      expect turn(view.of(show, place), names).contains(" {show.route.ground(spot).name}\n")
+    }
+
+    goes_north = show.route.ground(show.body[0].after(:north)).is_open and rng.chance(0.8)
+    play(edit show, if goes_north { "n" } else { Step.all[rng.below(4)].key })
+  }
+}
