@@ -29,6 +29,14 @@ pub spec fn cancels_only_clashes(wanted: [Spot], ended: [Spot]) -> Bool {
   }
 }
 
+// Whether all those who wanted the same square ended where they stood.
+pub spec fn leaves_contested_squares(stood: [Spot], wanted: [Spot], ended: [Spot]) -> Bool {
+  opaque
+  stood.size == wanted.size and ended.size == wanted.size and every i in 0..wanted.size {
+    if any j in 0..wanted.size { i != j and wanted[i] == wanted[j] } { ended[i] == stood[i] }
+  }
+}
+
 // Returns where the dancers end up, when each tries to get to the square that it wants. All steps
 // that clash are canceled at once, so nobody has priority. That can make others clash in turn.
 pub fn settle(body: [Spot], wanted: [Spot]) -> List<Spot> {
@@ -47,11 +55,13 @@ pub fn settle(body: [Spot], wanted: [Spot]) -> List<Spot> {
   }
 
   claim cancels_only_clashes(wanted, result)
+  claim leaves_contested_squares(body, wanted, result)
 
   var spots = copy wanted
   loop {
     decreases moved_count(body, spots, body.size)
     invariant every i in 0..body.size { spots[i] == wanted[i] or spots[i] == body[i] }
+    invariant spots == wanted or leaves_contested_squares(body, wanted, spots)
     invariant spots == wanted or every i in 1..body.size {
       is_within_reach(wanted[i - 1], wanted[i])
         or (spots[i - 1] == body[i - 1] and spots[i] == body[i])

@@ -1,7 +1,7 @@
 // One parade down the street, a turn at a time. A dancer's place is its index, and the head's is 0.
 import random
 import ./apprentice
-import ./cloth { cancels_only_clashes, is_whole, is_within_reach }
+import ./cloth { cancels_only_clashes, is_whole, is_within_reach, leaves_contested_squares }
 import ./crowd { Crowd, Reaction }
 import ./cue { Cue, Heard }
 import ./figure { Figure }
@@ -93,6 +93,19 @@ pub fn Parade.play_turn(edit self, chosen: [Move?]) {
   claim if is_whole(aims) { @body[..chosen.size] == aims }
   claim cancels_only_clashes(aims, @body[..chosen.size])
 
+  // Dancers who try for the same square all stay.
+  claim leaves_contested_squares(old @body, aims, @body[..chosen.size])
+
+  // A friend's outcome says what really became of the step.
+  claim every i in 0..chosen.size {
+    if chosen[i] is some(move) {
+      is_true_of(@outcomes[i], old @route, (old @body)[i], move.step, @body[i])
+    }
+  }
+
+  // No cart or puddle comes or goes.
+  claim loses_only_lettuces(old @route, @route)
+
   // All that a dancer hears is what a neighbor chose to send this turn, or what a neighboring
   // apprentice had heard in the turn before.
   claim every i in 0..chosen.size {
@@ -178,6 +191,24 @@ spec fn landing(route: Street, from: Spot, step: Step) -> Spot {
   if route.ground(from.after(step)).is_open { from.after(step) } else { from }
 }
 
+spec fn is_true_of(outcome: Outcome?, route: Street, from: Spot, step: Step, to: Spot) -> Bool {
+  target = from.after(step)
+  told = outcome else return false
+  match told {
+    :took(taken) => taken == step and to == target
+    :ran_into(ground) => to == from and ground == route.ground(target) and ground is :cart | :crowd
+    :held_back => to == from and to != target and route.ground(target).is_open
+  }
+}
+
+spec fn loses_only_lettuces(before: Street, after: Street) -> Bool {
+  opaque
+  every spot: Spot {
+    after.ground(spot) == before.ground(spot)
+      or (before.ground(spot) is :lettuce and after.ground(spot) is :cobbles)
+  }
+}
+
 spec fn has_no_room(route: Street, body: [Spot]) -> Bool {
   opaque
   body.last() is some(tail) and every spot: Spot {
@@ -208,6 +239,11 @@ fn Parade.dance(edit self, steps: [Step]) {
   claim @body.size == steps.size
   claim if is_whole(aims) { @body == aims }
   claim cancels_only_clashes(aims, @body)
+  claim leaves_contested_squares(old @body, aims, @body)
+  claim every i in 0..steps.size {
+    is_true_of(@outcomes[i], @route, (old @body)[i], steps[i], @body[i])
+  }
+
   claim every i in 0..steps.size {
     @body[i] == (old @body)[i].after(steps[i]) or @body[i] == (old @body)[i]
   }
@@ -244,6 +280,7 @@ fn Parade.dance(edit self, steps: [Step]) {
 // Returns the reactions to the squares that dancers have just stepped onto.
 fn Parade.tread(edit self) -> List<Reaction> {
   claim every reaction in result { reaction is :splash | :lettuce }
+  claim loses_only_lettuces(old @route, @route)
 
   var reactions = List<Reaction>()
   for place, spot in @body {

@@ -160,3 +160,26 @@ test "in a whole parade, nobody jumps or stands on a cart, and the dragon keeps 
     for place, spot in before { expect parade.body[place].distance(spot) <= 1 }
   }
 }
+
+test "a step in any direction splashes in a puddle, or takes a lettuce" (seed: Int) {
+  var rng = random.new(seed), props = List<(Int, Int, Ground)>()
+  for y in -9..9 {
+    for x in 0..7 {
+      props.push((x, y, Ground.all.filter(each => each.is_open)[rng.below(3)]))
+    }
+  }
+
+  var parade = parade_on(4, props)
+  for _ in 0..30 {
+    before = copy parade
+    play(edit parade, List.filled_by(3, _ => Step.all[rng.below(5)].key).join(""))
+    var trodden = List<Ground>()
+    for place, stood in before.body {
+      if parade.body[place] != stood { trodden.push(before.route.ground(parade.body[place])) }
+    }
+
+    expect parade.reactions.count(each => each is :splash) == trodden.count(each => each is :puddle)
+    expect parade.reactions.count(each => each is :lettuce)
+      == trodden.count(each => each is :lettuce)
+  }
+}
