@@ -105,6 +105,19 @@ pub fn Lineup.fill_places(edit self, size: Size) -> List<Dancer> {
   claim every dancer in result { @place_of(dancer.name) == dancer.place }
   claim if result.is_empty() { self == old self } else { not @has_everyone_chosen() }
 
+  // A friend who has a place is only ever moved to the head, and then chooses again.
+  claim every i, was in old @friends {
+    was.place is none
+      or @friends[i] == was
+      or (was.place != 0 and @friends[i].place == 0 and not @friends[i].has_chosen)
+  }
+
+  // Nobody is left in line while an apprentice has a place.
+  claim (every friend in @friends { friend.place is not none or friend.missed_turns >= 2 })
+    or every place in 0..size {
+      any friend in @friends { friend.place == place }
+    }
+
   var placed = List<Dancer>()
   if @friend_at(0) is none
       and @friends.find_min_by(friend => friend.place else size) is some(index)

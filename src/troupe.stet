@@ -53,6 +53,24 @@ spec fn has_noted(before: Troupe, after: Troupe, name: Str, move: Move) -> Bool 
     }
 }
 
+// Whether each friend who had chosen a move, apart from `but`, still has it and the same place, or
+// else has been given the head and has to choose again.
+spec fn keeps_moves(before: Troupe, after: Troupe, but: Str?) -> Bool {
+  opaque
+  every was in before.lineup.friends {
+    if was.has_chosen and but != was.name[..] {
+      any now in after.lineup.friends {
+        now.name == was.name
+          and if now.place == was.place {
+            now.has_chosen and after.move_of(now) == before.move_of(was)
+          } else {
+            now.place == 0 and not now.has_chosen
+          }
+      }
+    }
+  }
+}
+
 spec fn was_played(before: Parade?, after: Parade?) -> Bool {
   before is some(show) and after?.turns_played != show.turns_played
 }
@@ -63,6 +81,9 @@ pub fn Troupe.is_empty(self) -> Bool { @lineup.friends.is_empty() }
 
 pub fn Troupe.join(edit self, name: Str) -> List<Notice> fails Refusal {
   claim identical(@show, old @show)
+  claim fails
+    == (old @lineup.friends.size >= 8 or any friend in old @lineup.friends { friend.name == name })
+  claim keeps_moves(old self, self, but: none)
   claim (old self).is_stalled() or not @is_stalled()
 
   if @lineup.friends.any(friend => friend.name == name) { fail Refusal.name_taken }
@@ -83,11 +104,15 @@ pub fn Troupe.leave(edit self, name: Str) -> List<Notice> {
   claim every friend in @lineup.friends { friend.name != name }
   claim if was_played(old @show, @show) { (old self).waits_only_for(name) }
   claim not @is_stalled()
+  claim was_played(old @show, @show) or keeps_moves(old self, self, but: name)
+  claim before Troupe.play_turn(troupe) { keeps_moves(old self, troupe, but: name) }
 
   @lineup.remove(name)
   @moves.swap_remove(name)
-  messages =
-    @lineup.tell_all("* {name} left. {@roll_call()}") + @fill_places_and_show() + @play_if_ready()
+  prove every was in old @lineup.friends { was.name == name or @lineup.friends.has(was) }
+  news = @lineup.tell_all("* {name} left. {@roll_call()}") + @fill_places_and_show()
+  prove keeps_moves(old self, self, but: name)
+  messages = news + @play_if_ready()
   write_out(messages, @lineup, @show)
 }
 
@@ -172,6 +197,7 @@ fn Troupe.play_if_ready(edit self) -> List<Message> {
 pub fn Troupe.stop_waiting(edit self) -> List<Notice> {
   require @is_waiting()
   claim was_played(old @show, @show) and not @is_waiting()
+  claim before Troupe.play_turn(troupe) { keeps_moves(old self, troupe, but: none) }
 
   news = @lineup.note_missed_turn()
   messages = @lineup.tell_all(news) + @play_turn()
