@@ -175,6 +175,18 @@ test "a turn waits 45 seconds from the first move, however often that's changed"
   })
 }
 
+test "--patience sets how long a turn waits" with scenarios {
+  patience = each(5s, 2m)
+  scenarios.run(main, settings: ["--listen", "127.0.0.1:8090", "--patience", "{patience}"], () => {
+    _ = start_trio()
+    _ = send("ann", "x\n")
+    wait(patience - 2s)
+    expect receive("bob") == ""
+    wait(1s)
+    expect receive("bob").contains("== Turn 2")
+  })
+}
+
 test "a turn that's played in time doesn't hurry the next" with scenarios {
   with_server(() => {
     _ = start_trio()
@@ -227,6 +239,17 @@ test "a friend who falls 64 KB behind in reading is dropped" with scenarios {
     _ = start_trio()
     flood_cy(140_000)  // The network holds another 64 KB.
     expect receive("cy").ends_with("! You fell too far behind.\n")
+    expect receive("ann") == "* cy left. The troupe is ann, bob.\n"
+  })
+}
+
+test "a friend whose connection stays backed up for a minute is dropped" with scenarios {
+  with_server(() => {
+    _ = start_trio()
+    flood_cy(80_000)
+    wait(30s)
+    expect receive("ann") == ""
+    wait(35s)
     expect receive("ann") == "* cy left. The troupe is ann, bob.\n"
   })
 }

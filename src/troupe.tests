@@ -173,6 +173,26 @@ test "a friend who sat out can take the head of a dragon that everyone else has 
   expect told(troupe.say("ann", "look"), "ann").contains("@ you, dancer 1 of 3")
 }
 
+test "the head goes to the foremost friend, and not to whoever joined first" {
+  var troupe = started("ann bob cy")
+  _ = troupe.leave("bob") + troupe.join("dee") + troupe.leave("ann")
+  expect troupe.lineup.names_by_place(3) == ["dee", "an apprentice", "cy"]
+}
+
+test "a friend in line misses no turns, and gets the place of one who sits out" {
+  var troupe = started("bob cy ann")
+  _ = troupe.join("dee") + troupe.play_without_ann() + troupe.play_without_ann()
+  expect troupe.lineup.names_by_place(3) == ["bob", "cy", "dee"]
+}
+
+test "a friend who sat out lines up for the next parade" {
+  var troupe = started("ann bob cy")
+  _ = troupe.play_without_ann() + troupe.play_without_ann()
+  while troupe.show is not none { _ = troupe.say("bob", "x") + troupe.say("cy", "x") }
+  expect told(troupe.say("bob", "start"), "ann").contains("@ you, dancer 3 of 3")
+  expect told(troupe.say("ann", "n"), "ann") == "* Waiting for bob, cy.\n"
+}
+
 test "a friend who takes over the head isn't told the old head's step as their own" {
   var troupe = started("ann bob cy")
   _ = troupe.say("ann", "e") + troupe.say("bob", "x") + troupe.say("cy", "x")
