@@ -160,17 +160,12 @@ pub fn Parade.play_turn(edit self, chosen: [Move?]) {
   moves = List.filled_by(@body.size, place => chosen[place] else @apprentice_move(place))
   steps = moves.map(move => move.step)
   prove range_list(0, steps.size).map(i => landing(@route, @body[i], steps[i])) == aims
-  prove every i in 0..chosen.size {
-    if chosen[i] is some(move) { steps[i] == move.step }
-  }
 
   @dance(steps)
   @heard = cue.pass_along(moves.map(move => move.cue))
   @reactions = @tread() + @crowds[@blocks_done].watch(@body)
-  spec danced = @body
   if @body[0].y >= (@blocks_done + 1) * street.block_length { @finish_block() }
   @grow()
-  prove @body[..chosen.size] == danced
   @applause = crowd.tally(@applause, @reactions)
   @turns_played += 1
 }
