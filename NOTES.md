@@ -12,6 +12,20 @@
 - **May the body hear the crowd?** Here everyone learns the turn, the block, the dragon's length, and
   each figure, lettuce and splash, though not who caused it. A dancer who runs into a cart or the
   crowd is told which.
+- **May a friend with no place restart a paused parade?** Here only a dancer's step starts the
+  clock, so if every dancer goes quiet, those in line wait for good, or use another troupe name.
+  That falls short of rule 7. Their step could start the clock instead, but then a latecomer could
+  end the others' break.
+- **Does a friend who takes over a place get more time?** Here the turn's deadline stands, so a new
+  head may have a second to choose again, and otherwise misses the turn. Restarting the clock would
+  let someone hold up a turn by coming and going.
+- **Is a cue for a friend or for a place?** Here it's for a place. A friend who gets the head as a
+  turn times out doesn't see the cues sent to their old place in that turn. Showing those too would
+  carry a cue more than one dancer.
+- **Should apprentices get out of the way?** Here they only ever step toward the dancer ahead, so
+  they can box in a friend who coils, or stick behind a cart, until they're cued.
+- **May a friend whose network dropped take their name back?** Here it's taken until the server
+  notices the dead connection, which takes minutes. Otherwise anyone could push a friend out.
 
 ## Rules that must always hold
 
@@ -39,15 +53,21 @@
 - A block is eight rows, and is finished when the head first reaches the next one. Figures made on
   that turn count for the old block, and before the new legs join.
 - If there's no free square within reach of the tail, new legs wait until there is.
+- New legs that join in a puddle don't splash, and those on a lettuce don't take it.
 - Applause never falls below 0.
 - An apprentice who hears two cues passes on only the one from ahead.
 - A parade is paused for as long as nobody chooses a step.
 - An apprentice dances for a friend who misses a turn, and at the head it stands still. A friend who
   misses two in a row sits out. Their next step, `look` or `start` only asks for a place again.
+  Missed turns are forgotten when a parade ends, so everyone lines up for the next.
 - When the head leaves or sits out, the foremost friend takes it, and has to choose again. A parade
   goes on with fewer than three friends, and is forgotten when the last one leaves.
-- A friend with no place sees nothing of the parade, and gets the foremost place that opens.
+- A friend with no place sees nothing of the parade. Places that open go to those in line, foremost
+  first, in the troupe's order, and they're told who is ahead of them.
+- A friend who takes over a place isn't told what became of its last step.
 - Everyone sees the whole dragon once the parade is over.
+- A cue's 16 characters are Unicode code points, so a separate accent counts as one.
+- A player's line over 256 bytes is ignored, and they're told so once it ends.
 - A visitor is disconnected after 10 silent minutes, or a line over 256 bytes, before joining. A
   player is disconnected for falling 64 KB behind in reading, or for reading nothing for a minute
   once the connection is backed up.
