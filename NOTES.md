@@ -2,28 +2,10 @@
 
 ## Open questions about the spec
 
-- **Who dances the new legs?** There are at most eight friends, and the dragon grows at every
-  block. Here all the friends start under the cloth, and each finished block adds an apprentice at
-  the tail, whom the server dances.
-- **How far is too far?** Here neighbors may be two steps apart on a square grid, and a step goes
-  north, east, south or west.
-- **Whose steps are "canceled together"?** Here it's those of both dancers at an overstretched piece
-  of cloth, and then any others that their staying put makes impossible. The rest still move.
-- **May the body hear the crowd?** Here everyone learns the turn, the block, the dragon's length, and
-  each figure, lettuce and splash, though not who caused it. A dancer who runs into a cart or the
-  crowd is told which.
 - **May a friend with no place restart a paused parade?** Here only a dancer's step starts the
   clock, so if every dancer goes quiet, those in line wait for good, or use another troupe name.
   That falls short of rule 7. Their step could start the clock instead, but then a latecomer could
   end the others' break.
-- **Does a friend who takes over a place get more time?** Here the turn's deadline stands, so a new
-  head may have a second to choose again, and otherwise misses the turn. Restarting the clock would
-  let someone hold up a turn by coming and going.
-- **Is a cue for a friend or for a place?** Here it's for a place. A friend who gets the head as a
-  turn times out doesn't see the cues sent to their old place in that turn. Showing those too would
-  carry a cue more than one dancer.
-- **Should apprentices get out of the way?** Here they only ever step toward the dancer ahead, so
-  they can box in a friend who coils, or stick behind a cart, until they're cued.
 - **May a friend whose network dropped take their name back?** Here it's taken until the server
   notices the dead connection, which takes minutes. Otherwise anyone could push a friend out.
 
@@ -48,13 +30,22 @@
 - A move can be changed until the last friend has chosen. One that arrives after its turn has timed
   out counts for the next turn.
 - A cue that's too long, has control characters or has nobody to go to is refused, with its step.
+- The cloth reaches two steps on a square grid, where a step goes north, east, south or west.
 - A step into a cart or the crowd counts as standing still, before the cloth is considered.
+- The steps that are canceled together are those of both dancers at an overstretched piece of cloth,
+  and then any others that their staying put makes impossible. The rest still move.
 - Two dancers may trade squares, and the cloth may pass over carts and other dancers.
 - A block is eight rows, and is finished when the head first reaches the next one. Figures made on
   that turn count for the old block, and before the new legs join.
+- All the friends start under the cloth. Each finished block adds an apprentice at the tail, whom
+  the server dances.
 - If there's no free square within reach of the tail, new legs wait until there is.
 - New legs that join in a puddle don't splash, and those on a lettuce don't take it.
 - Applause never falls below 0.
+- Everyone with a place learns the turn, the block, the dragon's length, and each figure, lettuce
+  and splash, though not who caused it. A dancer who runs into a cart or the crowd is told which.
+- Until they're cued, apprentices only step toward the dancer ahead. They don't get out of the way,
+  so they can box in a friend who coils, or stick behind a cart.
 - An apprentice who hears two cues passes on only the one from ahead.
 - A parade is paused for as long as nobody chooses a step.
 - An apprentice dances for a friend who misses a turn, and at the head it stands still. A friend who
@@ -65,6 +56,9 @@
 - A friend with no place sees nothing of the parade. Places that open go to those in line, foremost
   first, in the troupe's order, and they're told who is ahead of them.
 - A friend who takes over a place isn't told what became of its last step.
+- A new place brings no more time: a deadline that's running stands, even for a new head.
+- A cue is for a place. A friend who gets the head as a turn times out doesn't see the cues that
+  were sent to their old place in that turn.
 - Everyone sees the whole dragon once the parade is over.
 - A cue's 16 characters are Unicode code points, so a separate accent counts as one.
 - A player's line over 256 bytes is ignored, and they're told so once it ends.
