@@ -338,3 +338,47 @@ test "other streets and other secret moves change nothing that the body is sent"
     expect between_screens(sent[0][0]).contains("* cy left.")
   })
 }
+
+// Runs a scene on a server whose turns wait two seconds.
+fn with_short_patience(scenario: fn()) {
+  scenarios.run(main, settings: ["--listen", "127.0.0.1:8090", "--patience", "2s"], scenario)
+}
+
+// Starts a parade of ann, bob and cy, with di in line. Nobody has anything left to read.
+fn start_with_di_in_line() {
+  _ = start_trio()
+  expect join("red", "di").ends_with("* You'll get the next place that opens in the dragon.\n")
+  for name in trio { _ = receive(name) }
+}
+
+// Returns what comes next, which has to take two seconds from `since`. The drum beats every 250 ms,
+// and a reply ends with 100 ms of silence.
+fn receive_timeout(connection: Str, since: scenarios.Checkpoint) -> Text {
+  text = write_bytes(connection, "", 5s).bytes().utf8_lossy()
+  expect 2100 <= checkpoint().at - since.at <= 2400
+  text
+}
+
+fn expect_no_news_for_five_seconds(connections: [Str]) {
+  wait(5s)
+  for connection in connections { expect receive(connection) == "" }
+}
+
+test "a friend in line can call for turns until the quiet dancers sit out" with scenarios {
+  with_short_patience(() => {
+    start_with_di_in_line()
+    drum = "* The drum won't wait. An apprentice stands in for ann, bob, cy.\n"
+    first_call = checkpoint()
+    expect send("di", "n\n") == "* Waiting for ann, bob, cy.\n"
+    expect receive_timeout("di", first_call) == drum
+    for name in trio { expect receive(name).starts_with("{drum}\n== Turn 2 of") }
+    expect_no_news_for_five_seconds(["ann", "bob", "cy", "di"])
+
+    second_call = checkpoint()
+    expect send("di", "n\n") == "* Waiting for ann, bob, cy.\n"
+    text = receive_timeout("di", second_call)
+    sit_out = trio.map(name => "* {name} sits out, and can type look to come back.\n").join("")
+    expect text.starts_with("{drum}{sit_out}* di takes over the head.\n\n== Turn 3 of")
+    expect text.contains("@ you, dancer 1 of 3") and not text.contains("\nYou")
+  })
+}
