@@ -38,6 +38,10 @@ spec fn Troupe.waits_only_for(self, name: Str) -> Bool {
   }
 }
 
+spec fn Troupe.sits_out(self, name: Str) -> Bool {
+  any friend in @lineup.friends { friend.name == name and friend.missed_turns >= 2 }
+}
+
 spec fn Troupe.move_of(self, friend: Friend) -> Move? {
   if friend.has_chosen { @moves.get(friend.name) } else { none }
 }
@@ -123,14 +127,19 @@ pub fn Troupe.act(edit self, name: Str, action: Action, seed: Int) -> List<Notic
   claim (old self).is_stalled() or not @is_stalled()
   claim if fails { identical(self, old self) }
 
+  // Unless they're sitting out, any friend's step in a parade plays the turn or has it wait, which
+  // ends in a timeout. Only a cue can be a reason to refuse it.
+  claim if action is :move(move) and old @show is not none and not (old self).sits_out(name) {
+    if fails { move.cue is not none } else { was_played(old @show, @show) or @is_waiting() }
+  }
+
   // A move is kept for the friend who chose it, and everyone else's is left as it was.
   claim before Troupe.play_turn(troupe) {
     action is :move(move) and has_noted(old self, troupe, name, move)
   }
 
   claim if succeeds and action is :move(move) and not was_played(old @show, @show) {
-    (any friend in old @lineup.friends { friend.name == name and friend.is_sitting_out() })
-      or has_noted(old self, self, name, move)
+    (old self).sits_out(name) or has_noted(old self, self, name, move)
   }
 
   index =

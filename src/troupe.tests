@@ -351,3 +351,28 @@ test "a friend who waits for a place is only passed over for those they were tol
     }
   }
 }
+
+test "after any history, a friend who keeps stepping gets to dance if all the others go quiet" (
+  seed: Int,
+) {
+  var rng = random.new(seed), troupe = started("p0 p1 p2")
+  for _ in 0..rng.below(100) {
+    name = "p{rng.below(8)}"
+    _ = troupe.undergo(name, draw_happening(edit rng), troupe.draw_move(name, edit rng))
+  }
+
+  for friend in troupe.lineup.friends {
+    var alone = copy troupe
+    if friend.is_sitting_out() { _ = alone.say(friend.name, "x") }
+
+    // Seven quiet friends sit out at least three at a time, and that takes two turns.
+    for _ in 0..6 {
+      turn = alone.show?.turns_played else break
+      _ = alone.say(friend.name, "x")
+      if alone.is_waiting() { _ = alone.stop_waiting() }
+      expect alone.show?.turns_played != turn
+    }
+
+    expect alone.show is none or alone.lineup.place_of(friend.name) == 0
+  }
+}
