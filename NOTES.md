@@ -2,10 +2,6 @@
 
 ## Open questions about the spec
 
-- **May a friend with no place restart a paused parade?** Here only a dancer's step starts the
-  clock, so if every dancer goes quiet, those in line wait for good, or use another troupe name.
-  That falls short of rule 7. Their step could start the clock instead, but then a latecomer could
-  end the others' break.
 - **May a friend whose network dropped take their name back?** Here it's taken until the server
   notices the dead connection, which takes minutes. Otherwise anyone could push a friend out.
 
@@ -20,7 +16,8 @@
    me. Nobody learns my step or my cue before the turn is played.
 5. A figure counts in any rotation or reflection, anywhere on the street and anywhere along the body.
 6. The dragon gains one pair of legs for each block, and never loses any.
-7. A friend who leaves or goes quiet can't stop the turns for the rest of us.
+7. Friends who leave or go quiet can't stop the turns for me, whether I'm dancing or in line.
+8. While I have no place, I see nothing of the parade, and no dancer takes my step or hears my cue.
 
 ## Other rules
 
@@ -47,14 +44,18 @@
 - Until they're cued, apprentices only step toward the dancer ahead. They don't get out of the way,
   so they can box in a friend who coils, or stick behind a cart.
 - An apprentice who hears two cues passes on only the one from ahead.
-- A parade is paused for as long as nobody chooses a step.
+- A step from a friend in line calls for the turn. It starts the clock as a dancer's does, and a
+  deadline that's running stands. Its cue may point either way, since the step and cue are dropped.
+- A call ends when the turn is played, or its friend leaves or gets a place.
+- A parade is paused whenever there's no choice or call, and the next one gets the whole wait.
+  Joining, `look` and `start` never start the clock.
 - An apprentice dances for a friend who misses a turn, and at the head it stands still. A friend who
   misses two in a row sits out. Their next step, `look` or `start` only asks for a place again.
   Missed turns are forgotten when a parade ends, so everyone lines up for the next.
 - When the head leaves or sits out, the foremost friend takes it, and has to choose again. A parade
   goes on with fewer than three friends, and is forgotten when the last one leaves.
-- A friend with no place sees nothing of the parade. Places that open go to those in line, foremost
-  first, in the troupe's order, and they're told who is ahead of them.
+- Places that open go to those in line, foremost first, in the troupe's order, and they're told who
+  is ahead of them.
 - A friend who takes over a place isn't told what became of its last step.
 - A new place brings no more time: a deadline that's running stands, even for a new head.
 - A cue is for a place. A friend who gets the head as a turn times out doesn't see the cues that

@@ -18,7 +18,7 @@ pub data Outbox { text: Text = "", is_last: Bool = false }
 pub shared port Shared = SharedState<Hub>
 
 pub type Hub {
-  patience: Duration,  // how long a turn waits for the others, once someone has chosen a move
+  patience: Duration,  // how long a turn waits for the others, once someone has stepped
   troupes: Table<Text, Troupe> = Table(),
   outboxes: Table<Player, Outbox> = Table(),
   deadlines: Table<Text, MonotonicTime> = Table(),  // for each troupe in which someone is waiting

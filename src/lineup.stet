@@ -17,6 +17,7 @@ pub data Friend {
   place: Size? = none,
   has_danced: Bool = false,  // whether the friend had this place when the last turn was played
   has_chosen: Bool = false,
+  has_called: Bool = false,  // whether the friend, who is in line, has called for the turn
   missed_turns: Size = 0,
 }
 
@@ -40,6 +41,9 @@ pub type Lineup { pub readonly friends: List<Friend> = [] }
 
   claim every friend in @friends { friend.place is not none or not friend.has_chosen }
 
+  // A call for the turn ends when its friend gets a place.
+  claim every friend in @friends { friend.place is none or not friend.has_called }
+
 pub fn Lineup.new() -> Lineup { Lineup {} }
 
 pub fn Lineup.add(edit self, name: Str) {
@@ -52,7 +56,9 @@ pub fn Lineup.add(edit self, name: Str) {
 pub fn Lineup.remove(edit self, name: Str) { @friends.retain(friend => friend.name != name) }
 
 pub fn Lineup.begin_parade(edit self) {
-  for place in 0..@friends.size { @friends[place].place = place }
+  for place in 0..@friends.size {
+    @friends[place] = Friend { name: @friends[place].name, place }
+  }
 }
 
 // Gives the next friend a turn as the head.
@@ -70,6 +76,12 @@ pub fn Lineup.note_choice(edit self, index: Int) {
   @friends[index].missed_turns = 0
 }
 
+pub fn Lineup.note_call(edit self, index: Int) {
+  require 0 <= index < @friends.size, @friends[index].place is none
+
+  @friends[index].has_called = true
+}
+
 // Has everyone choose again, in a dragon that now has `size` places.
 pub fn Lineup.next_turn(edit self, size: Size) -> List<Message> {
   claim not @is_waiting() and @has_same_friends(old self)
@@ -77,6 +89,7 @@ pub fn Lineup.next_turn(edit self, size: Size) -> List<Message> {
   for edit friend in @friends {
     friend.has_danced = friend.place is not none
     friend.has_chosen = false
+    friend.has_called = false
   }
 
   placed = @fill_places(size)
@@ -132,6 +145,7 @@ pub fn Lineup.fill_places(edit self, size: Size) -> List<Dancer> {
     if @friend_at(place) is not none { continue }
     index = @friends.find_where(friend => friend.is_in_line()) else break
     @friends[index].place = place
+    @friends[index].has_called = false
     placed.push(Dancer { name: @friends[index].name, place })
   }
 
@@ -181,7 +195,9 @@ pub fn Lineup.undecided(self) -> List<Text> {
     .map(friend => friend.name)
 }
 
-pub fn Lineup.is_waiting(self) -> Bool { @friends.any(friend => friend.has_chosen) }
+pub fn Lineup.is_waiting(self) -> Bool {
+  @friends.any(friend => friend.has_chosen or friend.has_called)
+}
 
 pub fn Lineup.roll_call(self, can_start: Bool) -> Text {
   names = @friends.map(friend => friend.name).join(", ")

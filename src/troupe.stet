@@ -17,7 +17,7 @@ pub table Refusal | advice: Str {
   too_few         | "It takes at least three friends to start."
   already_started | "The parade has already started."
   not_started     | "There's no parade yet. Type start when everyone is here."
-  no_place        | "You're still waiting for a place in the dragon."
+  no_place        | "You're still waiting for a place in the dragon. Type x if the dancers have gone quiet."
   nobody_there    | "There's nobody on that side of you. Type your step again."
 }
 
@@ -47,13 +47,15 @@ spec fn Troupe.move_of(self, friend: Friend) -> Move? {
 }
 
 // Whether all that has changed about the friends' places and moves is that one has chosen `move`.
+// If that friend has no place, nothing has.
 spec fn has_noted(before: Troupe, after: Troupe, name: Str, move: Move) -> Bool {
   after.lineup.friends.size == before.lineup.friends.size
     and every i, was in before.lineup.friends {
       now = after.lineup.friends[i]
+      chooses = was.name == name and was.place is not none
       now.name == was.name
         and now.place == was.place
-        and after.move_of(now) == if was.name == name { some(move) } else { before.move_of(was) }
+        and after.move_of(now) == if chooses { some(move) } else { before.move_of(was) }
     }
 }
 
@@ -180,22 +182,27 @@ fn Troupe.look(self, friend: Friend) -> List<Message> fails Refusal {
   [screen_for(friend.name)]
 }
 
-// A friend may choose again, until the last of them has chosen.
+// A friend may choose again, until the last of them has chosen. The move of a friend in line is
+// dropped, and only calls for the turn.
 fn Troupe.choose(edit self, index: Int, move: Move) -> List<Message> fails Refusal {
   size = (@show else fail Refusal.not_started).body.size
-  place = @lineup.friends[index].place else fail Refusal.no_place
-  if move.cue is some(cue) and place == if cue.way is :back { size - 1 } else { 0 } {
-    fail Refusal.nobody_there
+  if @lineup.friends[index].place is some(place) {
+    if move.cue is some(cue) and place == if cue.way is :back { size - 1 } else { 0 } {
+      fail Refusal.nobody_there
+    }
+
+    @moves[@lineup.friends[index].name] = move
+    @lineup.note_choice(index)
+  } else {
+    @lineup.note_call(index)
   }
 
-  @moves[@lineup.friends[index].name] = move
-  @lineup.note_choice(index)
   undecided = @lineup.undecided()
   if undecided.is_empty() { return @play_turn() }
   [tell(@lineup.friends[index].name, "* Waiting for {undecided.join(", ")}.\n")]
 }
 
-// Whether someone has chosen a move, and is waiting for the turn to be played.
+// Whether someone has chosen a move or called for the turn, and is waiting for it to be played.
 pub fn Troupe.is_waiting(self) -> Bool { @lineup.is_waiting() }
 
 fn Troupe.play_if_ready(edit self) -> List<Message> {

@@ -95,7 +95,11 @@ test "a latecomer sees nothing until the dragon grows, and then gets the new leg
   var troupe = started("ann bob cy"), notices = List<Notice>()
   troupe.show = helpers.parade_on(3)
   expect told(troupe.join("dee"), "dee").ends_with("next place that opens in the dragon.\n")
-  expect troupe.say("dee", each("look", "n")) fails Refusal.no_place
+  expect troupe.say("dee", "look") fails Refusal.no_place
+  if each(false, true) {
+    expect troupe.say("dee", "n") == [Notice { to: "dee", text: "* Waiting for ann, bob, cy.\n" }]
+  }
+
   for _ in 0..8 {
     expect told(notices, "dee") == ""
     for name in ["ann", "bob", "cy"] { notices = troupe.say(name, "n") }
@@ -365,8 +369,8 @@ test "after any history, a friend who keeps stepping gets to dance if all the ot
     var alone = copy troupe
     if friend.is_sitting_out() { _ = alone.say(friend.name, "x") }
 
-    // Seven quiet friends sit out at least three at a time, and that takes two turns.
-    for _ in 0..6 {
+    // After a turn that they may have chosen for, seven friends sit out, two in every two turns.
+    for _ in 0..9 {
       turn = alone.show?.turns_played else break
       _ = alone.say(friend.name, "x")
       if alone.is_waiting() { _ = alone.stop_waiting() }
