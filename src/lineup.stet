@@ -56,6 +56,8 @@ pub fn Lineup.add(edit self, name: Str) {
 pub fn Lineup.remove(edit self, name: Str) { @friends.retain(friend => friend.name != name) }
 
 pub fn Lineup.begin_parade(edit self) {
+  claim not @is_waiting()
+
   for place in 0..@friends.size {
     @friends[place] = Friend { name: @friends[place].name, place }
   }
@@ -117,6 +119,7 @@ pub fn Lineup.fill_places(edit self, size: Size) -> List<Dancer> {
   claim @has_same_friends(old self)
   claim every dancer in result { @place_of(dancer.name) == dancer.place }
   claim if result.is_empty() { self == old self } else { not @has_everyone_chosen() }
+  claim (old self).is_waiting() or not @is_waiting()
 
   // A friend who has a place is only ever moved to the head, and then chooses again.
   claim every i, was in old @friends {

@@ -57,7 +57,7 @@ pub fn choosing_tells_nothing(
   seed: Int,
 ) -> ProofOnly<Bool> fails nothing {
   proved require differ_only_in_moves(a, b)
-  claim result
+  claim result by { cases (old a).lineup.place_of(name) is none }
 
   spec before = a.show
   first = a.reply_to(:acts(name, :move(move)), seed)
@@ -68,6 +68,24 @@ pub fn choosing_tells_nothing(
       or (was_played(before, a.show) and was_played(before, b.show))
       or (first == second and differ_only_in_moves(a, b))
   )
+}
+
+// A friend with no place leaves the troupe the same whatever their step and cue. So no dancer can
+// take that step or hear that cue, in this turn or any other.
+pub fn a_move_with_no_place_leaves_no_trace(
+  edit a: Troupe,
+  edit b: Troupe,
+  name: Text,
+  move: Move,
+  other_move: Move,
+  seed: Int,
+) -> ProofOnly<Bool> fails nothing {
+  proved require identical(a, b) and a.lineup.place_of(name) is none
+  claim result
+
+  first = a.reply_to(:acts(name, :move(move)), seed)
+  second = b.reply_to(:acts(name, :move(other_move)), seed)
+  proof_only(first == second and identical(a, b))
 }
 
 spec fn sent_to(name: Str, notices: [Notice]) -> [Notice] {

@@ -91,6 +91,7 @@ pub fn Troupe.join(edit self, name: Str) -> List<Notice> fails Refusal {
     == (old @lineup.friends.size >= 8 or any friend in old @lineup.friends { friend.name == name })
   claim keeps_moves(old self, self, but: none)
   claim (old self).is_stalled() or not @is_stalled()
+  claim (old self).is_waiting() or not @is_waiting()
 
   if @lineup.friends.any(friend => friend.name == name) { fail Refusal.name_taken }
   if @lineup.friends.size >= max_friends { fail Refusal.troupe_full }
@@ -130,9 +131,18 @@ pub fn Troupe.act(edit self, name: Str, action: Action, seed: Int) -> List<Notic
   claim if fails { identical(self, old self) }
 
   // Unless they're sitting out, any friend's step in a parade plays the turn or has it wait, which
-  // ends in a timeout. Only a cue can be a reason to refuse it.
+  // ends in a timeout. Only a dancer's cue can be a reason to refuse it.
   claim if action is :move(move) and old @show is not none and not (old self).sits_out(name) {
-    if fails { move.cue is not none } else { was_played(old @show, @show) or @is_waiting() }
+    if fails {
+      move.cue is not none and (old @lineup).place_of(name) is not none
+    } else {
+      was_played(old @show, @show) or @is_waiting()
+    }
+  }
+
+  // Nothing but such a step starts a wait.
+  claim if @is_waiting() and not (old self).is_waiting() {
+    action is :move(_) and not (old self).sits_out(name)
   }
 
   // A move is kept for the friend who chose it, and everyone else's is left as it was.

@@ -380,3 +380,25 @@ test "after any history, a friend who keeps stepping gets to dance if all the ot
     expect alone.show is none or alone.lineup.place_of(friend.name) == 0
   }
 }
+
+test "whoever comes or goes, a turn waits for just as long as a choice or a call is left" (
+  seed: Int,
+) {
+  var rng = random.new(seed), troupe = started("p0 p1 p2")
+  var stepped = Map<Text, Size?>()  // who has stepped in this turn, and from which place, if any
+  for _ in 0..400 {
+    (name, happening) = ("p{rng.below(6)}", draw_happening(edit rng))
+    if happening is :leaves { stepped.swap_remove(name) }
+    if happening is :moves
+        and troupe.show is not none
+        and troupe.lineup.friends.any(each => each.name == name and not each.is_sitting_out()) {
+      stepped[name] = troupe.lineup.place_of(name)
+    }
+
+    turn = troupe.show?.turns_played
+    _ = troupe.undergo(name, happening, troupe.draw_move(name, edit rng))
+    if troupe.show?.turns_played != turn { stepped.clear() }
+    stepped.retain((friend, place) => troupe.lineup.place_of(friend) == place)
+    expect troupe.is_waiting() == not stepped.is_empty()
+  }
+}
