@@ -441,3 +441,50 @@ test "a call doesn't move a deadline that's running" with scenarios {
     expect_no_news_for_five_seconds(["di"])
   })
 }
+
+const back = "* bob is back on a new connection.\n"
+const replaced = "! Someone has joined under your name.\n"
+
+// Has these friends stand still until the turn times out, and read all that they're sent.
+fn time_out_with(names: [Str]) {
+  for name in names { _ = send(name, "x\n") }
+  wait(3s)
+  for name in names { expect receive(name).contains("* The drum won't wait.") }
+}
+
+// Opens a connection that isn't named after its player, and returns what follows the welcome.
+fn join_on(connection: Str, name: Str) -> Text {
+  _ = receive(connection)
+  send(connection, "join red {name}\n")
+}
+
+// Sends text, and returns all that arrives before the server closes the connection.
+fn last_words(connection: Str, text: Str = "") -> Text {
+  reply = scenarios.write_bytes_until(connection, text, 1s, so_far => so_far.is_closed())
+  expect reply.is_closed()
+  reply.bytes().utf8_lossy()
+}
+
+test "a friend who sits out can take his name back in a troupe of eight" with scenarios {
+  with_short_patience(() => {
+    names = ["ann", "bob", "cy", "di", "eve", "fay", "gus", "hal"]
+    seven = names.filter(name => name != "bob")
+    for name in names { _ = join("red", name) }
+    _ = send("ann", "start\n")
+    for _ in 0..2 { time_out_with(seven) }
+    expect receive("bob").contains("* bob sits out")
+
+    news = "{back}* bob takes over as dancer 2.\n"
+    expect join_on("new bob", "bob").starts_with("{news}\n== Turn 3 of")
+    expect last_words("bob") == replaced
+    close("bob")
+    for name in seven { expect receive(name) == news }
+
+    for turn in 4..=101 {
+      for name in seven { _ = send(name, "x\n") }
+      texts = [send("new bob", "x\n")] + seven.map(receive)
+      expected = if turn <= 100 { "== Turn {turn} of" } else { "with bob as the head." }
+      expect texts.all(text => text.contains(expected))
+    }
+  })
+}
