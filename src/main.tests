@@ -488,3 +488,49 @@ test "a friend who sits out can take his name back in a troupe of eight" with sc
     }
   })
 }
+
+// Ann dances every turn, and the others only ever come back. So any other turn would be the work of
+// an old connection.
+test "a name can be taken back just while it's sitting out, and then only the new connection counts" (
+  seed: Int,
+) with scenarios {
+  with_short_patience(() => {
+    var rng = random.new(seed), sitting_out = Set<Text>()
+    names: List<Text> = List.filled_by(2 + rng.below(6), i => "p{i}")
+    var connections = copy names
+    _ = join("red", "ann")
+    for name in names { _ = join("red", name) }
+    _ = send("ann", "start\n")
+    for round in 0..30 {
+      if rng.chance(0.3) {
+        _ = send("ann", "x\n")
+        wait(3s)
+        news = receive("ann")
+        sitting_out.extend(names.filter(name => news.contains("* {name} sits out")))
+        continue
+      }
+
+      at = rng.below(names.size)
+      (name, earlier) = (names[at], connections[at])
+      _ = receive(earlier)
+      reply = join_on("try {round}", name)
+      if not sitting_out.has(name) {
+        expect reply.starts_with("! Someone in that troupe already has that name.")
+        expect receive(earlier) == "" and receive("ann") == ""
+        continue
+      }
+
+      expect reply.starts_with("* {name} is back on a new connection.\n* {name} takes over as")
+      sitting_out.swap_remove(name)
+      connections[at] = "try {round}"
+      if rng.chance(0.7) {
+        expect last_words(earlier, ["", "x\n", "look\n", "quit\n"][rng.below(4)]) == replaced
+      }
+
+      if rng.chance(0.7) { close(earlier) }
+      wait(3s)
+      expect receive("ann") == reply.cut_text("\n== Turn").0
+      expect send(connections[at], "look\n").starts_with("\n== Turn")
+    }
+  })
+}

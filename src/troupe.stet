@@ -88,7 +88,12 @@ pub fn Troupe.is_empty(self) -> Bool { @lineup.friends.is_empty() }
 pub fn Troupe.join(edit self, name: Str) -> List<Notice> fails Refusal {
   claim identical(@show, old @show)
   claim fails
-    == (old @lineup.friends.size >= 8 or any friend in old @lineup.friends { friend.name == name })
+    == if any friend in old @lineup.friends { friend.name == name } {
+      not (old self).sits_out(name)
+    } else {
+      old @lineup.friends.size >= 8
+    }
+
   claim keeps_moves(old self, self, but: none)
   claim (old self).is_stalled() or not @is_stalled()
   claim (old self).is_waiting() or not @is_waiting()
