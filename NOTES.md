@@ -2,8 +2,7 @@
 
 ## Open questions about the spec
 
-- **May a friend whose network dropped take their name back?** Here it's taken until the server
-  notices the dead connection, which takes minutes. Otherwise anyone could push a friend out.
+None.
 
 ## Rules that must always hold
 
@@ -18,6 +17,7 @@
 6. The dragon gains one pair of legs for each block, and never loses any.
 7. Friends who leave or go quiet can't stop the turns for me, whether I'm dancing or in line.
 8. While I have no place, I see nothing of the parade, and no dancer takes my step or hears my cue.
+9. Only one connection speaks and listens as me, and nobody can take my name unless I'm sitting out.
 
 ## Other rules
 
@@ -52,6 +52,11 @@
 - An apprentice dances for a friend who misses a turn, and at the head it stands still. A friend who
   misses two in a row sits out. Their next step, `look` or `start` only asks for a place again.
   Missed turns are forgotten when a parade ends, so everyone lines up for the next.
+- A friend who takes back a name keeps their spot in the troupe's order, even in a troupe of eight.
+  Everyone is told that they're back, and all goes on as if they'd typed `look`.
+- From that join on, the old connection gets no news, and neither its lines nor its ending count.
+  Its unsent text is dropped, and it's sent a goodbye and closed. If it's backed up, it has the
+  usual minute to take what was already on its way, and then the goodbye.
 - When the head leaves or sits out, the foremost friend takes it, and has to choose again. A parade
   goes on with fewer than three friends, and is forgotten when the last one leaves.
 - Places that open go to those in line, foremost first, in the troupe's order, and they're told who

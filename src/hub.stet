@@ -6,11 +6,15 @@ import ./troupe { Notice, Refusal, Troupe }
 
 pub const max_outbox_size = 64 << 10  // A player who falls further behind is disconnected.
 const goodbye = "! You fell too far behind.\n"
+const goodbye_when_replaced = "! Someone has joined under your name.\n"
 const output_added = tasks.Notify.new()
 
 pub data Player { troupe: Text, name: Text }
 
 pub fn Player.doorbell(self) -> tasks.Notify { output_added.derive_from_text("{@troupe} {@name}") }
+
+// One connection's hold on a name, which lasts until it leaves or another joins under that name.
+pub type Session { pub readonly player: Player, number: Int }
 
 // If `is_last` is set, the connection ends once the text is sent.
 pub data Outbox { text: Text = "", is_last: Bool = false }
@@ -21,6 +25,8 @@ pub type Hub {
   patience: Duration,  // how long a turn waits for the others, once someone has stepped
   troupes: Table<Text, Troupe> = Table(),
   outboxes: Table<Player, Outbox> = Table(),
+  holders: Table<Player, Int> = Table(),  // the number of the session that has each name
+  session_count: Int = 0,  // Numbers are never reused, since a connection may outlive its troupe.
   deadlines: Table<Text, MonotonicTime> = Table(),  // for each troupe in which someone is waiting
   waiting: KeyQueue<Text> = KeyQueue(),  // the same troupes, with the earliest deadline first
 }
@@ -28,6 +34,7 @@ pub type Hub {
 fn Hub.visit_tables(edit self, edit visitor: Visitor) {
   @troupes.visit(edit visitor)
   @outboxes.visit(edit visitor)
+  @holders.visit(edit visitor)
   @deadlines.visit(edit visitor)
   @waiting.visit(edit visitor)
 }
@@ -36,7 +43,11 @@ pub fn new(patience: Duration) -> SharedState<Hub> {
   shared_state.new(Hub { patience }, Hub.visit_tables)
 }
 
-pub fn Hub.join(edit self, edit tx: Tx, player: Player) fails Refusal {
+pub fn Hub.is_current(self, session: Session) -> Bool {
+  @holders.get(session.player) == session.number
+}
+
+pub fn Hub.join(edit self, edit tx: Tx, player: Player) -> Session fails Refusal {
   claim if succeeds {
     last Troupe.join(_, name) returned notices
       and name == player.name
@@ -46,32 +57,51 @@ pub fn Hub.join(edit self, edit tx: Tx, player: Player) fails Refusal {
   }
 
   notices = @troupes.get_or_insert(player.troupe, Troupe()).join(player.name)
+  @session_count += 1
+  @holders.put(player, @session_count)
   @outboxes.put(player, Outbox {})
-  @deliver(edit tx, player.troupe, notices)
+  @deliver(edit tx, player.troupe, notices)  // The player's doorbell wakes an old connection too.
+  Session { player, number: @session_count }
 }
 
-pub fn Hub.leave(edit self, edit tx: Tx, player: Player) {
-  claim last Troupe.leave(_, name) returned notices
-    and name == player.name
-    and has_delivered(old @outboxes, @outboxes, player.troupe, notices, but: player)
+pub fn Hub.leave(edit self, edit tx: Tx, session: Session) {
+  claim if (old self).is_current(session) {
+    last Troupe.leave(_, name) returned notices
+      and name == session.player.name
+      and has_delivered(
+        old @outboxes,
+        @outboxes,
+        session.player.troupe,
+        notices,
+        but: session.player,
+      )
+  } else {
+    identical(self, old self)
+  }
 
+  if not @is_current(session) { return }
+  player = session.player
   notices = @troupes.at_to_edit(player.troupe).leave(player.name)
+  @holders.remove(player)
   @outboxes.remove(player)
   @deliver(edit tx, player.troupe, notices)
   @update_deadline(player.troupe)
   if @troupes.at(player.troupe).is_empty() { @troupes.remove(player.troupe) }
 }
 
-pub fn Hub.act(edit self, edit tx: Tx, player: Player, action: Action, seed: Int) fails Refusal {
-  claim if succeeds {
+pub fn Hub.act(edit self, edit tx: Tx, session: Session, action: Action, seed: Int) fails Refusal {
+  claim if succeeds and (old self).is_current(session) {
     last Troupe.act(_, name, passed, _) returned notices
-      and name == player.name
+      and name == session.player.name
       and passed == action
-      and has_delivered(old @outboxes, @outboxes, player.troupe, notices, but: none)
+      and has_delivered(old @outboxes, @outboxes, session.player.troupe, notices, but: none)
   }
 
   claim if fails { identical(@outboxes, old @outboxes) }
+  claim (old self).is_current(session) or (succeeds and identical(self, old self))
 
+  if not @is_current(session) { return }
+  player = session.player
   notices = @troupes.at_to_edit(player.troupe).act(player.name, action, seed)
   @deliver(edit tx, player.troupe, notices)
   @update_deadline(player.troupe)
@@ -125,10 +155,17 @@ pub fn beat_drum() {
   }
 }
 
-pub fn Hub.has_output(self, player: Player) -> Bool { @outboxes.at(player).text != "" }
+pub fn Hub.has_output(self, session: Session) -> Bool {
+  not @is_current(session) or @outboxes.at(session.player).text != ""
+}
 
-pub fn Hub.take_outbox(edit self, player: Player) -> Outbox {
-  replace(edit @outboxes.at_to_edit(player), Outbox {})
+pub fn Hub.take_outbox(edit self, session: Session) -> Outbox {
+  claim if not (old self).is_current(session) {
+    result.text == goodbye_when_replaced and result.is_last and identical(self, old self)
+  }
+
+  if not @is_current(session) { return Outbox { text: goodbye_when_replaced, is_last: true } }
+  replace(edit @outboxes.at_to_edit(session.player), Outbox {})
 }
 
 fn Hub.deliver(edit self, edit tx: Tx, troupe_name: Str, notices: [Notice]) {

@@ -7,40 +7,40 @@ const bob = Player { troupe: "red", name: "bob" }
 test "nothing is kept of a troupe once its last friend has left" {
   var hub = Hub { patience: 45s }, tx = Tx.for_test()
   players = [ann, bob, Player { troupe: "red", name: "cy" }]
-  for player in players { hub.join(edit tx, player) }
-  hub.act(edit tx, ann, :start, 1)
-  hub.act(edit tx, bob, :move(Move { step: :north }), 1)
-  for player in players { hub.leave(edit tx, player) }
+  sessions = players.map(player => hub.join(edit tx, player))
+  hub.act(edit tx, sessions[0], :start, 1)
+  hub.act(edit tx, sessions[1], :move(Move { step: :north }), 1)
+  for session in sessions { hub.leave(edit tx, session) }
   expect hub.deadlines.is_empty() and hub.waiting.is_empty()
-  expect hub.troupes.is_empty() and hub.outboxes.is_empty()
+  expect hub.troupes.is_empty() and hub.outboxes.is_empty() and hub.holders.is_empty()
 }
 
 test "the outbox of a player who doesn't read stops growing" {
   var hub = Hub { patience: 45s }, tx = Tx.for_test()
-  hub.join(edit tx, ann)
+  idler = hub.join(edit tx, ann)
   for _ in 0..2000 {
-    hub.join(edit tx, bob)
-    hub.leave(edit tx, bob)
+    guest = hub.join(edit tx, bob)
+    hub.leave(edit tx, guest)
   }
 
-  outbox = hub.take_outbox(ann)
+  outbox = hub.take_outbox(idler)
   expect outbox.is_last and outbox.text.ends_with(".\n! You fell too far behind.\n")
   expect outbox.text.size < max_outbox_size + 100
 }
 
 test "a turn is played 45 seconds after its first move, whoever comes and goes" (seed: Int) {
   var hub = Hub { patience: 45s }, tx = Tx.for_test(), rng = random.new(seed)
-  var waiting_since = Map<Text, MonotonicTime>()
+  var waiting_since = Map<Text, MonotonicTime>(), sessions = Map<Player, Session>()
   names = ["red", "gold", "jade"]
   for _ in 0..300 {
     player = Player { troupe: names[rng.below(3)], name: "p{rng.below(5)}" }
     if not hub.outboxes.has(player) {
-      hub.join(edit tx, player)
+      sessions[player] = hub.join(edit tx, player)
     } else if rng.chance(0.15) {
-      hub.leave(edit tx, player)
+      hub.leave(edit tx, sessions[player])
     } else {
       action: Action = if rng.chance(0.2) { :start } else { :move(Move { step: :stay }) }
-      hub.act(edit tx, player, action, 1) catch _ {}
+      hub.act(edit tx, sessions[player], action, 1) catch _ {}
     }
 
     if not hub.is_waiting(player.troupe) {
@@ -62,16 +62,16 @@ test "a turn that's played just as it falls due isn't played again" {
   var hub = Hub { patience: 45s }, tx = Tx.for_test()
   players = [ann, bob, Player { troupe: "red", name: "cy" }]
   stand: Action = :move(Move { step: :stay })
-  for player in players { hub.join(edit tx, player) }
-  hub.act(edit tx, ann, :start, 1)
-  hub.act(edit tx, ann, stand, 1)
+  sessions = players.map(player => hub.join(edit tx, player))
+  hub.act(edit tx, sessions[0], :start, 1)
+  hub.act(edit tx, sessions[0], stand, 1)
   _ = tasks.sleep(45s)
   expect hub.pop_overdue() == "red"
 
   // Before the drum gets to it, the turn is played and the next one begins to wait.
-  for player in players[1..] + [ann] { hub.act(edit tx, player, stand, 1) }
+  for at in [1, 2, 0] { hub.act(edit tx, sessions[at], stand, 1) }
   hub.play_if_overdue(edit tx, "red")
-  expect hub.take_outbox(bob).text.count("== Turn") == 2
+  expect hub.take_outbox(sessions[1]).text.count("== Turn") == 2
   _ = tasks.sleep(45s)
   expect hub.pop_overdue() == "red"
 }

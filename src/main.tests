@@ -33,11 +33,13 @@ test "friends hear who joins and leaves their own troupe" with scenarios {
   })
 }
 
+const name_taken = "! Someone in that troupe already has that name. If that's you, try again once you've missed two turns.\n"
+
 test "a mistake gets advice, and the player can try again" with scenarios {
   with_server(() => {
     _ = join("red", "ann")
     _ = receive("twin")
-    expect send("twin", "join red ANN\n") == "! Someone in that troupe already has that name.\n"
+    expect send("twin", "join red ANN\n") == name_taken
     expect send("twin", "hello\n").starts_with("! I don't know that command.")
     expect send("twin", "join red amy\n") == "* amy joined. The troupe is ann, amy.\n"
     expect send("twin", "{"x".repeat(5000)}\njoin red al\n")
@@ -515,7 +517,7 @@ test "a name can be taken back just while it's sitting out, and then only the ne
       _ = receive(earlier)
       reply = join_on("try {round}", name)
       if not sitting_out.has(name) {
-        expect reply.starts_with("! Someone in that troupe already has that name.")
+        expect reply == name_taken
         expect receive(earlier) == "" and receive("ann") == ""
         continue
       }
@@ -532,5 +534,43 @@ test "a name can be taken back just while it's sitting out, and then only the ne
       expect receive("ann") == reply.cut_text("\n== Turn").0
       expect send(connections[at], "look\n").starts_with("\n== Turn")
     }
+  })
+}
+
+fn expect_name_is_kept(name: Str) {
+  _ = receive(name)
+  expect join_on("twin", name) == name_taken
+  expect receive(name) == ""
+}
+
+test "a name can't be taken between parades, from a dancer or from a friend in line"
+    with scenarios {
+  with_short_patience(() => {
+    for name in trio { _ = join("red", name) }
+    expect_name_is_kept("bob")
+    _ = send("ann", "start\n")
+    for _ in 0..2 {
+      expect_name_is_kept("bob")
+      time_out_with(["ann", "cy"])
+    }
+
+    expect receive("bob").contains("* bob sits out")
+    _ = send("bob", "look\n")
+    expect_name_is_kept("bob")
+    _ = join("red", "di")
+    expect_name_is_kept("di")
+  })
+}
+
+test "a friend who takes his name back waits in line if his place has gone" with scenarios {
+  with_short_patience(() => {
+    start_with_di_in_line()
+    for _ in 0..2 { time_out_with(["ann", "cy"]) }
+    expect receive("di").contains("* di takes over as dancer 2.\n")
+    expect join_on("new bob", "bob")
+      == "{back}* You'll get the next place that opens in the dragon.\n"
+    expect join_on("third bob", "bob") == name_taken
+    for name in ["ann", "cy", "di"] { expect receive(name) == back }
+    expect_no_news_for_five_seconds(["new bob"])
   })
 }

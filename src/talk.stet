@@ -5,7 +5,7 @@ import tasks
 import server/listener
 import ./command { Command }
 import ./help
-import ./hub { Player, Shared }
+import ./hub { Player, Session, Shared }
 
 const max_line_size = 256
 
@@ -17,18 +17,19 @@ pub const options: listener.Options = listener.Options {
   limits: tasks.Limits { cpu: :per_slice(10s), memory: 4 << 20 },
 }
 
-// However the connection ends, its Membership is dropped, and the player leaves the troupe.
-unique type Membership { player: Player } cleanup leave(player)
+// However the connection ends, its Membership is dropped, and the player leaves the troupe, unless
+// another connection has the name by then.
+unique type Membership { session: Session } cleanup leave(session)
 
-fn leave(player: Player) {
-  shared_state.change(Shared, (state, tx) => state.leave(edit tx, player))
+fn leave(session: Session) {
+  shared_state.change(Shared, (state, tx) => state.leave(edit tx, session))
 }
 
 pub fn handle_connection(edit connection: listener.Connection) {
   connection.send(help.welcome)
   membership = serve_visitor(edit connection) else return
   connection.idle_timeout = forever  // Friends may be late. TCP keepalive drops a dead connection.
-  serve_player(edit connection, membership.player)
+  serve_player(edit connection, membership.session)
 }
 
 // Returns none if the visitor quits without joining.
@@ -41,12 +42,15 @@ fn serve_visitor(edit connection: listener.Connection) -> Membership? {
     match parse_or_advise(edit connection, line) else continue {
       :join(troupe, name) => {
         player = Player { troupe, name }
-        shared_state.change(Shared, (state, tx) => state.join(edit tx, player)) catch refusal {
+        session = shared_state.change(
+          Shared,
+          (state, tx) => state.join(edit tx, player),
+        ) catch refusal {
           advise(edit connection, refusal.advice)
           continue
         }
 
-        return Membership { player }
+        return Membership { session }
       }
       :act(_) => advise(edit connection, "First type: join TROUPE NAME")
       :help => connection.send(help.rules())
@@ -57,22 +61,22 @@ fn serve_visitor(edit connection: listener.Connection) -> Membership? {
   }
 }
 
-fn serve_player(edit connection: listener.Connection, player: Player) {
+fn serve_player(edit connection: listener.Connection, session: Session) {
   var is_skipping = false
   loop {
-    outbox = shared_state.change(Shared, (state, _) => state.take_outbox(player))
+    outbox = shared_state.change(Shared, (state, _) => state.take_outbox(session))
     connection.send(outbox.text)
     if outbox.is_last { return }
 
     connection.mark_idle()
-    line = read_line_or_notice(edit connection, player, edit is_skipping) else continue
+    line = read_line_or_notice(edit connection, session, edit is_skipping) else continue
     match parse_or_advise(edit connection, line) else continue {
       :join(_, _) => advise(edit connection, "You're already in a troupe.")
       :act(action) => {
         seed = Random.below(1 << 62)
         shared_state.change(
           Shared,
-          (state, tx) => state.act(edit tx, player, action, seed),
+          (state, tx) => state.act(edit tx, session, action, seed),
         ) catch refusal {
           advise(edit connection, refusal.advice)
         }
@@ -89,13 +93,13 @@ fn serve_player(edit connection: listener.Connection, player: Player) {
 // skipped a piece at a time, over several calls, so that notices needn't wait for its end.
 fn read_line_or_notice(
   edit connection: listener.Connection,
-  player: Player,
+  session: Session,
   edit is_skipping: Bool,
 ) -> List<u8>? {
   line = connection.read_line_or(
     max_line_size,
-    player.doorbell(),
-    () => shared_state.read(Shared, state => state.has_output(player)),
+    session.player.doorbell(),
+    () => shared_state.read(Shared, state => state.has_output(session)),
   ) catch :too_long {
     connection.skip(max_line_size)
     is_skipping = true

@@ -12,7 +12,7 @@ const min_friends = 3
 pub data Notice { to: Text, text: Text }
 
 pub table Refusal | advice: Str {
-  name_taken      | "Someone in that troupe already has that name."
+  name_taken      | "Someone in that troupe already has that name. If that's you, try again once you've missed two turns."
   troupe_full     | "That troupe already has eight friends."
   too_few         | "It takes at least three friends to start."
   already_started | "The parade has already started."
@@ -98,11 +98,17 @@ pub fn Troupe.join(edit self, name: Str) -> List<Notice> fails Refusal {
   claim (old self).is_stalled() or not @is_stalled()
   claim (old self).is_waiting() or not @is_waiting()
 
-  if @lineup.friends.any(friend => friend.name == name) { fail Refusal.name_taken }
-  if @lineup.friends.size >= max_friends { fail Refusal.troupe_full }
-  @lineup.add(name)
-  messages =
+  messages = if @lineup.friends.find_where(friend => friend.name == name) is some(index) {
+    // There's no telling who this is, so they can only have a name that's sitting out.
+    if not @lineup.friends[index].is_sitting_out() { fail Refusal.name_taken }
+    @lineup.come_back(index)
+    @lineup.tell_all("* {name} is back on a new connection.\n") + @find_place_for(index)
+  } else {
+    if @lineup.friends.size >= max_friends { fail Refusal.troupe_full }
+    @lineup.add(name)
     @lineup.tell_all("* {name} joined. {@roll_call()}") + @find_place_for(@lineup.friends.size - 1)
+  }
+
   write_out(messages, @lineup, @show)
 }
 
