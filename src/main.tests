@@ -574,3 +574,48 @@ test "a friend who takes his name back waits in line if his place has gone" with
     expect_no_news_for_five_seconds(["new bob"])
   })
 }
+
+test "of two new connections and the old one at once, exactly one ends up as bob" with scenarios {
+  with_short_patience(() => {
+    _ = start_trio()
+    for _ in 0..2 { time_out_with(["ann", "cy"]) }
+    rivals = ["bob", "second", "third"]
+    for rival in rivals { _ = receive(rival) }
+    line = each("look\n", "x\n", "quit\n", "help\n")
+    replies = simulate(only: [], () => tasks.map(rivals, rival => {
+      send(rival, if rival == "bob" { line } else { "join red bob\n" })
+    }))
+
+    expect replies.count(reply => reply.contains("== Turn 3")) == 1
+    winner = rivals[replies.find_where(reply => reply.contains("== Turn 3")) else panic("no bob")]
+    news = receive("ann")
+    expect news.contains(back) == replies[0].ends_with(replaced)
+    for rival in rivals {
+      if rival != winner { close(rival) }
+    }
+
+    _ = send("ann", "x\n") + send("cy", "x\n")
+    expect send(winner, "x\n").starts_with("\n== Turn 4")
+  })
+}
+
+test "a backed-up connection's text and its end don't reach the one that takes its name"
+    with scenarios {
+  with_short_patience(() => {
+    _ = start_trio()
+    for _ in 0..2 { time_out_with(["ann", "bob"]) }
+    flood_cy(each(80_000, 140_000))  // The second overflows cy's outbox.
+    news = "* cy is back on a new connection.\n* cy takes over as dancer 3.\n"
+    expect join_on("new cy", "cy").starts_with("{news}\n== Turn 3 of")
+    if each(true, false) {
+      text = last_words("cy")
+      expect text.ends_with(".\n{replaced}") and not text.contains("is back")
+    } else {
+      wait(65s)
+      expect write_bytes("cy", "", 1s).is_closed()
+    }
+
+    expect receive("ann") == news
+    expect send("new cy", "x\n") == "* Waiting for ann, bob.\n"
+  })
+}
