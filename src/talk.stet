@@ -106,7 +106,12 @@ fn read_line_or_notice(
     none
   }
 
-  if line is none or not is_skipping { return line }
+  // A line can arrive along with the join that takes this name, and then only the goodbye is left.
+  if line is none or not shared_state.read(Shared, state => state.is_current(session)) {
+    return none
+  }
+
+  if not is_skipping { return line }
   is_skipping = false
   advise(edit connection, "That line is too long.")
   none
