@@ -47,6 +47,8 @@ pub fn Hub.is_current(self, session: Session) -> Bool {
   @holders.get(session.player) == session.number
 }
 
+spec fn Hub.has_issued(self, session: Session) -> Bool { session.number <= @session_count }
+
 pub fn Hub.join(edit self, edit tx: Tx, player: Player) -> Session fails Refusal {
   claim if succeeds {
     last Troupe.join(_, name) returned notices
@@ -55,6 +57,22 @@ pub fn Hub.join(edit self, edit tx: Tx, player: Player) -> Session fails Refusal
       and @outboxes.get(player) is some(outbox)
       and has_gained(Outbox {}, outbox, text_for(player, player.troupe, notices))
   }
+
+  // Only the new session has this name, and nobody else gains or loses one.
+  claim if succeeds {
+    result.player == player and not (old self).has_issued(result) and @has_issued(result)
+  }
+
+  claim every session: Session {
+    @is_current(session)
+      == if succeeds and session.player == player {
+        session == result
+      } else {
+        (old self).is_current(session)
+      }
+  }
+
+  claim if fails { identical(@outboxes, old @outboxes) }
 
   notices = @troupes.get_or_insert(player.troupe, Troupe()).join(player.name)
   @session_count += 1

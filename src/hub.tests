@@ -36,6 +36,8 @@ test "a turn is played 45 seconds after its first move, whoever comes and goes" 
     player = Player { troupe: names[rng.below(3)], name: "p{rng.below(5)}" }
     if not hub.outboxes.has(player) {
       sessions[player] = hub.join(edit tx, player)
+    } else if rng.chance(0.1) {
+      sessions[player] = hub.join(edit tx, player) catch :name_taken { sessions[player] }
     } else if rng.chance(0.15) {
       hub.leave(edit tx, sessions[player])
     } else {
@@ -74,4 +76,28 @@ test "a turn that's played just as it falls due isn't played again" {
   expect hub.take_outbox(sessions[1]).text.count("== Turn") == 2
   _ = tasks.sleep(45s)
   expect hub.pop_overdue() == "red"
+}
+
+test "a replaced session counts for nothing, even in a later troupe of the same name" {
+  var hub = Hub { patience: 45s }, tx = Tx.for_test()
+  players = [ann, bob, Player { troupe: "red", name: "cy" }]
+  var sessions = players.map(player => hub.join(edit tx, player))
+  hub.act(edit tx, sessions[0], :start, 1)
+  for _ in 0..2 {
+    hub.act(edit tx, sessions[0], :move(Move { step: :stay }), 1)
+    _ = tasks.sleep(45s)
+    hub.play_if_overdue(edit tx, "red")
+  }
+
+  replaced = replace(edit sessions[1], hub.join(edit tx, bob))
+  for session in sessions { hub.leave(edit tx, session) }
+  expect hub.troupes.is_empty()
+  later = players[..each(0, 3)].map(player => hub.join(edit tx, player))
+  for session in later { _ = hub.take_outbox(session) }
+
+  hub.act(edit tx, replaced, :start, 1)
+  expect hub.take_outbox(replaced)
+    == Outbox { text: "! Someone has joined under your name.\n", is_last: true }
+  hub.leave(edit tx, replaced)
+  expect not later.any(session => hub.has_output(session))
 }

@@ -94,6 +94,8 @@ pub fn Troupe.join(edit self, name: Str) -> List<Notice> fails Refusal {
       old @lineup.friends.size >= 8
     }
 
+  claim if (old self).sits_out(name) { @lineup.has_same_friends(old @lineup) }
+  claim not @sits_out(name)
   claim keeps_moves(old self, self, but: none)
   claim (old self).is_stalled() or not @is_stalled()
   claim (old self).is_waiting() or not @is_waiting()
