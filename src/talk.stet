@@ -89,8 +89,8 @@ fn serve_player(edit connection: listener.Connection, session: Session) {
   }
 }
 
-// Returns none if there's a notice to send first, or if the line is too long. Such a line is
-// skipped a piece at a time, over several calls, so that notices needn't wait for its end.
+// Returns none if there's a notice or a goodbye to send first, or if the line is too long. Such a
+// line is skipped a piece at a time, over several calls, so that notices needn't wait for its end.
 fn read_line_or_notice(
   edit connection: listener.Connection,
   session: Session,
