@@ -16,8 +16,13 @@ None.
 5. A figure counts in any rotation or reflection, anywhere on the street and anywhere along the body.
 6. The dragon gains one pair of legs for each block, and never loses any.
 7. Friends who leave or go quiet can't stop the turns for me, whether I'm dancing or in line.
-8. While I have no place, I see nothing of the parade, and no dancer takes my step or hears my cue.
+8. While I have no place, I see nothing of a parade until it's over, and no dancer takes my step or
+   hears my cue.
 9. Only one connection speaks and listens as me, and nobody can take my name unless I'm sitting out.
+10. Looking back shows what really happened, whoever has come or gone, and never a move that was
+    changed or dropped.
+11. Looking back changes nothing for anyone else, and shows nothing while a parade is on.
+12. When we try a street again with as many friends, the same moves give the same parade.
 
 ## Other rules
 
@@ -48,9 +53,9 @@ None.
   deadline that's running stands. Its cue may point either way, since the step and cue are dropped.
 - A call ends when the turn is played, or its friend leaves or gets a place.
 - A parade is paused whenever there's no choice or call, and the next one gets the whole wait.
-  Joining, `look` and `start` never start the clock.
+  Nothing but a step starts the clock.
 - An apprentice dances for a friend who misses a turn, and at the head it stands still. A friend who
-  misses two in a row sits out. Their next step, `look` or `start` only asks for a place again.
+  misses two in a row sits out. Their next step, `look`, `start` or `again` only asks for a place.
   Missed turns are forgotten when a parade ends, so everyone lines up for the next.
 - A friend who takes back a name keeps their spot in the troupe's order, even in a troupe of eight.
   Everyone is told that they're back, and all goes on as if they'd typed `look`.
@@ -66,6 +71,21 @@ None.
 - A cue is for a place. A friend who gets the head as a turn times out doesn't see the cues that
   were sent to their old place in that turn.
 - Everyone sees the whole dragon once the parade is over.
+- `recap` and `replay` are refused in a parade, and don't bring back a friend who's sitting out.
+  There `again` does just what `start` does. Otherwise all three need a finished parade, and only
+  then is a replay's turn or the number of friends checked. A refusal changes nothing.
+- A recap lists the blocks that the head reached, even in the last turn. Its lists go by turn, and
+  one turn's applauded figures in the order of `figures`. Those of lettuces, splashes and canceled
+  steps name a turn once, and include apprentices. Hitting a cart or the crowd isn't a canceled step.
+- A replay draws the street as the turn left it, from three rows north of the dragon to one south,
+  with no mark for a block's end. New legs are drawn, but have no line until they've danced.
+- A replay names whoever danced each place then, and the friend that an apprentice stood in for if
+  the turn timed out. It shows a cue only if it reached a neighbor's place.
+- A replay's turn is typed in digits alone, which may begin with zeros. Plain `replay` begins at turn
+  1 for each new parade and after each of that friend's joins, and is refused past the last turn.
+- `again` needs as many friends as began the street's first try. More friends get the same wishes.
+- Each finale counts the tries on its street, and gives their best applause, including its own.
+  `start` counts afresh, and all is forgotten when the last friend leaves.
 - A cue's 16 characters are Unicode code points, so a separate accent counts as one.
 - A player's line over 256 bytes is ignored, and they're told so once it ends.
 - A visitor is disconnected after 10 silent minutes, or a line over 256 bytes, before joining. A
