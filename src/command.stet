@@ -9,7 +9,7 @@ const max_cue_length = 16  // in characters
 pub type Command = join(troupe: Text, name: Text) | act(Action) | help | figures | quit | blank
 
 // What only a member of a troupe can do.
-pub type Action = start | move(Move) | look
+pub type Action = start | move(Move) | look | recap
 
 pub table Mistake | advice: Str {
   unknown         | "I don't know that command. Type help for a list."
@@ -31,6 +31,7 @@ pub fn parse(line: [u8]) -> Command fails Mistake {
     ["join", ..] => fail Mistake.bad_join
     ["start"] => :act(:start)
     ["look"] => :act(:look)
+    ["recap"] => :act(:recap)
     ["help" | "?"] => :help
     ["figures"] => :figures
     ["quit"] => :quit

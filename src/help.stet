@@ -31,6 +31,7 @@ pub fn rules() -> Text {
       n back WORDS       step, and cue the dancer behind you (or: n b WORDS)
       n forward WORDS    step, and cue the dancer ahead of you (or: n f WORDS)
       look               see where you are again
+      recap              sum up your last parade, once it's over
       figures            list the figures
       quit               leave
 

@@ -1,5 +1,6 @@
 import ./crowd { Crowd }
 import ./grid { Spot }
+import ./history { History, Turn }
 import ./parade { Move, Parade }
 import ./street { Ground, Street }
 
@@ -19,4 +20,16 @@ pub fn play(edit parade: Parade, turns: Str) {
       Move { step: grid.step_named(try keys.slice(place, place + 1)) else panic("not a step") }
     }))
   }
+}
+
+// Plays these turns as `play` does, and then has everyone stand still until the parade is over.
+pub fn history_of(opening: Parade, turns: Str) -> History {
+  var show = copy opening, past = History()
+  while not show.is_over() {
+    stand = "x".repeat(show.body.size)
+    play(edit show, turns.words().get(show.turns_played) else stand)
+    past.record(Turn { ended: show })
+  }
+
+  past
 }

@@ -18,10 +18,11 @@ pub table Ground | symbol: Str | is_open: Bool {
   crowd          | "|"         | false
 }
 
-pub type Street { props: Map<Spot, Ground> }
+// A troupe keeps a copy for each turn, and those share their props until a lettuce is taken.
+pub type Street { props: Frozen<Map<Spot, Ground>> }
 
 // Returns a street of cobbles, apart from `props`.
-pub fn Street.new(take props: Map<Spot, Ground>) -> Street { Street { props } }
+pub fn Street.new(take props: Map<Spot, Ground>) -> Street { Street { props: Frozen.of(props) } }
 
 // Returns a random street, with longer carts and more puddles as it goes on.
 pub fn lay(edit rng: random.Rng) -> Street {
@@ -46,7 +47,7 @@ pub fn lay(edit rng: random.Rng) -> Street {
     }
   }
 
-  Street { props }
+  Street(props)
 }
 
 pub fn Street.ground(self, spot: Spot) -> Ground {
@@ -61,6 +62,6 @@ pub fn Street.take_lettuce(edit self, spot: Spot) -> Bool {
   }
 
   if @ground(spot) is not :lettuce { return false }
-  @props[spot] = :cobbles
+  @props.edit_value(props => { props[spot] = :cobbles })
   true
 }

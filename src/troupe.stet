@@ -2,8 +2,10 @@
 part secrecy
 
 import ./command { Action }
+import ./history { History, Turn }
 import ./lineup { Friend, Lineup, Message, max_friends, screen_for, tell }
 import ./parade { Move, Parade }
+import ./recap
 import ./screen
 import ./view
 
@@ -19,13 +21,16 @@ pub table Refusal | advice: Str {
   not_started     | "There's no parade yet. Type start when everyone is here."
   no_place        | "You're still waiting for a place in the dragon. Type x if the dancers have gone quiet."
   nobody_there    | "There's nobody on that side of you. Type your step again."
+  not_over        | "That has to wait until the parade is over."
+  none_finished   | "Your troupe hasn't finished a parade yet."
 }
 
-// The two secrets are kept apart from the lineup: the street, which is in `show`, and `moves`.
+// The secrets are kept apart from the lineup: the street, in `show` and `past`, and `moves`.
 pub type Troupe {
   lineup: Lineup = Lineup(),
   show: Parade? = none,
   moves: Map<Text, Move> = Map(),  // by name, and only read for a friend who `has_chosen`
+  past: History? = none,           // of the parade that's on, or else of the last one
 }
 
 // Whether a turn that nobody is holding up has been left unplayed.
@@ -171,7 +176,7 @@ pub fn Troupe.act(edit self, name: Str, action: Action, seed: Int) -> List<Notic
     @lineup.friends.find_where(friend => friend.name == name) else panic("only a member can act")
 
   // A friend who comes back has to see the dragon again before choosing a step.
-  messages = if @lineup.friends[index].is_sitting_out() {
+  messages = if @lineup.friends[index].is_sitting_out() and action is not :recap {
     @lineup.come_back(index)
     @find_place_for(index)
   } else {
@@ -179,6 +184,7 @@ pub fn Troupe.act(edit self, name: Str, action: Action, seed: Int) -> List<Notic
       :start => @start(seed)
       :move(move) => @choose(index, move)
       :look => @look(@lineup.friends[index])
+      :recap => [tell(name, recap.of(@last_finished()))]
     }
   }
 
@@ -189,6 +195,7 @@ fn Troupe.start(edit self, seed: Int) -> List<Message> fails Refusal {
   if @show is not none { fail Refusal.already_started }
   if @lineup.friends.size < min_friends { fail Refusal.too_few }
   @show = parade.from_seed(@lineup.friends.size, seed)
+  @past = History()
   @lineup.begin_parade()
   @lineup.tell_all("* The drums begin, and {@lineup.friends[0].name} lifts the head.\n")
     + @lineup.screens()
@@ -203,6 +210,11 @@ fn Troupe.look(self, friend: Friend) -> List<Message> fails Refusal {
   if @show is none { return [tell(friend.name, "* {@roll_call()}")] }
   if friend.place is none { fail Refusal.no_place }
   [screen_for(friend.name)]
+}
+
+fn Troupe.last_finished(self) -> read History fails Refusal {
+  if @show is not none { fail Refusal.not_over }
+  @past else fail Refusal.none_finished
 }
 
 // A friend may choose again, until the last of them has chosen. The move of a friend in line is
@@ -273,6 +285,8 @@ fn Troupe.play_turn(edit self) -> List<Message> {
 
   @moves.clear()
   show.play_turn(chosen)
+  edit past = @past else panic("a history begins with its parade")
+  past.record(Turn { ended: show })
   if show.is_over() { @finish() } else { @lineup.next_turn(show.body.size) }
 }
 

@@ -402,3 +402,24 @@ test "whoever comes or goes, a turn waits for just as long as a choice or a call
     expect troupe.is_waiting() == not stepped.is_empty()
   }
 }
+
+// Has the dancers stand still until the parade is over, and returns the finale.
+fn Troupe.stand_to_the_end(edit self) -> Text {
+  loop {
+    notices = @say(@lineup.undecided()[0], "x")
+    if @show is none { return notices[0].text }
+  }
+}
+
+test "looking back needs a finished parade, and doesn't bring back a friend who's sitting out" {
+  line = "recap"
+  var troupe = gathered("ann bob cy")
+  expect troupe.say("ann", line) fails Refusal.none_finished
+  for _ in 0..2 {
+    _ = troupe.say("ann", "start") + troupe.play_without_ann() + troupe.play_without_ann()
+    for name in ["ann", "bob"] { expect troupe.say(name, line) fails Refusal.not_over }
+    expect troupe.lineup.place_of("ann") is none
+    _ = troupe.stand_to_the_end()
+    expect troupe.say("ann", line).map(notice => notice.to) == ["ann"]
+  }
+}

@@ -1,0 +1,41 @@
+// Sums up a finished parade as plain text.
+import ./history { History }
+import ./parade { Parade }
+import ./street
+
+pub fn of(past: History) -> Text {
+  require past.turns.last() is some(turn) and turn.ended.is_over()
+
+  show = past.turns[past.turns.size - 1].ended
+  var lines: List<Text> = ["== Recap of {show.turns_played} turns, applause {show.applause} =="]
+  blocks_reached = if show.has_arrived() { street.block_count } else { show.blocks_done + 1 }
+  for block, crowd in show.crowds[..blocks_reached] {
+    granted = past.turns.find_where(turn => turn.ended.crowds[block].seen.has(crowd.wish))
+    fate = if granted is some(at) { "granted in turn {at + 1}" } else { "missed" }
+    lines.push("Block {block + 1} wished for {crowd.wish.name}: {fate}.")
+  }
+
+  lines.extend([
+    "Figures: {listed(past.turns.flat_map(turn => applauded_figures(turn.ended)))}.",
+    "Turns with a lettuce: {turns_where(past, ended => ended.reactions.has(:lettuce))}.",
+    "Turns with a splash: {turns_where(past, ended => ended.reactions.has(:splash))}.",
+    "Turns with a canceled step: {turns_where(past, ended => ended.outcomes.has(:held_back))}.",
+  ])
+
+  lines.join("\n") + "\n"
+}
+
+fn applauded_figures(ended: Parade) -> List<Text> {
+  ended.reactions.filter_map(reaction => match reaction {
+    :figure(made) | :wish(made) => "{made.name} in turn {ended.turns_played}"
+    :lettuce | :splash | :finish => none
+  })
+}
+
+fn turns_where(past: History, counts: fn(Parade) -> Bool) -> Text {
+  listed(past.turns.filter(turn => counts(turn.ended)).map(turn => "{turn.ended.turns_played}"))
+}
+
+fn listed(items: [Text]) -> Text {
+  if items.is_empty() { "none" } else { items.join(", ") }
+}
