@@ -9,7 +9,12 @@ const max_cue_length = 16  // in characters
 pub type Command = join(troupe: Text, name: Text) | act(Action) | help | figures | quit | blank
 
 // What only a member of a troupe can do.
-pub type Action = start | move(Move) | look | recap
+pub type Action = start | move(Move) | look | recap | replay(WhichTurn)
+
+// An unreadable turn isn't a Mistake, since only the troupe knows which refusal it gets.
+pub type WhichTurn = next | numbered(u64) | unreadable
+
+pub fn Action.looks_back(self) -> Bool { self is :recap | :replay(_) }
 
 pub table Mistake | advice: Str {
   unknown         | "I don't know that command. Type help for a list."
@@ -20,6 +25,10 @@ pub table Mistake | advice: Str {
 }
 
 pub fn parse(line: [u8]) -> Command fails Mistake {
+  if line.words().first() is some(word) and word.equals_no_case_ascii("replay") {
+    return :act(:replay(parse_turn(line.words().list()[1..])))
+  }
+
   text = line.utf8() else fail Mistake.unknown
   words = text.words().list()
   if grid.step_named(words.first() else return :blank) is some(step) {
@@ -41,6 +50,15 @@ pub fn parse(line: [u8]) -> Command fails Mistake {
 
 fn is_name(word: Str) -> Bool {
   word.size <= max_name_size and word.bytes.all(byte => byte is 'a'..='z' | '0'..='9' | '-')
+}
+
+// Reads the words that follow `replay`, which needn't even be text.
+fn parse_turn(rest: [[u8]]) -> WhichTurn {
+  match rest {
+    [] => :next
+    [word] if word.to_u64() is some(number) => :numbered(number)
+    else => :unreadable
+  }
 }
 
 // Reads the words that follow a step.

@@ -8,6 +8,17 @@ expect parse("  ") == :blank
 expect parse("dance") fails :unknown
 expect parse([0xff]) fails :unknown
 
+expect parse("Recap") == :act(:recap)
+expect parse(" REPLAY ") == :act(:replay(:next))
+expect parse("replay  007") == :act(:replay(:numbered(7)))
+expect parse(concat(["replay ", [0xff]])) == :act(:replay(:unreadable))
+expect parse("replay1") fails :unknown
+
+test "a replay's turn is one number, in digits alone" {
+  rest = each("-1", "+1", "1.0", "1_0", "0x1", "two", "1 2", "١", "99999999999999999999")
+  expect parse("replay {rest}") == :act(:replay(:unreadable))
+}
+
 fn cue_in(line: Str) -> Cue? {
   :act(:move(move)) = parse(line) else panic("not a move")
   move.cue

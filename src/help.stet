@@ -32,6 +32,7 @@ pub fn rules() -> Text {
       n forward WORDS    step, and cue the dancer ahead of you (or: n f WORDS)
       look               see where you are again
       recap              sum up your last parade, once it's over
+      replay N           see how its turn N ended (or: replay, for the next)
       figures            list the figures
       quit               leave
 

@@ -1,6 +1,7 @@
 import ./crowd { Crowd }
 import ./grid { Spot }
 import ./history { History, Turn }
+import ./lineup { Performer }
 import ./parade { Move, Parade }
 import ./street { Ground, Street }
 
@@ -24,11 +25,12 @@ pub fn play(edit parade: Parade, turns: Str) {
 
 // Plays these turns as `play` does, and then has everyone stand still until the parade is over.
 pub fn history_of(opening: Parade, turns: Str) -> History {
-  var show = copy opening, past = History()
+  var show = copy opening, past = History(opening)
   while not show.is_over() {
     stand = "x".repeat(show.body.size)
+    performers: List<Performer> = List.filled(show.body.size, :apprentice)
     play(edit show, turns.words().get(show.turns_played) else stand)
-    past.record(Turn { ended: show })
+    past.record(Turn { performers, ended: show })
   }
 
   past

@@ -19,6 +19,7 @@ pub data Friend {
   has_chosen: Bool = false,
   has_called: Bool = false,  // whether the friend, who is in line, has called for the turn
   missed_turns: Size = 0,
+  last_replay: Size = 0,  // the turn of the last parade that the friend last looked at, or 0
 }
 
 pub fn Friend.is_sitting_out(self) -> Bool { @missed_turns >= max_missed_turns }
@@ -27,6 +28,9 @@ fn Friend.is_in_line(self) -> Bool { @place is none and not @is_sitting_out() }
 
 // A friend who has a place.
 pub data Dancer { name: Text, place: Size }
+
+// Who dances a place in a turn. An apprentice stands in for a friend who misses it.
+pub type Performer = friend(Text) | apprentice | stand_in_for(Text)
 
 // The friends are in the order in which they'll line up for the next parade.
 pub type Lineup { pub readonly friends: List<Friend> = [] }
@@ -83,6 +87,8 @@ pub fn Lineup.note_call(edit self, index: Int) {
 
   @friends[index].has_called = true
 }
+
+pub fn Lineup.note_replay(edit self, index: Int, turn: Size) { @friends[index].last_replay = turn }
 
 // Has everyone choose again, in a dragon that now has `size` places.
 pub fn Lineup.next_turn(edit self, size: Size) -> List<Message> {
@@ -187,6 +193,14 @@ pub fn Lineup.screens(self) -> List<Message> {
 // Says who dances each place of a dragon.
 pub fn Lineup.names_by_place(self, size: Size) -> List<Text> {
   List.filled_by(size, place => @friend_at(place)?.name else "an apprentice")
+}
+
+// Says who would dance each place, if the turn were played now.
+pub fn Lineup.performers(self, size: Size) -> List<Performer> {
+  List.filled_by(size, place => {
+    friend = @friend_at(place) else return :apprentice
+    if friend.has_chosen { :friend(friend.name) } else { :stand_in_for(friend.name) }
+  })
 }
 
 // Returns the names of the dancers who have yet to choose a move.

@@ -28,6 +28,7 @@ pub type Parade {
   // What happened in the last turn. The first two have an item for each place.
   pub readonly outcomes: List<Outcome?>,
   pub readonly heard: List<Heard>,
+  pub readonly steps: List<Step> = [],  // what each place tried, apart from the new legs
   pub readonly reactions: List<Reaction> = [],
 }
   claim @body.size > 0 and is_whole(@body)
@@ -162,6 +163,7 @@ pub fn Parade.play_turn(edit self, chosen: [Move?]) {
   prove range_list(0, steps.size).map(i => landing(@route, @body[i], steps[i])) == aims
 
   @dance(steps)
+  @steps = steps
   @heard = cue.pass_along(moves.map(move => move.cue))
   @reactions = @tread() + @crowds[@blocks_done].watch(@body)
   if @body[0].y >= (@blocks_done + 1) * street.block_length { @finish_block() }

@@ -4,9 +4,9 @@ import ./parade { Parade }
 import ./street
 
 pub fn of(past: History) -> Text {
-  require past.turns.last() is some(turn) and turn.ended.is_over()
+  require past.is_finished()
 
-  show = past.turns[past.turns.size - 1].ended
+  show = past.after(past.turns.size)
   var lines: List<Text> = ["== Recap of {show.turns_played} turns, applause {show.applause} =="]
   blocks_reached = if show.has_arrived() { street.block_count } else { show.blocks_done + 1 }
   for block, crowd in show.crowds[..blocks_reached] {

@@ -55,14 +55,17 @@ pub fn draw_dancers(body: [Spot]) -> List<Text> {
   var lines = List<Text>()
   for y in reverse ys[0]..=ys[ys.size - 1] {
     var line = ""
-    for x in xs[0]..=xs[xs.size - 1] {
-      line.add((body.find(Spot { x, y }).map(place => "{place + 1}") else ".").pad_start(3))
-    }
+    for x in xs[0]..=xs[xs.size - 1] { line.add(numbered_square(body, Spot { x, y }, :cobbles)) }
 
     lines.push(line)
   }
 
   lines
+}
+
+// Draws the number of the dancer who stands on a square, or else its ground.
+pub fn numbered_square(body: [Spot], spot: Spot, ground: street.Ground) -> Text {
+  (body.find(spot).map(place => "{place + 1}") else ground.symbol).pad_start(3)
 }
 
 fn describe_outcome(outcome: Outcome) -> Text {
@@ -74,7 +77,7 @@ fn describe_outcome(outcome: Outcome) -> Text {
   }
 }
 
-fn describe_reaction(reaction: Reaction) -> Text {
+pub fn describe_reaction(reaction: Reaction) -> Text {
   words = match reaction {
     :figure(made) => "The crowd applauds your {made.name}!"
     :wish(made) => "The crowd roars for the {made.name} that it wished for!"

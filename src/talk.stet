@@ -46,7 +46,7 @@ fn serve_visitor(edit connection: listener.Connection) -> Membership? {
           Shared,
           (state, tx) => state.join(edit tx, player),
         ) catch refusal {
-          advise(edit connection, refusal.advice)
+          advise(edit connection, refusal.advice())
           continue
         }
 
@@ -78,7 +78,7 @@ fn serve_player(edit connection: listener.Connection, session: Session) {
           Shared,
           (state, tx) => state.act(edit tx, session, action, seed),
         ) catch refusal {
-          advise(edit connection, refusal.advice)
+          advise(edit connection, refusal.advice())
         }
       }
       :help => connection.send(help.rules())

@@ -1,11 +1,12 @@
 // A group of friends who carry one dragon. Each method returns what the friends have to be told.
 part secrecy
 
-import ./command { Action }
+import ./command { Action, WhichTurn }
 import ./history { History, Turn }
-import ./lineup { Friend, Lineup, Message, max_friends, screen_for, tell }
+import ./lineup { Friend, Lineup, Message, Performer, max_friends, screen_for, tell }
 import ./parade { Move, Parade }
 import ./recap
+import ./replay
 import ./screen
 import ./view
 
@@ -13,16 +14,32 @@ const min_friends = 3
 
 pub data Notice { to: Text, text: Text }
 
-pub table Refusal | advice: Str {
-  name_taken      | "Someone in that troupe already has that name. If that's you, try again once you've missed two turns."
-  troupe_full     | "That troupe already has eight friends."
-  too_few         | "It takes at least three friends to start."
-  already_started | "The parade has already started."
-  not_started     | "There's no parade yet. Type start when everyone is here."
-  no_place        | "You're still waiting for a place in the dragon. Type x if the dancers have gone quiet."
-  nobody_there    | "There's nobody on that side of you. Type your step again."
-  not_over        | "That has to wait until the parade is over."
-  none_finished   | "Your troupe hasn't finished a parade yet."
+pub type Refusal =
+  | name_taken
+  | troupe_full
+  | too_few
+  | already_started
+  | not_started
+  | no_place
+  | nobody_there
+  | not_over
+  | none_finished
+  | no_such_turn(turns_played: Size)
+
+pub fn Refusal.advice(self) -> Text {
+  match self {
+    :name_taken => "Someone in that troupe already has that name. If that's you, try again once you've missed two turns."
+    :troupe_full => "That troupe already has eight friends."
+    :too_few => "It takes at least three friends to start."
+    :already_started => "The parade has already started."
+    :not_started => "There's no parade yet. Type start when everyone is here."
+    :no_place =>
+      "You're still waiting for a place in the dragon. Type x if the dancers have gone quiet."
+    :nobody_there => "There's nobody on that side of you. Type your step again."
+    :not_over => "That has to wait until the parade is over."
+    :none_finished => "Your troupe hasn't finished a parade yet."
+    :no_such_turn(turns_played) => "Type replay and a turn from 1 to {turns_played}."
+  }
 }
 
 // The secrets are kept apart from the lineup: the street, in `show` and `past`, and `moves`.
@@ -130,7 +147,7 @@ pub fn Troupe.leave(edit self, name: Str) -> List<Notice> {
   claim if was_played(old @show, @show) { (old self).waits_only_for(name) }
   claim not @is_stalled()
   claim was_played(old @show, @show) or keeps_moves(old self, self, but: name)
-  claim before Troupe.play_turn(troupe) { keeps_moves(old self, troupe, but: name) }
+  claim before Troupe.play_turn(troupe, _) { keeps_moves(old self, troupe, but: name) }
 
   @lineup.remove(name)
   @moves.swap_remove(name)
@@ -164,7 +181,7 @@ pub fn Troupe.act(edit self, name: Str, action: Action, seed: Int) -> List<Notic
   }
 
   // A move is kept for the friend who chose it, and everyone else's is left as it was.
-  claim before Troupe.play_turn(troupe) {
+  claim before Troupe.play_turn(troupe, _) {
     action is :move(move) and has_noted(old self, troupe, name, move)
   }
 
@@ -176,7 +193,7 @@ pub fn Troupe.act(edit self, name: Str, action: Action, seed: Int) -> List<Notic
     @lineup.friends.find_where(friend => friend.name == name) else panic("only a member can act")
 
   // A friend who comes back has to see the dragon again before choosing a step.
-  messages = if @lineup.friends[index].is_sitting_out() and action is not :recap {
+  messages = if @lineup.friends[index].is_sitting_out() and not action.looks_back() {
     @lineup.come_back(index)
     @find_place_for(index)
   } else {
@@ -185,6 +202,7 @@ pub fn Troupe.act(edit self, name: Str, action: Action, seed: Int) -> List<Notic
       :move(move) => @choose(index, move)
       :look => @look(@lineup.friends[index])
       :recap => [tell(name, recap.of(@last_finished()))]
+      :replay(which) => [tell(name, @replay_for(index, which))]
     }
   }
 
@@ -194,8 +212,9 @@ pub fn Troupe.act(edit self, name: Str, action: Action, seed: Int) -> List<Notic
 fn Troupe.start(edit self, seed: Int) -> List<Message> fails Refusal {
   if @show is not none { fail Refusal.already_started }
   if @lineup.friends.size < min_friends { fail Refusal.too_few }
-  @show = parade.from_seed(@lineup.friends.size, seed)
-  @past = History()
+  show = parade.from_seed(@lineup.friends.size, seed)
+  @past = History(show)
+  @show = show
   @lineup.begin_parade()
   @lineup.tell_all("* The drums begin, and {@lineup.friends[0].name} lifts the head.\n")
     + @lineup.screens()
@@ -217,6 +236,20 @@ fn Troupe.last_finished(self) -> read History fails Refusal {
   @past else fail Refusal.none_finished
 }
 
+fn Troupe.replay_for(edit self, index: Int, which: WhichTurn) -> Text fails Refusal {
+  past = @last_finished()
+  last_replay = @lineup.friends[index].last_replay
+  number = match which {
+    :next if last_replay < past.turns.size => last_replay + 1
+    :numbered(asked) if 1 <= asked <= past.turns.size => Int(asked)
+    else => fail Refusal.no_such_turn(past.turns.size)
+  }
+
+  text = replay.of(past, number)
+  @lineup.note_replay(index, number)
+  text
+}
+
 // A friend may choose again, until the last of them has chosen. The move of a friend in line is
 // dropped, and only calls for the turn.
 fn Troupe.choose(edit self, index: Int, move: Move) -> List<Message> fails Refusal {
@@ -233,7 +266,7 @@ fn Troupe.choose(edit self, index: Int, move: Move) -> List<Message> fails Refus
   }
 
   undecided = @lineup.undecided()
-  if undecided.is_empty() { return @play_turn() }
+  if undecided.is_empty() { return @play_turn(@performers()) }
   [tell(@lineup.friends[index].name, "* Waiting for {undecided.join(", ")}.\n")]
 }
 
@@ -241,21 +274,26 @@ fn Troupe.choose(edit self, index: Int, move: Move) -> List<Message> fails Refus
 pub fn Troupe.is_waiting(self) -> Bool { @lineup.is_waiting() }
 
 fn Troupe.play_if_ready(edit self) -> List<Message> {
-  if @is_waiting() and @lineup.undecided().is_empty() { @play_turn() } else { [] }
+  if @is_waiting() and @lineup.undecided().is_empty() { @play_turn(@performers()) } else { [] }
 }
 
 // Plays the turn without those who haven't chosen a move.
 pub fn Troupe.stop_waiting(edit self) -> List<Notice> {
   require @is_waiting()
   claim was_played(old @show, @show) and not @is_waiting()
-  claim before Troupe.play_turn(troupe) { keeps_moves(old self, troupe, but: none) }
+  claim before Troupe.play_turn(troupe, _) { keeps_moves(old self, troupe, but: none) }
 
+  performers = @performers()  // This comes first, since a friend who sits out loses their place.
   news = @lineup.note_missed_turn()
-  messages = @lineup.tell_all(news) + @play_turn()
+  messages = @lineup.tell_all(news) + @play_turn(performers)
   write_out(messages, @lineup, @show)
 }
 
-fn Troupe.play_turn(edit self) -> List<Message> {
+fn Troupe.performers(self) -> List<Performer> {
+  @lineup.performers((@show else panic("turns are only played in a parade")).body.size)
+}
+
+fn Troupe.play_turn(edit self, take performers: List<Performer>) -> List<Message> {
   claim was_played(old @show, @show) and not @is_waiting()
   claim every friend in @lineup.friends {
     any was in old @lineup.friends { was.name == friend.name }
@@ -286,7 +324,7 @@ fn Troupe.play_turn(edit self) -> List<Message> {
   @moves.clear()
   show.play_turn(chosen)
   edit past = @past else panic("a history begins with its parade")
-  past.record(Turn { ended: show })
+  past.record(Turn { performers, ended: show })
   if show.is_over() { @finish() } else { @lineup.next_turn(show.body.size) }
 }
 

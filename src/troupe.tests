@@ -230,7 +230,7 @@ fn Troupe.undergo(edit self, name: Str, happening: Happening, move: Str) -> List
       :times_out => if @is_waiting() { @stop_waiting() } else { [] }
     }
   } catch Refusal(refusal) {
-    [Notice { to: name, text: refusal.advice }]
+    [Notice { to: name, text: refusal.advice() }]
   }
 }
 
@@ -412,7 +412,7 @@ fn Troupe.stand_to_the_end(edit self) -> Text {
 }
 
 test "looking back needs a finished parade, and doesn't bring back a friend who's sitting out" {
-  line = "recap"
+  line = each("recap", "replay", "replay 1")
   var troupe = gathered("ann bob cy")
   expect troupe.say("ann", line) fails Refusal.none_finished
   for _ in 0..2 {
@@ -421,5 +421,47 @@ test "looking back needs a finished parade, and doesn't bring back a friend who'
     expect troupe.lineup.place_of("ann") is none
     _ = troupe.stand_to_the_end()
     expect troupe.say("ann", line).map(notice => notice.to) == ["ann"]
+  }
+}
+
+// Returns the lines of a replay that say who danced, and how.
+fn Troupe.dancers_in(edit self, turn: Int) -> List<Text> {
+  text = @say(@lineup.friends[0].name, "replay {turn}")[0].text
+  text.lines().filter(line => line[0].is_digit()).map(line => copy line)
+}
+
+test "a replay has no move of a friend who left, or who was given the head and chose no other" {
+  var troupe = started("ann bob cy")
+  _ = troupe.say("ann", "e back gone") + troupe.say("bob", "w back moved") + troupe.leave("ann")
+  _ = troupe.say("cy", "x") + troupe.stop_waiting()
+  _ = troupe.stand_to_the_end()
+  expect troupe.dancers_in(1) == [
+    "1 an apprentice for bob: stood still",
+    "2 an apprentice: tried north, canceled",
+    "3 cy: stood still",
+  ]
+}
+
+test "a replay leaves out a cue that an apprentice passed off the tail" {
+  var troupe = started("ann bob cy")
+  _ = troupe.say("ann", "x") + troupe.say("bob", "x back e") + troupe.leave("cy")
+  _ = troupe.stand_to_the_end()
+  expect troupe.dancers_in(1)[1..]
+    == ["2 bob: stood still; cued back: e", "3 an apprentice: tried north, canceled"]
+  expect troupe.dancers_in(2)[2] == "3 an apprentice: stepped east"
+}
+
+test "plain replay begins at turn 1 after a friend's own join, and for each new parade" {
+  var troupe = gathered("ann bob cy")
+  for _ in 0..2 {
+    _ = troupe.say("ann", "start")
+    _ = troupe.stand_to_the_end()
+    for name in ["ann", "bob"] {
+      expect told(troupe.say(name, "replay"), name).starts_with("== Replay of turn 1 of")
+    }
+
+    _ = troupe.leave("ann") + troupe.join("ann")
+    expect told(troupe.say("ann", "replay"), "ann").starts_with("== Replay of turn 1 of")
+    expect told(troupe.say("bob", "replay"), "bob").starts_with("== Replay of turn 2 of")
   }
 }
