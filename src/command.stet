@@ -9,7 +9,7 @@ const max_cue_length = 16  // in characters
 pub type Command = join(troupe: Text, name: Text) | act(Action) | help | figures | quit | blank
 
 // What only a member of a troupe can do.
-pub type Action = start | move(Move) | look | recap | replay(WhichTurn)
+pub type Action = start | again | move(Move) | look | recap | replay(WhichTurn)
 
 // An unreadable turn isn't a Mistake, since only the troupe knows which refusal it gets.
 pub type WhichTurn = next | numbered(u64) | unreadable
@@ -39,6 +39,7 @@ pub fn parse(line: [u8]) -> Command fails Mistake {
     ["join", troupe, name] if is_name(troupe) and is_name(name) => :join(troupe, name)
     ["join", ..] => fail Mistake.bad_join
     ["start"] => :act(:start)
+    ["again"] => :act(:again)
     ["look"] => :act(:look)
     ["recap"] => :act(:recap)
     ["help" | "?"] => :help

@@ -33,6 +33,7 @@ pub fn rules() -> Text {
       look               see where you are again
       recap              sum up your last parade, once it's over
       replay N           see how its turn N ended (or: replay, for the next)
+      again              begin another parade on the same street
       figures            list the figures
       quit               leave
 

@@ -1,5 +1,7 @@
+import ./apprentice
 import ./crowd { Crowd }
-import ./grid { Spot }
+import ./cue { Heard }
+import ./grid { Spot, Step }
 import ./history { History, Turn }
 import ./lineup { Performer }
 import ./parade { Move, Parade }
@@ -34,4 +36,16 @@ pub fn history_of(opening: Parade, turns: Str) -> History {
   }
 
   past
+}
+
+// The head goes north, or else toward the nearest gap beside a cart. The others follow.
+pub fn step_onward(show: Parade, place: Int) -> Step {
+  if place > 0 {
+    return apprentice.step(show.route, show.body, place, Heard {})
+  }
+
+  head = show.body[0]
+  gaps = List.filled_by(7, x => x).filter(x => show.route.ground(Spot { x, y: head.y + 1 }).is_open)
+  gap = gaps.min_by(x => (x - head.x).abs()) else panic("no cart fills a row")
+  if gap == head.x { :north } else if gap > head.x { :east } else { :west }
 }

@@ -8,13 +8,29 @@ pub data Turn { performers: List<Performer>, ended: Parade }
 
 // The hub copies a troupe for each command, so the parades are frozen, and the copies share them.
 pub type History {
+  pub readonly laid_for: Size,  // how many friends began the street's first try
+  pub readonly tries: Size = 1,
+  pub readonly best_applause: Size = 0,  // of the tries that are over
+
+  // How the latest try began, and its turns so far.
   pub readonly opening: Frozen<Parade>,
   pub readonly turns: List<Frozen<Turn>> = [],
 }
 
-pub fn History.new(take opening: Parade) -> History { History { opening: Frozen.of(opening) } }
+pub fn History.new(take opening: Parade) -> History {
+  History { laid_for: opening.body.size, opening: Frozen.of(opening) }
+}
 
-pub fn History.record(edit self, take turn: Turn) { @turns.push(Frozen.of(turn)) }
+// Returns the history of another try on this street, by `size` friends.
+pub fn History.next_try(self, size: Size) -> History {
+  opening = Parade(size, @opening.route, @opening.crowds)
+  History { ..self, tries: @tries + 1, opening: Frozen.of(opening), turns: [] }
+}
+
+pub fn History.record(edit self, take turn: Turn) {
+  if turn.ended.is_over() { @best_applause = max(@best_applause, turn.ended.applause) }
+  @turns.push(Frozen.of(turn))
+}
 
 // Returns the parade as it was once this many turns had been played.
 pub fn History.after(self, turn_count: Size) -> read Parade {

@@ -25,6 +25,7 @@ pub type Refusal =
   | not_over
   | none_finished
   | no_such_turn(turns_played: Size)
+  | too_few_for_street(laid_for: Size)
 
 pub fn Refusal.advice(self) -> Text {
   match self {
@@ -39,6 +40,7 @@ pub fn Refusal.advice(self) -> Text {
     :not_over => "That has to wait until the parade is over."
     :none_finished => "Your troupe hasn't finished a parade yet."
     :no_such_turn(turns_played) => "Type replay and a turn from 1 to {turns_played}."
+    :too_few_for_street(laid_for) => "That street was laid for at least {laid_for} friends."
   }
 }
 
@@ -199,6 +201,7 @@ pub fn Troupe.act(edit self, name: Str, action: Action, seed: Int) -> List<Notic
   } else {
     match action {
       :start => @start(seed)
+      :again => @start_again()
       :move(move) => @choose(index, move)
       :look => @look(@lineup.friends[index])
       :recap => [tell(name, recap.of(@last_finished()))]
@@ -212,9 +215,19 @@ pub fn Troupe.act(edit self, name: Str, action: Action, seed: Int) -> List<Notic
 fn Troupe.start(edit self, seed: Int) -> List<Message> fails Refusal {
   if @show is not none { fail Refusal.already_started }
   if @lineup.friends.size < min_friends { fail Refusal.too_few }
-  show = parade.from_seed(@lineup.friends.size, seed)
-  @past = History(show)
-  @show = show
+  @begin(History(parade.from_seed(@lineup.friends.size, seed)))
+}
+
+fn Troupe.start_again(edit self) -> List<Message> fails Refusal {
+  if @show is not none { fail Refusal.already_started }
+  past = @last_finished()
+  if @lineup.friends.size < past.laid_for { fail Refusal.too_few_for_street(past.laid_for) }
+  @begin(past.next_try(@lineup.friends.size))
+}
+
+fn Troupe.begin(edit self, take past: History) -> List<Message> {
+  @show = past.opening.value
+  @past = past
   @lineup.begin_parade()
   @lineup.tell_all("* The drums begin, and {@lineup.friends[0].name} lifts the head.\n")
     + @lineup.screens()
@@ -332,9 +345,12 @@ fn Troupe.finish(edit self) -> List<Message> {
   claim @show is none
 
   show = @show.take() else panic("there's a parade to finish")
+  past = @past else panic("a history begins with its parade")
   @lineup.end_parade()
   @lineup.tell_all(
-    "{screen.finale(show)}* Type start for another parade, with {@lineup.friends[0].name} as the head.\n"
+    screen.finale(show)
+      + "* Try {past.tries} on this street. Best applause: {past.best_applause}. Type recap, replay or again.\n"
+      + "* Type start for another parade, with {@lineup.friends[0].name} as the head.\n"
   )
 }
 

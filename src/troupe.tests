@@ -70,6 +70,7 @@ test "after a parade, everyone sees the dragon and the next friend gets the head
       2
       3
     Applause: 0. Somebody's aunt claps politely.
+    * Try 1 on this street. Best applause: 0. Type recap, replay or again.
     * Type start for another parade, with bob as the head.
 
     """
@@ -464,4 +465,64 @@ test "plain replay begins at turn 1 after a friend's own join, and for each new 
     expect told(troupe.say("ann", "replay"), "ann").starts_with("== Replay of turn 1 of")
     expect told(troupe.say("bob", "replay"), "bob").starts_with("== Replay of turn 2 of")
   }
+}
+
+test "in a parade, again does just what start does" {
+  var troupe = started("ann bob cy")
+  _ = troupe.play_without_ann() + troupe.play_without_ann()
+  expect troupe.say("bob", "again") fails Refusal.already_started
+  var twin = copy troupe
+  expect troupe.say("ann", "again") == twin.say("ann", "start")
+  expect troupe.lineup.place_of("ann") == 1
+}
+
+test "two friends who type again are told what the street needs, if they have one" {
+  var troupe = gathered("ann bob")
+  expect troupe.say("ann", "again") fails Refusal.none_finished
+  _ = troupe.join("cy") + troupe.say("ann", "start")
+  _ = troupe.stand_to_the_end()
+  _ = troupe.leave("cy")
+  expect troupe.say("ann", "again") fails Refusal.too_few_for_street(3)
+}
+
+test "more friends get the same street and the same wishes" (seed: Int) {
+  var troupe = gathered("ann bob cy")
+  _ = troupe.start(seed)
+  _ = troupe.stand_to_the_end()
+  _ = troupe.join("di") + troupe.join("eve") + troupe.say("eve", "again")
+  first = parade.from_seed(3, seed)
+  expect troupe.show == Parade(5, first.route, first.crowds)
+}
+
+test "the best applause is what a try ended with, and not the most that it had" {
+  var troupe = gathered("ann bob cy")
+  _ = troupe.begin(History(helpers.parade_on(3, [(3, 1, :lettuce), (3, 2, :puddle)])))
+  for _ in 0..6 { _ = troupe.say(troupe.lineup.undecided()[0], "n") }
+  expect troupe.stand_to_the_end().contains("Best applause: 3.")
+}
+
+// Dances a parade with moves that depend only on the seed and on the parade, and returns how each
+// turn began. The dancers mostly walk up the street, so that they take lettuces and finish blocks.
+fn Troupe.wander(edit self, seed: Int) -> List<Parade> {
+  var rng = random.new(seed), shows = List<Parade>()
+  while (copy @show) is some(show) {
+    for place, name in @lineup.undecided() {
+      step = helpers.step_onward(show, place).key
+      _ = @say(name, if rng.chance(0.05) { @draw_move(name, edit rng) } else { step })
+    }
+
+    shows.push(show)
+  }
+
+  shows
+}
+
+test "on the same street with as many friends, the same moves give the same parade" (seed: Int) {
+  var troupe = gathered("ann bob cy")
+  _ = troupe.start(seed)
+  first_try = troupe.wander(seed)
+  summary = troupe.say("ann", "recap")
+  _ = troupe.leave("bob") + troupe.join("di") + troupe.say("di", "again")
+  expect troupe.wander(seed) == first_try
+  expect troupe.say("ann", "recap") == summary
 }
