@@ -526,3 +526,79 @@ test "on the same street with as many friends, the same moves give the same para
   expect troupe.wander(seed) == first_try
   expect troupe.say("ann", "recap") == summary
 }
+
+// Has the dancers walk up the street until the parade is over, and returns all that the head is
+// told.
+fn Troupe.walk_to_the_end(edit self) -> Text {
+  head = copy @lineup.friends[0].name
+  var text = told(@say(head, "look"), head)
+  while (copy @show) is some(show) {
+    for place, name in @lineup.undecided() {
+      text.add(told(@say(name, helpers.step_onward(show, place).key), head))
+    }
+  }
+
+  text
+}
+
+fn Troupe.all_replays(edit self, name: Str) -> List<Text> {
+  var replays = List<Text>()
+  loop {
+    replays.push(told(@say(name, "replay"), name) catch Refusal(_) { return replays })
+  }
+}
+
+// Returns the mark or the number on each square of a replay, by rows from the north.
+fn squares_in(text: Str) -> List<List<Text>> {
+  rows = text.lines().filter(line => line.starts_with("|"))
+  rows.map(row => List.filled_by(7, x => copy row[1 + 3 * x..4 + 3 * x].trim()))
+}
+
+fn count_drawn_dancers(text: Str) -> Int {
+  squares_in(text).sum(row => row.count(mark => mark.to_int() is not none))
+}
+
+test "eight friends walk to the end, look back on it, and walk it again the same way" {
+  var troupe = gathered("p0 p1 p2 p3 p4 p5 p6 p7")
+  _ = troupe.start(1)
+  story = troupe.walk_to_the_end()
+  summary = told(troupe.say("p0", "recap"), "p0")
+  replays = troupe.all_replays("p0")
+
+  // Screen n is the one that follows turn n.
+  screens = story.split_text("== Turn ").list()[1..]
+  expect summary.count("Block ") == 5
+  for block in 1..=5 {
+    text = screens.first_where(each => each.contains("block {block} of")) else panic("no screen")
+    wish = text.cut_text("This crowd wishes for: ").1 else panic("no wish")
+    expect summary.contains("Block {block} wished for {wish.cut('\n').0}: ")
+  }
+
+  taken = screens.find_where(text => text.contains("lucky lettuce")) else panic("no lettuce")
+  expect summary.contains("Turns with a lettuce: {taken}")
+  expect replays[taken - 2].count("*") == 1 and replays[taken - 1].count(" onto a lettuce\n") == 1
+
+  grown = screens.find_where(text => text.contains("block 2 of")) else panic("no second block")
+  expect count_drawn_dancers(replays[grown - 1]) == 9 and troupe.dancers_in(grown).size == 8
+  expect troupe.dancers_in(grown + 1)[8].starts_with("9 an apprentice: ")
+
+  last = replays[screens.size - 1]
+  applause = (story.cut_text("\nApplause: ").1 else panic("no finale")).cut('.').0
+  expect last.starts_with(
+    "== Replay of turn {screens.size} of {screens.size}, applause {applause} =="
+  )
+  expect count_drawn_dancers(last) == 13
+  expect troupe.say("p1", "replay {screens.size + 1}") fails Refusal.no_such_turn(screens.size)
+
+  _ = troupe.say("p0", "again")
+  _ = troupe.walk_to_the_end()
+  expect told(troupe.say("p0", "recap"), "p0") == summary
+  var renamed = troupe.all_replays("p0")
+  for edit text in renamed {
+    for place in 1..=8 {
+      text = text.replace("{place} p{place % 8}:", "{place} p{place - 1}:")
+    }
+  }
+
+  expect renamed == replays
+}
