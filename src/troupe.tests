@@ -1,5 +1,8 @@
 import random
+import ./apprentice
+import ./grid { Spot, Step }
 import ./helpers
+import ./street { Ground }
 
 fn gathered(names: Str) -> Troupe {
   var troupe = Troupe()
@@ -527,8 +530,7 @@ test "on the same street with as many friends, the same moves give the same para
   expect troupe.say("ann", "recap") == summary
 }
 
-// Has the dancers walk up the street until the parade is over, and returns all that the head is
-// told.
+// Has the dancers walk up the street to the parade's end, and returns all that the head is told.
 fn Troupe.walk_to_the_end(edit self) -> Text {
   head = copy @lineup.friends[0].name
   var text = told(@say(head, "look"), head)
@@ -578,6 +580,9 @@ test "eight friends walk to the end, look back on it, and walk it again the same
   expect summary.contains("Turns with a lettuce: {taken}")
   expect replays[taken - 2].count("*") == 1 and replays[taken - 1].count(" onto a lettuce\n") == 1
 
+  // On this street, the next lettuce comes into sight ten turns later.
+  expect not replays[taken - 1..taken + 9].any(text => text.contains("*"))
+
   grown = screens.find_where(text => text.contains("block 2 of")) else panic("no second block")
   expect count_drawn_dancers(replays[grown - 1]) == 9 and troupe.dancers_in(grown).size == 8
   expect troupe.dancers_in(grown + 1)[8].starts_with("9 an apprentice: ")
@@ -601,4 +606,109 @@ test "eight friends walk to the end, look back on it, and walk it again the same
   }
 
   expect renamed == replays
+}
+
+// A plain model of a replay below its heading. It goes by the moves that were made and by where the
+// dancers ended up, and not by the outcomes and cues that the parade recorded.
+fn modeled_replay(before: Parade, chosen: [Move?], names: [Text]) -> Text {
+  var after = copy before, text = ""
+  after.play_turn(chosen)
+  for y in reverse -120..50 {
+    if after.body.all(spot => y > spot.y + 3) or after.body.all(spot => y < spot.y - 1) { continue }
+    text.add("|")
+    for x in 0..7 {
+      var mark = copy after.route.ground(Spot { x, y }).symbol
+      if after.body.find(Spot { x, y }) is some(place) { mark = "{place + 1}" }
+      text.add(mark.pad_start(3))
+    }
+
+    text.add("  |\n")
+  }
+
+  for place, from in before.body {
+    heard = before.heard[place]
+    move = chosen[place] else Move {
+      step: apprentice.step(before.route, before.body, place, heard),
+      cue: apprentice.relay(heard),
+    }
+
+    ground = before.route.ground(from.after(move.step))
+    step = modeled_step(move.step, ground, has_moved: after.body[place] != from)
+    text.add("{place + 1} {names[place]}: {step.replace("WAY", move.step.name)}")
+    if move.cue is some(cue) and place != if cue.way is :back { chosen.size - 1 } else { 0 } {
+      text.add("; cued {cue.way.name}: {cue.words}")
+    }
+
+    text.add("\n")
+  }
+
+  text + after.reactions.map(reaction => "{screen.describe_reaction(reaction)}\n").join("")
+}
+
+table modeled_step(step: Step, ground: Ground, has_moved: Bool) -> Str {
+  :stay | _        | _     => "stood still"
+  _     | :cart    | _     => "tried WAY, hit the cart"
+  _     | :crowd   | _     => "tried WAY, hit the crowd"
+  _     | _        | false => "tried WAY, canceled"
+  _     | :puddle  | _     => "stepped WAY into a puddle"
+  _     | :lettuce | _     => "stepped WAY onto a lettuce"
+  _     | :cobbles | _     => "stepped WAY"
+}
+
+test "whoever comes, goes or changes their mind, each replay shows what was danced" (seed: Int) {
+  var rng = random.new(seed), troupe = gathered("p0 p1 p2 p3"), expected = List<Text>()
+  var latest = Map<Text, (Size, Move)>()  // each friend's move, and the place that it was meant for
+  _ = troupe.start(seed)
+  while (copy troupe.show) is some(show) {
+    (name, happening) = ("p{rng.below(6)}", draw_happening(edit rng))
+    var line = troupe.draw_move(name, edit rng)
+    if happening is :moves and troupe.lineup.place_of(name) is some(place) {
+      if rng.chance(0.7) { line = helpers.step_onward(show, place).key + line[1..] }
+      :act(:move(move)) = command.parse(line) else panic("not a move")
+      latest[name] = (place, move)
+    }
+
+    staying = troupe.lineup.friends.filter(each => each.name != name or happening is not :leaves)
+    _ = troupe.undergo(name, happening, line)
+    if troupe.show?.turns_played != show.turns_played {
+      var chosen: List<Move?> = List.filled(show.body.size, none)
+      var names: List<Text> = List.filled(show.body.size, "an apprentice")
+      for friend in staying {
+        place = friend.place else continue
+        chosen[place] = latest.get(friend.name).map(((_, move)) => move)
+        names[place] = if latest.has(friend.name) {
+          friend.name
+        } else {
+          "an apprentice for {friend.name}"
+        }
+      }
+
+      expected.push(modeled_replay(show, chosen, names))
+      latest.clear()
+    }
+
+    latest.retain((friend, (place, _)) => troupe.lineup.place_of(friend) == place)
+  }
+
+  _ = troupe.join("newcomer")
+  replays = troupe.all_replays("newcomer")
+  expect replays.size == expected.size
+  for at, text in replays { expect text.cut('\n').1 == expected[at][..] }
+}
+
+test "however much one friend looks back, the others are told the same" (seed: Int) {
+  var rng = random.new(seed), troupe = started("p0 p1 p2")
+  _ = troupe.stand_to_the_end()
+  var twin = copy troupe
+  lines = ["recap", "replay", "replay 7", "replay two", "again"]
+  for _ in 0..200 {
+    is_parade_on = twin.show is not none
+    [answer] = twin.undergo("p0", :says(lines[rng.below(4)]), "") else panic("not one notice")
+    expect answer.to == "p0" and (answer.text == Refusal.not_over.advice()) == is_parade_on
+
+    name = "p{1 + rng.below(4)}"
+    happening = if rng.chance(0.3) { :says(lines[rng.below(5)]) } else { draw_happening(edit rng) }
+    move = troupe.draw_move(name, edit rng)
+    expect troupe.undergo(name, happening, move) == twin.undergo(name, happening, move)
+  }
 }
