@@ -197,6 +197,19 @@ pub fn Lineup.names_by_place(self, size: Size) -> List<Text> {
 
 // Says who would dance each place, if the turn were played now.
 pub fn Lineup.performers(self, size: Size) -> List<Performer> {
+  claim result.size == size
+  claim every place in 0..size {
+    match result[place] {
+      :friend(name) => any friend in @friends {
+        friend.place == place and friend.name == name and friend.has_chosen
+      }
+      :stand_in_for(name) => any friend in @friends {
+        friend.place == place and friend.name == name and not friend.has_chosen
+      }
+      :apprentice => every friend in @friends { friend.place != place }
+    }
+  }
+
   List.filled_by(size, place => {
     friend = @friend_at(place) else return :apprentice
     if friend.has_chosen { :friend(friend.name) } else { :stand_in_for(friend.name) }

@@ -104,6 +104,14 @@ pub fn Parade.play_turn(edit self, chosen: [Move?]) {
     }
   }
 
+  // So does every outcome, of the step that's kept for the replay. A friend's is the one they
+  // chose.
+  claim @steps.size == chosen.size
+  claim every i in 0..chosen.size {
+    is_true_of(@outcomes[i], old @route, (old @body)[i], @steps[i], @body[i])
+      and if chosen[i] is some(move) { @steps[i] == move.step }
+  }
+
   // No cart or puddle comes or goes.
   claim loses_only_lettuces(old @route, @route)
 

@@ -119,31 +119,99 @@ pub fn only_the_head_is_told_of_the_street(
   other_seed: Int,
   viewer: Str,
 ) -> ProofOnly<Bool> fails nothing {
-  proved require identical(a.lineup, b.lineup) and a.show?.body.size == b.show?.body.size
-  claim result by { cases event }
+  proved require are_lined_up_alike(a, b)
+  claim result
 
-  (first, second) = (a.reply_to(event, seed), b.reply_to(event, other_seed))
-  prove every messages: List<Message> {
-    if cannot_tell_apart(a.show, b.show, a.lineup, viewer)
-        and write_out(messages, a.lineup, a.show) returns x
-        and write_out(messages, a.lineup, b.show) returns y {
-      sent_to(viewer, x) == sent_to(viewer, y)
+  // Each kind of event is quick to prove alone, but together they're too much for one function.
+  match event {
+    :joins(name) => joining_hides_the_street(edit a, edit b, name, viewer)
+    :leaves(name) => leaving_hides_the_street(edit a, edit b, name, viewer)
+    :acts(name, action) =>
+      acting_hides_the_street(edit a, edit b, name, action, seed, other_seed, viewer)
+    :times_out => a_timeout_hides_the_street(edit a, edit b, viewer)
+  }
+}
+
+spec fn are_lined_up_alike(a: Troupe, b: Troupe) -> Bool {
+  identical(a.lineup, b.lineup) and a.show?.body.size == b.show?.body.size
+}
+
+spec fn keeps_street_from(viewer: Str, a: Troupe, b: Troupe, first: Reply, second: Reply) -> Bool {
+  not cannot_tell_apart(a.show, b.show, a.lineup, viewer)
+    or (first.is_alike(second, viewer) and identical(a.lineup, b.lineup))
+}
+
+fn joining_hides_the_street(
+  edit a: Troupe,
+  edit b: Troupe,
+  name: Str,
+  viewer: Str,
+) -> ProofOnly<Bool> {
+  proved require are_lined_up_alike(a, b)
+  claim result
+
+  first = Reply.told(a.join(name)) catch refusal { Reply.refused(refusal) }
+  second = Reply.told(b.join(name)) catch refusal { Reply.refused(refusal) }
+  prove identical(a.lineup, b.lineup)
+  proof all_written_out_alike(a.lineup, a.show, b.show, viewer)
+  proof_only(keeps_street_from(viewer, a, b, first, second))
+}
+
+fn leaving_hides_the_street(
+  edit a: Troupe,
+  edit b: Troupe,
+  name: Str,
+  viewer: Str,
+) -> ProofOnly<Bool> {
+  proved require are_lined_up_alike(a, b)
+  claim result
+
+  first = Reply.told(a.leave(name))
+  second = Reply.told(b.leave(name))
+  prove if cannot_tell_apart(a.show, b.show, a.lineup, viewer) { identical(a.lineup, b.lineup) }
+  proof all_written_out_alike(a.lineup, a.show, b.show, viewer)
+  proof_only(keeps_street_from(viewer, a, b, first, second))
+}
+
+fn acting_hides_the_street(
+  edit a: Troupe,
+  edit b: Troupe,
+  name: Str,
+  action: Action,
+  seed: Int,
+  other_seed: Int,
+  viewer: Str,
+) -> ProofOnly<Bool> {
+  proved require are_lined_up_alike(a, b)
+  claim result by { cases action }
+
+  first = Reply.told(a.act(name, action, seed)) catch refusal { Reply.refused(refusal) }
+  second = Reply.told(b.act(name, action, other_seed)) catch refusal { Reply.refused(refusal) }
+  proof all_written_out_alike(a.lineup, a.show, b.show, viewer)
+  proof_only(keeps_street_from(viewer, a, b, first, second))
+}
+
+fn a_timeout_hides_the_street(edit a: Troupe, edit b: Troupe, viewer: Str) -> ProofOnly<Bool> {
+  proved require are_lined_up_alike(a, b)
+  claim result
+
+  first = Reply.told(a.stop_waiting())
+  second = Reply.told(b.stop_waiting())
+  prove if cannot_tell_apart(a.show, b.show, a.lineup, viewer) { identical(a.lineup, b.lineup) }
+  proof all_written_out_alike(a.lineup, a.show, b.show, viewer)
+  proof_only(keeps_street_from(viewer, a, b, first, second))
+}
+
+proof fn all_written_out_alike(cast: Lineup, a: Parade?, b: Parade?, name: Str) {
+  claim every messages: List<Message> {
+    if cannot_tell_apart(a, b, cast, name)
+        and write_out(messages, cast, a) returns x
+        and write_out(messages, cast, b) returns y {
+      sent_to(name, x) == sent_to(name, y)
     }
   } by {
-    written_out_alike(messages, a.lineup, a.show, b.show, viewer)
+    written_out_alike(messages, cast, a, b, name)
   }
-
-  spec is_kept = not cannot_tell_apart(a.show, b.show, a.lineup, viewer)
-    or (first.is_alike(second, viewer) and identical(a.lineup, b.lineup))
-
-  // Each kind of event is quick to prove alone, but together they're too much for one search.
-  prove if event is :joins(_) { is_kept }
-  prove if event is :leaves(_) { is_kept }
-  prove if event is :times_out { is_kept }
-  prove if event is :acts(_, :look) { is_kept }
-  prove if event is :acts(_, :start) { is_kept }
-  prove if event is :acts(_, :move(_)) { is_kept }
-  proof_only(is_kept)
 }
 
 proof fn same_items_same_sent(a: [Notice], b: [Notice], name: Str) {

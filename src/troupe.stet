@@ -1,5 +1,5 @@
 // A group of friends who carry one dragon. Each method returns what the friends have to be told.
-part secrecy
+part hindsight, secrecy
 
 import ./command { Action, WhichTurn }
 import ./history { History, Turn }
@@ -150,6 +150,7 @@ pub fn Troupe.leave(edit self, name: Str) -> List<Notice> {
   claim not @is_stalled()
   claim was_played(old @show, @show) or keeps_moves(old self, self, but: name)
   claim before Troupe.play_turn(troupe, _) { keeps_moves(old self, troupe, but: name) }
+  claim before Troupe.play_turn(troupe, named) { named == troupe.performers() }
 
   @lineup.remove(name)
   @moves.swap_remove(name)
@@ -190,6 +191,8 @@ pub fn Troupe.act(edit self, name: Str, action: Action, seed: Int) -> List<Notic
   claim if succeeds and action is :move(move) and not was_played(old @show, @show) {
     (old self).sits_out(name) or has_noted(old self, self, name, move)
   }
+
+  claim before Troupe.play_turn(troupe, named) { named == troupe.performers() }
 
   index =
     @lineup.friends.find_where(friend => friend.name == name) else panic("only a member can act")
@@ -250,6 +253,20 @@ fn Troupe.last_finished(self) -> read History fails Refusal {
 }
 
 fn Troupe.replay_for(edit self, index: Int, which: WhichTurn) -> Text fails Refusal {
+  require 0 <= index < @lineup.friends.size
+
+  // After a parade, any turn that it played can be seen, and the next replay follows on from it.
+  spec wanted = match which {
+    :next => (old @lineup).friends[index].last_replay + 1
+    :numbered(asked) => Int(asked)
+    :unreadable => 0
+  }
+
+  claim succeeds == (@show is none and @past is some(past) and 1 <= wanted <= past.turns.size)
+  claim if succeeds and @past is some(past) {
+    result == replay.of(past, wanted) and @lineup.friends[index].last_replay == wanted
+  }
+
   past = @last_finished()
   last_replay = @lineup.friends[index].last_replay
   number = match which {
@@ -295,6 +312,7 @@ pub fn Troupe.stop_waiting(edit self) -> List<Notice> {
   require @is_waiting()
   claim was_played(old @show, @show) and not @is_waiting()
   claim before Troupe.play_turn(troupe, _) { keeps_moves(old self, troupe, but: none) }
+  claim before Troupe.play_turn(_, named) { named == (old self).performers() }
 
   performers = @performers()  // This comes first, since a friend who sits out loses their place.
   news = @lineup.note_missed_turn()
@@ -327,6 +345,14 @@ fn Troupe.play_turn(edit self, take performers: List<Performer>) -> List<Message
       }) and (chosen[place] is none or any friend in old @lineup.friends { friend.place == place })
     }
   }
+
+  // The history gains this turn, just as it was played.
+  claim has_grown(old @past, @past)
+  claim before Parade.play_turn(show, _) { identical(some(show), old @show) }
+  claim last Parade.play_turn(show, _) returned _
+    and @past?.turns.last() is some(turn)
+    and turn.performers == performers
+    and identical(turn.ended, show)
 
   edit show = @show else panic("moves are only chosen in a parade")
   chosen: List<Move?> = List.filled_by(show.body.size, place => {

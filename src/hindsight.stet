@@ -1,0 +1,82 @@
+// Proves that a troupe's history is true, and that reading it is harmless. Nothing calls this code.
+part of troupe
+
+// Whether the history begins with a new parade, and ends with the one that's on or one that's over.
+spec fn Troupe.is_history_current(self) -> Bool {
+  past = @past else return @show is none
+  latest = past.after(past.turns.size)
+  opening = past.opening.value
+  identical(opening, Parade(opening.body.size, opening.route, opening.crowds))
+    and latest.turns_played == past.turns.size
+    and if @show is some(show) { identical(latest, show) } else { latest.is_over() }
+}
+
+claim Troupe().is_history_current()
+
+// Whether `after` is the same try on the same street, with one more turn at its end.
+spec fn has_grown(before: History?, after: History?) -> Bool {
+  was = before else return false
+  now = after else return false
+  now.laid_for == was.laid_for
+    and now.tries == was.tries
+    and identical(now.opening, was.opening)
+    and now.turns.size == was.turns.size + 1
+    and identical(now.turns[..was.turns.size], was.turns[..])
+}
+
+// Until another parade begins, a history gains each turn that's played, and nothing else changes
+// it. So it has no trace of a move that was changed or dropped before its turn.
+pub fn only_a_played_turn_is_remembered(edit troupe: Troupe, event: Event, seed: Int)
+    fails nothing {
+  proved require troupe.is_history_current()
+  claim troupe.is_history_current() by { cases event }
+  claim if was_played(old troupe.show, troupe.show) {
+    has_grown(old troupe.past, troupe.past)
+  } else {
+    (old troupe.show is none and troupe.show is not none) or identical(troupe.past, old troupe.past)
+  } by {
+    cases event
+  }
+
+  _ = troupe.reply_to(event, seed)
+}
+
+// Looking back tells only the asker, and only changes which turn they'll see next.
+pub fn looking_back_disturbs_nobody(
+  edit troupe: Troupe,
+  name: Text,
+  action: Action,
+  seed: Int,
+) -> List<Notice> fails Refusal {
+  proved require action is :recap | :replay(_)
+  claim if old troupe.show is not none { fails Refusal.not_over }
+  claim if action is :recap {
+    succeeds == (troupe.show is none and troupe.past is not none)
+  }
+
+  claim if succeeds { result.size == 1 and result[0].to == name }
+  claim identical(troupe, Troupe { ..old troupe, lineup: troupe.lineup })
+  claim troupe.lineup.friends.size == old troupe.lineup.friends.size
+  claim every i, was in old troupe.lineup.friends {
+    now = troupe.lineup.friends[i]
+    now == if was.name == name { Friend { ..was, last_replay: now.last_replay } } else { was }
+  }
+
+  troupe.act(name, action, seed)
+}
+
+// A turn depends only on the parade and the moves, so tries that begin alike go on alike.
+pub fn again_begins_like_the_last_try(edit troupe: Troupe, name: Text, seed: Int) fails Refusal {
+  proved require troupe.is_history_current() and troupe.show is none and not troupe.sits_out(name)
+
+  spec size = old troupe.lineup.friends.size
+  claim succeeds == (old troupe.past is some(past) and size >= past.laid_for)
+  claim if succeeds and old troupe.past is some(past) {
+    troupe.show is some(show)
+      and identical(show, Parade(size, past.opening.route, past.opening.crowds))
+      and (size != past.opening.body.size or identical(show, past.opening.value))
+      and troupe.past?.laid_for == past.laid_for
+  }
+
+  _ = troupe.act(name, :again, seed)
+}
