@@ -76,15 +76,15 @@ def check(screens, turn):
             assert re.findall("Cue from ahead: (.*)", screen) == expected, screen
 
 
-async def parade(troupe, size):
-    bots = [await Bot().join(troupe, f"p{place}") for place in range(size)]
-    bots[-1].say("start")
+async def parade(bots, command):
+    size = len(bots)
+    bots[-1].say(command)
+    for bot in bots:
+        bot.last_step = None
     for turn in range(1, 102):
-        screens = [await bot.read_until("> ", "Applause: ") for bot in bots]
+        screens = [await bot.read_until("> ", "* Type start for another") for bot in bots]
         if "The parade is over" in screens[0]:
             assert len({screen[screen.index("==") :] for screen in screens}) == 1, screens
-            for bot in bots:
-                bot.writer.close()
             return screens[0]
 
         check(screens, turn)
@@ -95,8 +95,38 @@ async def parade(troupe, size):
     raise AssertionError("the parade didn't end")
 
 
+async def look_back(bot, finale):
+    """Returns the recap and every replay, without the friends' names."""
+    turns = int(re.search(r"after (\d+) turns", finale)[1])
+    applause = re.search(r"Applause: (\d+)", finale)[1]
+    for _ in range(turns):
+        bot.say("replay")
+    bot.say("recap")
+    text = await bot.read_until("Turns with a canceled step: ")
+    assert text.count("== Replay of") == turns, text
+    assert f"== Replay of turn {turns} of {turns}, applause {applause} ==" in text, text
+    assert f"== Recap of {turns} turns, applause {applause} ==" in text, text
+    assert text.count("into a puddle") == text.count("Splash!"), text
+    assert text.count("onto a lettuce") == text.count("lucky lettuce"), text
+    return re.sub(r" p\d:", ":", text)
+
+
+async def try_street_twice(troupe, size):
+    bots = [await Bot().join(troupe, f"p{place}") for place in range(size)]
+    finale = await parade(bots, "start")
+    story = await look_back(bots[0], finale)
+
+    # The bots' moves depend only on their screens, so they make the same ones again.
+    second_finale = await parade(bots[1:] + bots[:1], "again")
+    assert "* Try 2 on this street." in second_finale, second_finale
+    assert await look_back(bots[0], second_finale) == story
+    for bot in bots:
+        bot.writer.close()
+    return finale
+
+
 async def play_all():
-    parades = [parade(f"troupe-{i}", 3 + i % 6) for i in range(TROUPES)]
+    parades = [try_street_twice(f"troupe-{i}", 3 + i % 6) for i in range(TROUPES)]
     finales = await asyncio.wait_for(asyncio.gather(*parades), 120)
     stuck = [finale for finale in finales if "Firecrackers!" not in finale]
     assert not stuck, stuck
