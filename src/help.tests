@@ -30,3 +30,7 @@ test "each figure has its own shape and applause" {
 
     """)
 }
+
+test "help lists the commands for after a parade" {
+  expect rules().contains("\n  {each("recap", "replay N", "again")}  ")
+}
