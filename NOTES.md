@@ -83,9 +83,9 @@ None.
   the turn timed out. It shows a cue only if it reached a neighbor's place.
 - A replay's turn is typed in digits alone, which may begin with zeros. Plain `replay` begins at turn
   1 for each new parade and after each of that friend's joins, and is refused past the last turn.
-- `again` needs as many friends as began the street's first try. More friends get the same wishes.
+- More friends who try a street again get the same wishes, and don't raise the number that it needs.
 - Each finale counts the tries on its street, and gives their best applause, including its own.
-  `start` counts afresh, and all is forgotten when the last friend leaves.
+  `start` counts afresh.
 - A cue's 16 characters are Unicode code points, so a separate accent counts as one.
 - A player's line over 256 bytes is ignored, and they're told so once it ends.
 - A visitor is disconnected after 10 silent minutes, or a line over 256 bytes, before joining. A
