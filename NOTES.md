@@ -2,7 +2,12 @@
 
 ## Open questions about the spec
 
-None.
+**Should `say` work during a parade?** For now it's refused there, with "! That has to wait until
+the parade is over." Its ticket lists no such refusal, though none of its cases says anything in a
+parade. If it worked, the head could tell everyone the street, anyone could announce a step, and an
+instruction would reach the whole dragon at once, even from a friend with no place. That breaks
+rules 3, 4 and 8 and SPEC.md's first sentence, which the ticket doesn't lift. To allow it, change
+those first.
 
 ## Rules that must always hold
 
@@ -23,6 +28,10 @@ None.
     changed or dropped.
 11. Looking back changes nothing for anyone else, and shows nothing while a parade is on.
 12. When we try a street again with as many friends, the same moves give the same parade.
+13. What I say never reaches anyone outside my troupe, and friends who read the same lines read them
+    in the same order.
+14. Whatever I say comes as one line, under my own name.
+15. Saying something is never a move, and changes nothing in the troupe.
 
 ## Other rules
 
@@ -86,7 +95,11 @@ None.
 - More friends who try a street again get the same wishes, and don't raise the number that it needs.
 - Each finale counts the tries on its street, and gives their best applause, including its own.
   `start` counts afresh.
-- A cue's 16 characters are Unicode code points, so a separate accent counts as one.
+- In a parade, `say` is refused for dancers, friends in line and friends who are sitting out, whom
+  it doesn't bring back. A fault in its words is reported first.
+- A cue's 16 characters and a `say`'s 100 are Unicode code points, so a separate accent counts as
+  one. They're counted once the ends are trimmed, and each run of spaces, tabs, carriage returns or
+  form feeds has become one space.
 - A player's line over 256 bytes is ignored, and they're told so once it ends.
 - A visitor is disconnected after 10 silent minutes, or a line over 256 bytes, before joining. A
   player is disconnected for falling 64 KB behind in reading, or for reading nothing for a minute
