@@ -4,24 +4,29 @@ import ./grid
 import ./parade { Move }
 
 const max_name_size = 16
-const max_cue_length = 16  // in characters
+const max_cue_length = 16      // in characters
+const max_remark_length = 100  // in characters
 
 pub type Command = join(troupe: Text, name: Text) | act(Action) | help | figures | quit | blank
 
 // What only a member of a troupe can do.
-pub type Action = start | again | move(Move) | look | recap | replay(WhichTurn)
+pub type Action = start | again | move(Move) | look | recap | replay(WhichTurn) | say(words: Text)
 
 // An unreadable turn isn't a Mistake, since only the troupe knows which refusal it gets.
 pub type WhichTurn = next | numbered(u64) | unreadable
 
-pub fn Action.looks_back(self) -> Bool { self is :recap | :replay(_) }
+// Whether this brings back a friend who's sitting out.
+pub fn Action.asks_for_place(self) -> Bool { self is :start | :again | :move(_) | :look }
 
-pub table Mistake | advice: Str {
-  unknown         | "I don't know that command. Type help for a list."
-  bad_join        | "Type join TROUPE NAME. Each is 1 to 16 letters, digits or dashes."
-  no_way          | "A cue follows a step, as in: n back coil next, or: x forward wait"
-  long_cue        | "A cue has at most 16 characters. Type your step again."
-  unprintable_cue | "A cue can't have control characters. Type your step again."
+pub table Mistake    | advice: Str {
+  unknown            | "I don't know that command. Type help for a list."
+  bad_join           | "Type join TROUPE NAME. Each is 1 to 16 letters, digits or dashes."
+  no_way             | "A cue follows a step, as in: n back coil next, or: x forward wait"
+  long_cue           | "A cue has at most 16 characters. Type your step again."
+  unprintable_cue    | "A cue can't have control characters. Type your step again."
+  no_remark          | "Type say and your words, as in: say ready when you are"
+  long_remark        | "You can say at most 100 characters."
+  unprintable_remark | "You can't say control characters."
 }
 
 pub fn parse(line: [u8]) -> Command fails Mistake {
@@ -42,6 +47,7 @@ pub fn parse(line: [u8]) -> Command fails Mistake {
     ["again"] => :act(:again)
     ["look"] => :act(:look)
     ["recap"] => :act(:recap)
+    ["say", ..] => :act(:say(parse_remark(words[1..])))
     ["help" | "?"] => :help
     ["figures"] => :figures
     ["quit"] => :quit
@@ -73,8 +79,18 @@ fn parse_cue(rest: [Str]) -> Cue? fails Mistake {
   words = rest[1..].join(" ")
   if words.is_empty() { fail Mistake.no_way }
   if words.char_count() > max_cue_length { fail Mistake.long_cue }
-
-  // With a control character, a cue could draw over the rest of a neighbor's screen.
-  if words.char_list().any(char => char.is_unsafe_to_print()) { fail Mistake.unprintable_cue }
+  if not is_printable(words) { fail Mistake.unprintable_cue }
   Cue { way, words }
 }
+
+// Reads the words that follow `say`.
+fn parse_remark(rest: [Str]) -> Text fails Mistake {
+  words = rest.join(" ")
+  if words.is_empty() { fail Mistake.no_remark }
+  if words.char_count() > max_remark_length { fail Mistake.long_remark }
+  if not is_printable(words) { fail Mistake.unprintable_remark }
+  words
+}
+
+// With a control character, a friend's words could draw over the rest of a reader's screen.
+fn is_printable(words: Str) -> Bool { not words.char_list().any(char => char.is_unsafe_to_print()) }

@@ -25,6 +25,7 @@ pub fn rules() -> Text {
     A cue from ahead that begins with a step makes an apprentice take that step.
 
       join TROUPE NAME   join your friends
+      say WORDS          talk to your whole troupe, before or after a parade
       start              begin a parade
       n, e, s, w         step north (up the screen), east, south or west
       x                  stand still

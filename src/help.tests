@@ -34,3 +34,5 @@ test "each figure has its own shape and applause" {
 test "help lists the commands for after a parade" {
   expect rules().contains("\n  {each("recap", "replay N", "again")}  ")
 }
+
+expect rules().contains("\n  say WORDS  ")

@@ -198,7 +198,7 @@ pub fn Troupe.act(edit self, name: Str, action: Action, seed: Int) -> List<Notic
     @lineup.friends.find_where(friend => friend.name == name) else panic("only a member can act")
 
   // A friend who comes back has to see the dragon again before choosing a step.
-  messages = if @lineup.friends[index].is_sitting_out() and not action.looks_back() {
+  messages = if @lineup.friends[index].is_sitting_out() and action.asks_for_place() {
     @lineup.come_back(index)
     @find_place_for(index)
   } else {
@@ -209,6 +209,7 @@ pub fn Troupe.act(edit self, name: Str, action: Action, seed: Int) -> List<Notic
       :look => @look(@lineup.friends[index])
       :recap => [tell(name, recap.of(@last_finished()))]
       :replay(which) => [tell(name, @replay_for(index, which))]
+      :say(words) => @quote(name, words)
     }
   }
 
@@ -245,6 +246,12 @@ fn Troupe.look(self, friend: Friend) -> List<Message> fails Refusal {
   if @show is none { return [tell(friend.name, "* {@roll_call()}")] }
   if friend.place is none { fail Refusal.no_place }
   [screen_for(friend.name)]
+}
+
+// In a parade, words that reach everyone could give away the street or a move, and outrun any cue.
+fn Troupe.quote(self, name: Str, words: Str) -> List<Message> fails Refusal {
+  if @show is not none { fail Refusal.not_over }
+  @lineup.tell_all("* {name} says: {words}\n")
 }
 
 fn Troupe.last_finished(self) -> read History fails Refusal {

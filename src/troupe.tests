@@ -712,3 +712,21 @@ test "however much one friend looks back, the others are told the same" (seed: I
     expect troupe.undergo(name, happening, move) == twin.undergo(name, happening, move)
   }
 }
+
+test "nobody can say anything in a parade, and trying brings back nobody who's sitting out" {
+  var troupe = started("ann bob cy")
+  _ = troupe.join("di") + troupe.join("eve") + troupe.play_without_ann() + troupe.play_without_ann()
+  expect troupe.lineup.names_by_place(3) == ["bob", "di", "cy"]
+
+  names = ["ann", "bob", "cy", "di", "eve"]
+  speaker = names[each(0..5)]
+  before = copy troupe
+  expect troupe.say(speaker, "say cart ahead, go e") fails Refusal.not_over
+  expect troupe == before
+
+  _ = troupe.stand_to_the_end()
+  notices = troupe.say(speaker, "say well done")
+  for name in names {
+    expect told(notices, name) == "* {speaker} says: well done\n"
+  }
+}
