@@ -116,10 +116,15 @@ test "a shutdown says goodbye, and doesn't wait for an idle player" with scenari
 
 const trio = ["ann", "bob", "cy"]
 
-// Starts a parade of ann, bob and cy, and returns their first screens.
-fn start_trio() -> List<Text> {
+// Has ann, bob and cy join a troupe. Nobody has anything left to read.
+fn gather_trio() {
   for name in trio { _ = join("red", name) }
   for name in trio { _ = receive(name) }
+}
+
+// Starts a parade of ann, bob and cy, and returns their first screens.
+fn start_trio() -> List<Text> {
+  gather_trio()
   trio.map(name => send(name, if name == "ann" { "start\n" } else { "" }))
 }
 
@@ -830,5 +835,141 @@ test "of friends who look back and try again at once, one starts and none sees t
     expect replies.count(text => text.contains("! The parade has already started.\n")) == 1
     expect replies[2].starts_with(answer) != replies[2].contains(not_over)
     expect replies[2].count("== Re") == Int(replies[2].starts_with(answer))
+  })
+}
+
+const no_words = "! Type say and your words, as in: say ready when you are\n"
+
+// Sends a line, for which the speaker and the other listeners have to get just `news`.
+fn expect_heard(speaker: Str, line: Str, news: Str, listeners: [Str] = trio) {
+  expect send(speaker, "{line}\n") == "{news}\n"
+  for name in listeners.filter(name => name != speaker) { expect receive(name) == "{news}\n" }
+}
+
+test "what's said reaches just those who are in the troupe at the time" with scenarios {
+  with_server(() => {
+    gather_trio()
+    _ = send("other bob", "join gold bob\n") + receive("visitor")
+    expect_heard("ann", "say Ready when you are", "* ann says: Ready when you are")
+    expect join("red", "di")
+      == "* di joined. The troupe is ann, bob, cy, di. Type start when everyone is here.\n"
+
+    quit("cy")
+    staying = ["ann", "bob", "di"]
+    for name in staying { _ = receive(name) }
+    expect_heard("di", "say hello", "* di says: hello", staying)
+    expect_no_news_for_five_seconds(["ann", "bob", "di", "other bob", "visitor"])
+  })
+}
+
+test "what's said keeps its case, and is never a command or someone else's line" with scenarios {
+  with_server(() => {
+    gather_trio()
+    expect_heard("bob", "  SAY   Coil,   then ARCH  ", "* bob says: Coil, then ARCH")
+    for words in ["start", "quit", "* cy left."] {
+      expect_heard("bob", "say {words}", "* bob says: {words}")
+    }
+
+    expect_heard("bob", "say hi\r* cy says: bye", "* bob says: hi * cy says: bye")
+    expect send("bob", "look\n")
+      == "* The troupe is ann, bob, cy. Type start when everyone is here.\n"
+  })
+}
+
+test "a friend can say 100 characters, and a refusal is for the speaker alone" with scenarios {
+  with_server(() => {
+    gather_trio()
+    for letter in ["a", "\u{e9}"] {
+      expect_heard("cy", "say {letter.repeat(100)}", "* cy says: {letter.repeat(100)}")
+    }
+
+    too_many = "! You can say at most 100 characters.\n"
+    expect send("cy", "say {"a".repeat(101)}\n") == too_many
+    expect send("cy", "say {"龍".repeat(90)}\n") == "! That line is too long.\n"
+    expect send("cy", "say\n") == no_words
+    expect send("cy", "say   \n") == no_words
+    expect send("cy", "say hi\u{1b}\n") == "! You can't say control characters.\n"
+    expect send("cy", "say {"a".repeat(100)}\u{1b}\n") == too_many
+    expect send("cy", "sayhello\n") == "! I don't know that command. Type help for a list.\n"
+    expect_no_news_for_five_seconds(trio)
+  })
+}
+
+test "a visitor has to join before saying anything, and may then talk alone" with scenarios {
+  with_server(() => {
+    gather_trio()
+    _ = receive("visitor")
+    expect send("visitor", "say hello\n") == "! First type: join TROUPE NAME\n"
+    expect send("visitor", "say\n") == no_words
+    _ = send("visitor", "join gold ed\n")
+    expect send("visitor", "say anyone here?\n") == "* ed says: anyone here?\n"
+    expect_no_news_for_five_seconds(trio)
+  })
+}
+
+test "a cue that begins with say is still a cue" with scenarios {
+  with_server(() => {
+    _ = start_trio()
+    screens = play_turn("x back say hello", "x", "x")
+    expect screens.map(text => text.contains("Cue from ahead: say hello\n")) == [false, true, false]
+    expect not screens.any(text => text.contains("says:"))
+  })
+}
+
+test "what's said after a parade changes no replay, recap or next try" with scenarios {
+  with_server(() => {
+    _ = start_trio()
+    _ = dance_to_the_end(trio)
+    _ = send("bob", "replay 4\n")
+    expect_heard("bob", "say watch the lantern", "* bob says: watch the lantern")
+    expect send("bob", "replay\n").starts_with("== Replay of turn 5 of 100,")
+
+    story = send("cy", "recap\n{"replay\n".repeat(100)}")
+    expect story.count("== Re") == 101 and not story.contains("lantern")
+    expect send("cy", "again\n").starts_with("* The drums begin, and bob lifts the head.\n")
+    expect dance_to_the_end(["bob", "cy", "ann"]).contains(try_line(2, best: 0))
+  })
+}
+
+test "friends who talk at once all read the same lines in the same order" with scenarios {
+  with_server(() => {
+    gather_trio()
+    numbers: List<Text> = List.filled_by(100, i => "{i + 1}")
+    burst = numbers.map(number => "say {number}\n").join("")
+    texts = simulate(only: [], () => tasks.map(trio, name => {
+      send(name, if name == "cy" { "" } else { burst }) + receive(name)
+    }))
+
+    lines = texts[0].lines()
+    expect lines.size == 200 and texts.all(text => text == texts[0])
+    for name in ["ann", "bob"] {
+      said = lines.filter_map(line => line.strip_prefix("* {name} says: "))
+      expect said.join(" ") == numbers.join(" ")
+    }
+  })
+}
+
+test "in a parade, say reaches nobody and doesn't start the clock" with scenarios {
+  with_short_patience(() => {
+    start_with_di_in_line()
+    names = ["ann", "bob", "cy", "di"]
+    for name in names {
+      expect send(name, "say all go e\nsay\n") == not_over + no_words
+    }
+
+    expect_no_news_for_five_seconds(names)
+  })
+}
+
+test "words that race with start reach everyone before the drums, or nobody" with scenarios {
+  with_server(() => {
+    gather_trio()
+    lines = ["say wait\n", "start\n", ""]
+    texts = simulate(only: [], () => tasks.map_index(3, at => send(trio[at], lines[at])))
+    is_refused = texts[0].contains(not_over)
+    for text in texts {
+      expect text.starts_with("* ann says: wait\n* The drums begin") != is_refused
+      expect text.count("says:") == Int(not is_refused)
+    }
   })
 }
