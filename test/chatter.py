@@ -1,0 +1,48 @@
+#!/usr/bin/env python3
+"""Has a full troupe say the longest lines at once on the built server, more than an outbox holds."""
+import asyncio
+import os
+import subprocess
+
+PORT = int(os.environ["PORT"])
+NAMES = [f"a-very-long-one{i}" for i in range(8)]
+
+# Each has 100 characters, and makes a line of 256 bytes.
+REMARKS = [f"{number:024}{'龍' * 76}" for number in range(100)]
+
+
+async def join(name):
+    reader, writer = await asyncio.open_connection("127.0.0.1", PORT)
+    writer.write(f"join red {name}\n".encode())
+    await reader.readuntil(f"* {name} joined".encode())
+    return reader, writer
+
+
+async def chat(reader, writer):
+    writer.write("".join(f"say {words}\r\n" for words in REMARKS).encode())
+    return [(await reader.readline()).decode() for _ in range(len(NAMES) * len(REMARKS))]
+
+
+async def chat_all():
+    friends = [await join(name) for name in NAMES]
+    for reader, _ in friends:
+        await reader.readuntil(f"{NAMES[-1]}. Type start when everyone is here.\n".encode())
+
+    heard = await asyncio.gather(*(chat(*friend) for friend in friends))
+    assert all(lines == heard[0] for lines in heard)
+    for name in NAMES:
+        said = [line for line in heard[0] if line.startswith(f"* {name} ")]
+        assert said == [f"* {name} says: {words}\n" for words in REMARKS], said
+    for _, writer in friends:
+        writer.close()
+
+
+if __name__ == "__main__":
+    command = [os.environ["PROGRAM"], "--listen", f"127.0.0.1:{PORT}"]
+    with subprocess.Popen(command, stdout=subprocess.PIPE) as server:
+        try:
+            assert server.stdout.readline().startswith(b"listening on")
+            asyncio.run(asyncio.wait_for(chat_all(), 60))
+        finally:
+            server.terminate()
+    assert server.returncode == 0
