@@ -30,6 +30,10 @@ pub table Mistake    | advice: Str {
 }
 
 pub fn parse(line: [u8]) -> Command fails Mistake {
+  claim if succeeds and result is :act(:say(said)) {
+    not said.is_empty() and said.char_count() <= 100 and stays_on_its_line(said)
+  }
+
   if line.words().first() is some(word) and word.equals_no_case_ascii("replay") {
     return :act(:replay(parse_turn(line.words().list()[1..])))
   }
@@ -94,3 +98,10 @@ fn parse_remark(rest: [Str]) -> Text fails Mistake {
 
 // With a control character, a friend's words could draw over the rest of a reader's screen.
 fn is_printable(words: Str) -> Bool { not words.char_list().any(char => char.is_unsafe_to_print()) }
+
+// Whether the words have no control character, and no separator of lines or paragraphs.
+spec fn stays_on_its_line(words: Str) -> Bool {
+  every char in words.char_list() {
+    char is not '\u{0}'..='\u{1f}' | '\u{7f}'..='\u{9f}' | '\u{2028}' | '\u{2029}'
+  }
+}

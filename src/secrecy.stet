@@ -88,6 +88,25 @@ pub fn a_move_with_no_place_leaves_no_trace(
   proof_only(first == second and identical(a, b))
 }
 
+// A friend could put any secret into words, so none get through in a parade. At any other time they
+// reach each friend once, under the speaker's name. Either way, the troupe is left as it was.
+pub fn words_only_pass_between_parades(
+  edit troupe: Troupe,
+  name: Text,
+  words: Text,
+  seed: Int,
+) -> List<Notice> fails Refusal {
+  claim identical(troupe, old troupe)
+  claim if troupe.show is none { succeeds } else { fails Refusal.not_over }
+  claim if succeeds {
+    result.size == troupe.lineup.friends.size and every i, friend in troupe.lineup.friends {
+      result[i].to == friend.name and result[i].text == "* {name} says: {words}\n"
+    }
+  }
+
+  troupe.act(name, :say(words), seed)
+}
+
 spec fn sent_to(name: Str, notices: [Notice]) -> [Notice] {
   opaque
   notices.filter(notice => notice.to == name)
