@@ -36,3 +36,38 @@ I saw each of these. The documents allow them, but they could hurt a player. Wor
 7. **A step that just misses its turn is danced in the next.** Cy's `e`, sent just after turn 1 timed
    out, was taken in turn 2. Her screen also said "Your step was canceled" of turn 1, in which an
    apprentice had stepped for her.
+
+## 2027-01-07, at f2f857f
+
+**No bug found.** This looked where the review above didn't. Tried on the built server:
+
+- All eight figures, tide and spiral included, in every rotation and reflection and at both ends of
+  eight dancers. A separate matcher agreed with the reactions and applause in all 2,490 turns.
+- Arriving in turn 100 by a step, a quit and a timeout, 100 steps south, `again` with more friends,
+  and two neighbors who step together at full stretch while others clash.
+- 3,001 parades in one troupe, and 20,001 troupes cut off in mid-turn. Memory stayed near 3 MB.
+- 4,978 troupes whose turns timed out together, and a shutdown that told all 14,934 players.
+- The real waits: 45 seconds for a turn, a minute for a dancer who stops reading, and 10 minutes for
+  a visitor. Players outlasted those 10 minutes, even halfway through a line.
+- Odd values of `--patience`, odd turns for `replay`, and 8,000 `help`s sent at once.
+- Seven friends who each say 5,000 long lines at once. All eight read the same text. With 50,000
+  each, one fell behind and was dropped, as in 3 above.
+
+### For the owner to decide
+
+I saw each of these. The documents allow them, but they could hurt a player. Worst first:
+
+1. **A dropped friend can lose the way back when the parade ends.** Bob's connection goes silent and
+   he sits out. Once the parade is over, `join TROUPE bob` is refused with "try again once you've
+   missed two turns", though there are no turns to miss. `again` then makes the silent bob the head.
+2. **A refused change leaves the earlier step in force, without saying so.** Ann types `n`, and then
+   `e back go east after this`. She's told that the cue is too long, and "Type your step again." But
+   the turn doesn't wait for her: when the others choose, she steps north.
+3. **A friend who chose in time can be counted as missing the turn.** Bob chooses, and the head quits
+   just before the deadline. Bob gets the head and loses his step, and nothing but a fresh screen
+   tells him so. A moment later, everyone reads that an apprentice stands in for him.
+4. **Apprentices take ordinary words for orders, and miss some orders.** The cue `east is blocked`
+   sends an apprentice east. The cue `e, then n` doesn't, because of its comma.
+5. **A stranger can read old cues, and players aren't warned in the game.** Ann cues `call 555-0101`
+   and quits after the parade. A stranger joins, types `replay`, and gets it with her name. README.md
+   warns of this, but `help` doesn't.
