@@ -2,12 +2,7 @@
 
 ## Open questions about the spec
 
-**Should `say` work during a parade?** For now it's refused there, with "! That has to wait until
-the parade is over." Its ticket lists no such refusal, though none of its cases says anything in a
-parade. If it worked, the head could tell everyone the street, anyone could announce a step, and an
-instruction would reach the whole dragon at once, even from a friend with no place. That breaks
-rules 3, 4 and 8 and SPEC.md's first sentence, which the ticket doesn't lift. To allow it, change
-those first.
+None.
 
 ## Rules that must always hold
 
