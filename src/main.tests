@@ -34,6 +34,7 @@ test "friends hear who joins and leaves their own troupe" with scenarios {
 }
 
 const name_taken = "! Someone in that troupe already has that name. If that's you, try again once you've missed two turns.\n"
+const name_taken_between_parades = "! Someone in that troupe already has that name. If that's you, use another name, or try again once you've missed two turns of the next parade.\n"
 
 test "a mistake gets advice, and the player can try again" with scenarios {
   with_server(() => {
@@ -971,5 +972,69 @@ test "words that race with start reach everyone before the drums, or nobody" wit
       expect text.starts_with("* ann says: wait\n* The drums begin") != is_refused
       expect text.count("says:") == Int(not is_refused)
     }
+  })
+}
+
+const next_lineup = "* The troupe is bob, cy, ann. Type start when everyone is here.\n"
+
+// Plays a parade in which bob misses the last turns. Nobody has anything left to read.
+fn finish_without_bob(missed_turns: Int) {
+  _ = start_trio()
+  for _ in missed_turns..100 { _ = play_turn("x", "x", "x") }
+  for _ in 0..min(missed_turns, 2) { time_out_with(["ann", "cy"]) }
+  if missed_turns > 2 { _ = dance_to_the_end(["ann", "cy"]) }
+  expect receive("bob").ends_with("with bob as the head.\n")
+}
+
+test "a friend who's sitting out when the parade ends can still take his name back" with scenarios {
+  with_short_patience(() => {
+    finish_without_bob(missed_turns: each(100, 2))
+    expect send("bob", "replay 4\n").starts_with("== Replay of turn 4 of 100,")
+    expect_heard("bob", "say hi", "* bob says: hi")
+    expect send("bob", "n\n") == "! There's no parade yet. Type start when everyone is here.\n"
+
+    expect join_on("new bob", "bob") == back + next_lineup
+    for name in ["ann", "cy"] { expect receive(name) == back }
+    expect last_words("bob") == replaced
+    expect send("new bob", "replay\n").starts_with("== Replay of turn 1 of 100,")
+    for name in ["bob", "cy"] { expect join_on("twin", name) == name_taken_between_parades }
+
+    _ = send("ann", "again\n")
+    expect receive("new bob").contains("@ you, dancer 1 of 3")
+  })
+}
+
+test "after a parade, look brings back a friend who's sitting out, and keeps his replay's turn"
+    with scenarios {
+  with_short_patience(() => {
+    finish_without_bob(missed_turns: 100)
+    _ = send("bob", "replay 4\n")
+    expect send("bob", "look\n") == next_lineup
+    expect join_on("twin", "bob") == name_taken_between_parades
+    expect_no_news_for_five_seconds(trio)
+    expect send("bob", "replay\n").starts_with("== Replay of turn 5 of 100,")
+  })
+}
+
+test "a friend who's sitting out can begin the next parade, and lines up for it" with scenarios {
+  with_short_patience(() => {
+    finish_without_bob(missed_turns: 100)
+    (line, tries) = each(("again\n", 2), ("start\n", 1))
+    text = send("bob", line)
+    expect text.starts_with("* The drums begin, and bob lifts the head.\n")
+    expect text.contains("@ you, dancer 1 of 3")
+    expect join_on("twin", "bob") == name_taken
+    expect dance_to_the_end(["bob", "cy", "ann"]).contains(try_line(tries, best: 0))
+  })
+}
+
+test "a friend who misses only a parade's last turn keeps his name, and starts the next afresh"
+    with scenarios {
+  with_short_patience(() => {
+    finish_without_bob(missed_turns: 1)
+    expect join_on("twin", "bob") == name_taken_between_parades
+    _ = send("ann", "again\n")
+    time_out_with(["ann", "cy"])
+    expect join_on("twin", "bob") == name_taken
   })
 }
