@@ -1,5 +1,5 @@
 // A group of friends who carry one dragon. Each method returns what the friends have to be told.
-part hindsight, secrecy
+part absence, hindsight, secrecy
 
 import ./command { Action, WhichTurn }
 import ./history { History, Turn }
