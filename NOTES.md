@@ -18,7 +18,8 @@ None.
 7. Friends who leave or go quiet can't stop the turns for me, whether I'm dancing or in line.
 8. While I have no place, I see nothing of a parade until it's over, and no dancer takes my step or
    hears my cue.
-9. Only one connection speaks and listens as me, and nobody can take my name unless I'm sitting out.
+9. Only one connection speaks and listens as me. My name can be taken back whenever I'm sitting out,
+   even between parades, and at no other time.
 10. Looking back shows what really happened, whoever has come or gone, and never a move that was
     changed or dropped.
 11. Looking back changes nothing for anyone else, and shows nothing while a parade is on.
@@ -59,8 +60,12 @@ None.
 - A parade is paused whenever there's no choice or call, and the next one gets the whole wait.
   Nothing but a step starts the clock.
 - An apprentice dances for a friend who misses a turn, and at the head it stands still. A friend who
-  misses two in a row sits out. Their next step, `look`, `start` or `again` only asks for a place.
-  Missed turns are forgotten when a parade ends, so everyone lines up for the next.
+  misses two in a row sits out. In a parade, their next step, `look`, `start` or `again` only asks
+  for a place. Missed turns are forgotten when the next parade begins.
+- Between parades, a friend who's sitting out gets the same answers as anyone, and counts toward the
+  friends that a parade needs. `say`, `recap`, `replay` and refused commands leave them sitting out.
+- Whenever no parade is on, even before the first, a join under a name that can't be taken is told
+  to use another, or to miss two turns of the next parade.
 - A friend who takes back a name keeps their spot in the troupe's order, even in a troupe of eight.
   Everyone is told that they're back, and all goes on as if they'd typed `look`.
 - From that join on, the old connection gets no news, and neither its lines nor its ending count.

@@ -11,12 +11,8 @@ spec fn Event.ends_absence_of(self, name: Str, is_parade_on: Bool) -> Bool {
   }
 }
 
-spec fn has_begun(before: Troupe, after: Troupe) -> Bool {
-  before.show is none and after.show is not none
-}
-
 // A friend goes on sitting out until they end that themselves, or another parade begins.
-pub fn sitting_out_lasts(edit troupe: Troupe, name: Str, event: Event, seed: Int) fails nothing {
+pub fn sitting_out_lasts(edit troupe: Troupe, name: Text, event: Event, seed: Int) fails nothing {
   proved require troupe.sits_out(name)
 
   spec is_ended_by_friend = event.ends_absence_of(name, is_parade_on: old troupe.show is not none)

@@ -15,8 +15,10 @@ pub type Action = start | again | move(Move) | look | recap | replay(WhichTurn) 
 // An unreadable turn isn't a Mistake, since only the troupe knows which refusal it gets.
 pub type WhichTurn = next | numbered(u64) | unreadable
 
-// Whether this brings back a friend who's sitting out.
-pub fn Action.asks_for_place(self) -> Bool { self is :start | :again | :move(_) | :look }
+// Whether this asks for nothing but to come back, if it's from a friend who's sitting out.
+pub fn Action.asks_to_come_back(self, is_parade_on: Bool) -> Bool {
+  self is :look or (is_parade_on and self is :start | :again | :move(_))
+}
 
 pub table Mistake    | advice: Str {
   unknown            | "I don't know that command. Type help for a list."

@@ -67,7 +67,7 @@ pub fn looking_back_disturbs_nobody(
 
 // A turn depends only on the parade and the moves, so tries that begin alike go on alike.
 pub fn again_begins_like_the_last_try(edit troupe: Troupe, name: Text, seed: Int) fails Refusal {
-  proved require troupe.is_history_current() and troupe.show is none and not troupe.sits_out(name)
+  proved require troupe.is_history_current() and troupe.show is none
 
   spec size = old troupe.lineup.friends.size
   claim succeeds == (old troupe.past is some(past) and size >= past.laid_for)

@@ -37,7 +37,9 @@ test "a turn is played 45 seconds after its first move, whoever comes and goes" 
     if not hub.outboxes.has(player) {
       sessions[player] = hub.join(edit tx, player)
     } else if rng.chance(0.1) {
-      sessions[player] = hub.join(edit tx, player) catch :name_taken { sessions[player] }
+      sessions[player] = hub.join(edit tx, player) catch :name_taken | :name_taken_between_parades {
+        sessions[player]
+      }
     } else if rng.chance(0.15) {
       hub.leave(edit tx, sessions[player])
     } else {

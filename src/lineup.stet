@@ -61,15 +61,20 @@ pub fn Lineup.remove(edit self, name: Str) { @friends.retain(friend => friend.na
 
 pub fn Lineup.begin_parade(edit self) {
   claim not @is_waiting()
+  claim every friend in @friends { friend.missed_turns == 0 }
 
   for place in 0..@friends.size {
     @friends[place] = Friend { name: @friends[place].name, place }
   }
 }
 
-// Gives the next friend a turn as the head.
+// Gives the next friend a turn as the head. Those who are sitting out go on doing so, so that they
+// can still take their names back.
 pub fn Lineup.end_parade(edit self) {
-  for edit friend in @friends { friend = Friend { name: friend.name } }
+  for edit friend in @friends {
+    friend = Friend { name: friend.name, missed_turns: friend.missed_turns }
+  }
+
   @friends.push(@friends.remove(0))
 }
 

@@ -40,7 +40,7 @@ test "a mistake gets advice, and the player can try again" with scenarios {
   with_server(() => {
     _ = join("red", "ann")
     _ = receive("twin")
-    expect send("twin", "join red ANN\n") == name_taken
+    expect send("twin", "join red ANN\n") == name_taken_between_parades
     expect send("twin", "hello\n").starts_with("! I don't know that command.")
     expect send("twin", "join red amy\n") == "* amy joined. The troupe is ann, amy.\n"
     expect send("twin", "{"x".repeat(5000)}\njoin red al\n")
@@ -543,17 +543,17 @@ test "a name can be taken back just while it's sitting out, and then only the ne
   })
 }
 
-fn expect_name_is_kept(name: Str) {
+fn expect_name_is_kept(name: Str, refusal: Str = name_taken) {
   _ = receive(name)
-  expect join_on("twin", name) == name_taken
+  expect join_on("twin", name) == refusal
   expect receive(name) == ""
 }
 
-test "a name can't be taken between parades, from a dancer or from a friend in line"
+test "a name can't be taken before the first parade, from a dancer or from a friend in line"
     with scenarios {
   with_short_patience(() => {
     for name in trio { _ = join("red", name) }
-    expect_name_is_kept("bob")
+    expect_name_is_kept("bob", name_taken_between_parades)
     _ = send("ann", "start\n")
     for _ in 0..2 {
       expect_name_is_kept("bob")

@@ -16,6 +16,7 @@ pub data Notice { to: Text, text: Text }
 
 pub type Refusal =
   | name_taken
+  | name_taken_between_parades
   | troupe_full
   | too_few
   | already_started
@@ -30,6 +31,7 @@ pub type Refusal =
 pub fn Refusal.advice(self) -> Text {
   match self {
     :name_taken => "Someone in that troupe already has that name. If that's you, try again once you've missed two turns."
+    :name_taken_between_parades => "Someone in that troupe already has that name. If that's you, use another name, or try again once you've missed two turns of the next parade."
     :troupe_full => "That troupe already has eight friends."
     :too_few => "It takes at least three friends to start."
     :already_started => "The parade has already started."
@@ -64,6 +66,13 @@ spec fn Troupe.waits_only_for(self, name: Str) -> Bool {
 
 spec fn Troupe.sits_out(self, name: Str) -> Bool {
   any friend in @lineup.friends { friend.name == name and friend.missed_turns >= 2 }
+}
+
+// Whether the same friends are sitting out, apart from `but`.
+spec fn keeps_absences(before: Troupe, after: Troupe, but: Str?) -> Bool {
+  every name: Text {
+    but == name[..] or after.sits_out(name) == before.sits_out(name)
+  }
 }
 
 spec fn Troupe.move_of(self, friend: Friend) -> Move? {
@@ -105,6 +114,10 @@ spec fn was_played(before: Parade?, after: Parade?) -> Bool {
   before is some(show) and after?.turns_played != show.turns_played
 }
 
+spec fn has_begun(before: Troupe, after: Troupe) -> Bool {
+  before.show is none and after.show is not none
+}
+
 pub fn Troupe.new() -> Troupe { Troupe {} }
 
 pub fn Troupe.is_empty(self) -> Bool { @lineup.friends.is_empty() }
@@ -126,9 +139,12 @@ pub fn Troupe.join(edit self, name: Str) -> List<Notice> fails Refusal {
 
   messages = if @lineup.friends.find_where(friend => friend.name == name) is some(index) {
     // There's no telling who this is, so they can only have a name that's sitting out.
-    if not @lineup.friends[index].is_sitting_out() { fail Refusal.name_taken }
-    @lineup.come_back(index)
-    @lineup.tell_all("* {name} is back on a new connection.\n") + @find_place_for(index)
+    if not @lineup.friends[index].is_sitting_out() {
+      fail if @show is none { Refusal.name_taken_between_parades } else { Refusal.name_taken }
+    }
+
+    @lineup.note_replay(index, 0)
+    @lineup.tell_all("* {name} is back on a new connection.\n") + @bring_back(index)
   } else {
     if @lineup.friends.size >= max_friends { fail Refusal.troupe_full }
     @lineup.add(name)
@@ -136,6 +152,15 @@ pub fn Troupe.join(edit self, name: Str) -> List<Notice> fails Refusal {
   }
 
   write_out(messages, @lineup, @show)
+}
+
+fn Troupe.bring_back(edit self, index: Int) -> List<Message> {
+  @lineup.come_back(index)
+  if @show is none {
+    return [tell(@lineup.friends[index].name, "* {@roll_call()}")]
+  }
+
+  @find_place_for(index)
 }
 
 fn Troupe.find_place_for(edit self, index: Int) -> List<Message> {
@@ -151,6 +176,7 @@ pub fn Troupe.leave(edit self, name: Str) -> List<Notice> {
   claim was_played(old @show, @show) or keeps_moves(old self, self, but: name)
   claim before Troupe.play_turn(troupe, _) { keeps_moves(old self, troupe, but: name) }
   claim before Troupe.play_turn(troupe, named) { named == troupe.performers() }
+  claim keeps_absences(old self, self, but: name)
 
   @lineup.remove(name)
   @moves.swap_remove(name)
@@ -193,14 +219,15 @@ pub fn Troupe.act(edit self, name: Str, action: Action, seed: Int) -> List<Notic
   }
 
   claim before Troupe.play_turn(troupe, named) { named == troupe.performers() }
+  claim has_begun(old self, self) or keeps_absences(old self, self, but: name)
 
   index =
     @lineup.friends.find_where(friend => friend.name == name) else panic("only a member can act")
 
   // A friend who comes back has to see the dragon again before choosing a step.
-  messages = if @lineup.friends[index].is_sitting_out() and action.asks_for_place() {
-    @lineup.come_back(index)
-    @find_place_for(index)
+  messages = if @lineup.friends[index].is_sitting_out()
+      and action.asks_to_come_back(is_parade_on: @show is not none) {
+    @bring_back(index)
   } else {
     match action {
       :start => @start(seed)
@@ -336,6 +363,8 @@ fn Troupe.play_turn(edit self, take performers: List<Performer>) -> List<Message
   claim every friend in @lineup.friends {
     any was in old @lineup.friends { was.name == friend.name }
   }
+
+  claim keeps_absences(old self, self, but: none)
 
   // Unless the parade ends, the dragon's length is all that the lineup and the messages depend on.
   claim if @show is some(show) {
