@@ -933,20 +933,23 @@ test "what's said after a parade changes no replay, recap or next try" with scen
 }
 
 test "friends who talk at once all read the same lines in the same order" with scenarios {
-  with_server(() => {
+  with_short_patience(() => {
     gather_trio()
-    numbers: List<Text> = List.filled_by(100, i => "{i + 1}")
-    burst = numbers.map(number => "say {number}\n").join("")
     texts = simulate(only: [], () => tasks.map(trio, name => {
-      send(name, if name == "cy" { "" } else { burst }) + receive(name)
+      send(name, if name == "cy" { "" } else { numbered_lines("say", 100) }) + receive(name)
     }))
 
-    lines = texts[0].lines()
-    expect lines.size == 200 and texts.all(text => text == texts[0])
+    expect texts.map(text => text.count(too_fast)) == [80, 80, 0]
+    lines = texts[2].lines()
+    expect lines.size == 40 and texts.all(text => text.replace(too_fast, "") == texts[2])
     for name in ["ann", "bob"] {
-      said = lines.filter_map(line => line.strip_prefix("* {name} says: "))
-      expect said.join(" ") == numbers.join(" ")
+      said = lines.filter(line => line.starts_with("* {name} says: "))
+      expect said.join("\n") + "\n" == numbered_lines("* {name} says:", 20)
     }
+
+    _ = send("cy", "start\n") + receive("ann")
+    expect send("ann", "say hi\n") == too_fast
+    expect send("cy", "say hi\n") == not_over
   })
 }
 
@@ -1036,5 +1039,35 @@ test "a friend who misses only a parade's last turn keeps his name, and starts t
     _ = send("ann", "again\n")
     time_out_with(["ann", "cy"])
     expect join_on("twin", "bob") == name_taken
+  })
+}
+
+const too_fast = "! You can say at most 20 lines a minute.\n"
+
+// Returns lines that end in the numbers from 1 to `count`.
+fn numbered_lines(start: Str, count: Size) -> Text {
+  List.filled_by(count, i => "{start} {i + 1}\n").join("")
+}
+
+fn wait_until(delay: Duration, since: scenarios.Checkpoint) {
+  wait(delay - Duration.from_ms(checkpoint().at - since.at))
+}
+
+test "a flood of talk is cut to 20 lines a minute, and drops nobody" with scenarios {
+  with_short_patience(() => {
+    gather_trio()
+    first_line = checkpoint()
+    words = each("", " {"a".repeat(90)}")
+    reply = send("ann", numbered_lines("say{words}", 5000))
+    heard = numbered_lines("* ann says:{words}", 20)
+    for name in ["bob", "cy"] { expect receive(name) == heard }
+    expect reply == heard + too_fast.repeat(4980)
+
+    expect_heard("bob", "say hi", "* bob says: hi")
+    expect send("ann", "say\n") == no_words
+    wait_until(59s, since: first_line)
+    expect send("ann", "say soon\n") == too_fast
+    wait_until(61s, since: first_line)
+    expect_heard("ann", "say now", "* ann says: now")
   })
 }
