@@ -1071,3 +1071,63 @@ test "a flood of talk is cut to 20 lines a minute, and drops nobody" with scenar
     expect_heard("ann", "say now", "* ann says: now")
   })
 }
+
+test "a say is refused for its pace just when its connection has had 20 accepted in a minute" (
+  seed: Int,
+) with scenarios {
+  with_server(() => {
+    var rng = random.new(seed)
+    var accepted_at: List<List<Int>> = [[], [], []]  // in milliseconds, for each of the trio
+    parade_round = 20 + rng.below(20)
+    gather_trio()
+    for round in 0..40 {
+      at = rng.below(3)
+      speaker = trio[at]
+      if round == parade_round { _ = send(speaker, "start\n") }
+      if rng.chance(0.3) { _ = send(speaker, "say\nsay \u{1b}\nlook\nrecap\nhelp\n") }
+      if rng.chance(0.1) {
+        quit(speaker)
+        _ = join("red", speaker)
+        accepted_at[at].clear()
+      }
+
+      for name in trio { _ = receive(name) }
+      wait(1ms * rng.below(10_000))
+
+      now = checkpoint().at
+      count = 1 + rng.below(25)
+      var heard = "", refusals = ""
+      for number in 1..=count {
+        if accepted_at[at].count(then => now - then < 60_000) >= 20 {
+          refusals.add(too_fast)
+        } else if round >= parade_round {
+          refusals.add(not_over)
+        } else {
+          accepted_at[at].push(now)
+          heard.add("* {speaker} says: {number}\n")
+        }
+      }
+
+      expect send(speaker, numbered_lines("say", count)) == heard + refusals
+      for name in trio.filter(name => name != speaker) { expect receive(name) == heard }
+    }
+  })
+}
+
+test "however much seven friends say, one who pauses reading for a minute isn't dropped"
+    with scenarios {
+  with_server(() => {
+    speakers: List<Text> = List.filled_by(7, i => "a-very-long-one{i}")
+    for name in speakers { _ = join("red", name) }
+    _ = join("red", "bob")
+    burst = "say {"a".repeat(24)}{"龍".repeat(76)}\n".repeat(100)  // Each line has 256 bytes.
+    for pause in [0s, 1m] {
+      wait(pause)
+      _ = tasks.map(speakers, name => send(name, burst))
+    }
+
+    text = receive("bob")
+    expect not text.contains("! You fell too far behind.") and text.count(" says: ") == 2 * 7 * 20
+    expect send("bob", "say hi\n") == "* bob says: hi\n"
+  })
+}
