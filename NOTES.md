@@ -28,6 +28,7 @@ None.
     in the same order.
 14. Whatever I say comes as one line, under my own name.
 15. Saying something is never a move, and changes nothing in the troupe.
+16. No connection gets more than 20 lines of talk to me in any minute.
 
 ## Other rules
 
@@ -96,7 +97,9 @@ None.
 - Each finale counts the tries on its street, and gives their best applause, including its own.
   `start` counts afresh.
 - In a parade, `say` is refused for dancers, friends in line and friends who are sitting out, whom
-  it doesn't bring back. A fault in its words is reported first.
+  it doesn't bring back.
+- A `say` is refused first for a fault in its words, then for its pace, and then for a parade. Only
+  the speaker is told, and a refused one never counts toward the 20 a minute.
 - A cue's 16 characters and a `say`'s 100 are Unicode code points, so a separate accent counts as
   one. They're counted once the ends are trimmed, and each run of spaces, tabs, carriage returns or
   form feeds has become one space.

@@ -1057,8 +1057,14 @@ test "a flood of talk is cut to 20 lines a minute, and drops nobody" with scenar
   with_short_patience(() => {
     gather_trio()
     first_line = checkpoint()
-    words = each("", " {"a".repeat(90)}")
-    reply = send("ann", numbered_lines("say{words}", 5000))
+
+    // A scene can't read while it writes, and the network doesn't hold all the long lines at once.
+    (words, per_write) = each(("", 5000), (" {"a".repeat(90)}", 1000))
+    var reply = ""
+    for lines in numbered_lines("say{words}", 5000).lines().chunks(per_write) {
+      reply.add(send("ann", lines.join("\n") + "\n"))
+    }
+
     heard = numbered_lines("* ann says:{words}", 20)
     for name in ["bob", "cy"] { expect receive(name) == heard }
     expect reply == heard + too_fast.repeat(4980)

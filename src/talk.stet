@@ -1,13 +1,17 @@
 // Handles one connection: it joins a troupe, and then sends commands and receives notices.
 import net
+import rate_limit { Window, WindowLimit }
 import shared_state
 import tasks
 import server/listener
-import ./command { Command }
+import ./command { Action, Command }
 import ./help
 import ./hub { Player, Session, Shared }
 
 const max_line_size = 256
+
+// A minute of a full troupe's longest lines has to fit in the outbox of a friend who isn't reading.
+const remark_limit = WindowLimit { n: 20, per: 1m }
 
 pub const options: listener.Options = listener.Options {
   idle_timeout: 10m,  // Time enough to read the rules before joining.
@@ -62,7 +66,7 @@ fn serve_visitor(edit connection: listener.Connection) -> Membership? {
 }
 
 fn serve_player(edit connection: listener.Connection, session: Session) {
-  var is_skipping = false
+  var is_skipping = false, remarks = Window()
   loop {
     outbox = shared_state.change(Shared, (state, _) => state.take_outbox(session))
     connection.send(outbox.text)
@@ -72,21 +76,37 @@ fn serve_player(edit connection: listener.Connection, session: Session) {
     line = read_line_or_notice(edit connection, session, edit is_skipping) else continue
     match parse_or_advise(edit connection, line) else continue {
       :join(_, _) => advise(edit connection, "You're already in a troupe.")
-      :act(action) => {
-        seed = Random.below(1 << 62)
-        shared_state.change(
-          Shared,
-          (state, tx) => state.act(edit tx, session, action, seed),
-        ) catch refusal {
-          advise(edit connection, refusal.advice())
-        }
-      }
+      :act(action) => act(edit connection, session, action, edit remarks)
       :help => connection.send(help.rules())
       :figures => connection.send(help.figures())
       :quit => return
       :blank => {}
     }
   }
+}
+
+// `remarks` counts the connection's `say`s, but only those that the troupe accepts.
+fn act(
+  edit connection: listener.Connection,
+  session: Session,
+  action: Action,
+  edit remarks: Window,
+) {
+  if action is :say(_) and remarks.remaining(remark_limit, Clock.monotonic()) == 0 {
+    advise(edit connection, "You can say at most {remark_limit.n} lines a minute.")
+    return
+  }
+
+  seed = Random.below(1 << 62)
+  shared_state.change(
+    Shared,
+    (state, tx) => state.act(edit tx, session, action, seed),
+  ) catch refusal {
+    advise(edit connection, refusal.advice())
+    return
+  }
+
+  if action is :say(_) { _ = remarks.try_take(remark_limit, Clock.monotonic()) }
 }
 
 // Returns none if there's a notice or a goodbye to send first, or if the line is too long. Such a

@@ -1,5 +1,5 @@
 #!/usr/bin/env python3
-"""Has a full troupe say the longest lines at once on the built server, more than an outbox holds."""
+"""Has a full troupe say the longest lines at once on the built server, far more than they may."""
 import asyncio
 import os
 import subprocess
@@ -8,7 +8,9 @@ PORT = int(os.environ["PORT"])
 NAMES = [f"a-very-long-one{i}" for i in range(8)]
 
 # Each has 100 characters, and makes a line of 256 bytes.
-REMARKS = [f"{number:024}{'龍' * 76}" for number in range(100)]
+REMARKS = [f"{number:024}{'龍' * 76}" for number in range(5000)]
+ALLOWED = 20
+TOO_FAST = "! You can say at most 20 lines a minute.\n"
 
 
 async def join(name):
@@ -20,7 +22,10 @@ async def join(name):
 
 async def chat(reader, writer):
     writer.write("".join(f"say {words}\r\n" for words in REMARKS).encode())
-    return [(await reader.readline()).decode() for _ in range(len(NAMES) * len(REMARKS))]
+    refused = len(REMARKS) - ALLOWED
+    lines = [(await reader.readline()).decode() for _ in range(len(NAMES) * ALLOWED + refused)]
+    assert lines.count(TOO_FAST) == refused
+    return [line for line in lines if line != TOO_FAST]
 
 
 async def chat_all():
@@ -32,7 +37,7 @@ async def chat_all():
     assert all(lines == heard[0] for lines in heard)
     for name in NAMES:
         said = [line for line in heard[0] if line.startswith(f"* {name} ")]
-        assert said == [f"* {name} says: {words}\n" for words in REMARKS], said
+        assert said == [f"* {name} says: {words}\n" for words in REMARKS[:ALLOWED]], said
     for _, writer in friends:
         writer.close()
 
