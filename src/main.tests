@@ -1137,3 +1137,30 @@ test "however much seven friends say, one who pauses reading for a minute isn't 
     expect send("bob", "say hi\n") == "* bob says: hi\n"
   })
 }
+
+const still_stands = "* Your earlier move still stands.\n"
+const no_way = "! A cue follows a step, as in: n back coil next, or: x forward wait\n"
+const long_cue = "! A cue has at most 16 characters. Type your step again.\n"
+const unprintable_cue = "! A cue can't have control characters. Type your step again.\n"
+const nobody_there = "! There's nobody on that side of you. Type your step again.\n"
+const unknown = "! I don't know that command. Type help for a list.\n"
+
+test "a dancer whose change is refused is told that her earlier move stands" with scenarios {
+  with_short_patience(() => {
+    _ = start_trio()
+    expect send("ann", "e sideways\n") == no_way
+    _ = send("ann", "n back coil\n")
+    expect send("ann", "e back go east after this\n") == long_cue + still_stands
+    expect send("ann", "e sideways\n") == no_way + still_stands
+    expect send("ann", "e forward hi\n") == nobody_there + still_stands
+    expect send("ann", "e back a\u{1b}\n") == unprintable_cue + still_stands
+    expect send("ann", "say hi\n") == not_over
+    expect send("ann", "zzz\n") == unknown
+
+    expect send("bob", "x\n") == "* Waiting for cy.\n"
+    expect send("cy", "x\n").starts_with("\n== Turn 2 of")
+    expect receive("ann").contains("You stepped north.")
+    expect receive("bob").contains("Cue from ahead: coil\n")
+    expect send("ann", "e sideways\n") == no_way
+  })
+}
