@@ -1164,3 +1164,52 @@ test "a dancer whose change is refused is told that her earlier move stands" wit
     expect send("ann", "e sideways\n") == no_way
   })
 }
+
+test "a friend is told that a move stands just when a cue is refused and that move gets danced" (
+  seed: Int,
+) with scenarios {
+  with_server(() => {
+    var rng = random.new(seed)
+    names = ["ann", "bob", "cy", "di"]
+    start_with_di_in_line()
+    for turn in 1..=6 {
+      var standing = Map<Text, Text>()  // the cue of each dancer's last accepted move
+      for round in 0..20 {
+        name = names[rng.below(4)]
+        (way, no_neighbor) = if name == "cy" { ("forward", "back") } else { ("back", "forward") }
+        step = ["n", "E", "south", "w", "x"][rng.below(5)]
+        reminder = if standing.has(name) { still_stands } else { "" }
+        (line, answer): (Text, Text) = match rng.below(10) {
+          0 => ("{step} {["sideways", "back", "f"][rng.below(3)]}", no_way + reminder)
+          1 => ("{step} {way} {"a".repeat(17 + rng.below(200))}", long_cue + reminder)
+          2 => ("{step} {way} a\u{7}", unprintable_cue + reminder)
+          3 if name is "ann" | "cy" => ("{step} {no_neighbor} hi", nobody_there + reminder)
+          4 => ("say\nsay hi\nrecap", no_words + not_over + not_over)
+          5 => ("{step}, back hi\nstart", unknown + "! The parade has already started.\n")
+          else => {
+            if standing.size == 2 and not standing.has(name) and name != "di" { continue }
+            words = "turn {turn} try {round}"  // An apprentice may pass on an earlier turn's.
+            expect send(name, "x {way} {words}\n").starts_with("* Waiting for")
+            if name != "di" { standing[name] = words }
+            continue
+          }
+        }
+
+        expect send(name, "{line}\n") == answer
+      }
+
+      // Only every other turn times out, so that nobody sits out.
+      var screens = ""
+      if turn % 2 == 0 {
+        _ = send("di", "x\n")
+        wait(46s)
+      } else {
+        for name in trio.filter(name => not standing.has(name)) { screens.add(send(name, "x\n")) }
+      }
+
+      screens.add(names.map(receive).join(""))
+      expect screens.count(": turn {turn} ") == standing.size and not screens.contains(still_stands)
+      for _, words in standing { expect screens.contains(": {words}\n") }
+    }
+  })
+}
