@@ -37,7 +37,9 @@ None.
 - Friends are told who has yet to choose a move.
 - A move can be changed until the last friend has chosen. One that arrives after its turn has timed
   out counts for the next turn.
-- A cue that's too long, has control characters or has nobody to go to is refused, with its step.
+- A cue that's malformed, too long, has control characters or has nobody to go to is refused, with
+  its step. If the dancer had already chosen, their next line says that the earlier move still
+  stands. No other refusal says so, not even that of a line that's over 256 bytes or isn't UTF-8.
 - The cloth reaches two steps on a square grid, where a step goes north, east, south or west.
 - A step into a cart or the crowd counts as standing still, before the cloth is considered.
 - The steps that are canceled together are those of both dancers at an overstretched piece of cloth,

@@ -20,15 +20,15 @@ pub fn Action.asks_to_come_back(self, is_parade_on: Bool) -> Bool {
   self is :look or (is_parade_on and self is :start | :again | :move(_))
 }
 
-pub table Mistake    | advice: Str {
-  unknown            | "I don't know that command. Type help for a list."
-  bad_join           | "Type join TROUPE NAME. Each is 1 to 16 letters, digits or dashes."
-  no_way             | "A cue follows a step, as in: n back coil next, or: x forward wait"
-  long_cue           | "A cue has at most 16 characters. Type your step again."
-  unprintable_cue    | "A cue can't have control characters. Type your step again."
-  no_remark          | "Type say and your words, as in: say ready when you are"
-  long_remark        | "You can say at most 100 characters."
-  unprintable_remark | "You can't say control characters."
+pub table Mistake    | is_in_cue: Bool | advice: Str {
+  unknown            | false           | "I don't know that command. Type help for a list."
+  bad_join           | false           | "Type join TROUPE NAME. Each is 1 to 16 letters, digits or dashes."
+  no_way             | true            | "A cue follows a step, as in: n back coil next, or: x forward wait"
+  long_cue           | true            | "A cue has at most 16 characters. Type your step again."
+  unprintable_cue    | true            | "A cue can't have control characters. Type your step again."
+  no_remark          | false           | "Type say and your words, as in: say ready when you are"
+  long_remark        | false           | "You can say at most 100 characters."
+  unprintable_remark | false           | "You can't say control characters."
 }
 
 pub fn parse(line: [u8]) -> Command fails Mistake {

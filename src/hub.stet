@@ -125,6 +125,10 @@ pub fn Hub.act(edit self, edit tx: Tx, session: Session, action: Action, seed: I
   @update_deadline(player.troupe)
 }
 
+pub fn Hub.has_chosen(self, session: Session) -> Bool {
+  @is_current(session) and @troupes.at(session.player.troupe).has_chosen(session.player.name)
+}
+
 fn Hub.update_deadline(edit self, troupe_name: Str) {
   if not @troupes.at(troupe_name).is_waiting() {
     @deadlines.remove(troupe_name)

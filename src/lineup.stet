@@ -178,6 +178,10 @@ pub fn Lineup.has_danced(self, name: Str) -> Bool {
   @friends.any(friend => friend.name == name and friend.has_danced)
 }
 
+pub fn Lineup.has_chosen(self, name: Str) -> Bool {
+  @friends.any(friend => friend.name == name and friend.has_chosen)
+}
+
 pub spec fn Lineup.has_same_friends(self, other: Lineup) -> Bool {
   @friends.size == other.friends.size
     and every i in 0..@friends.size { @friends[i].name == other.friends[i].name }

@@ -4,7 +4,7 @@ import rate_limit { Window, WindowLimit }
 import shared_state
 import tasks
 import server/listener
-import ./command { Action, Command }
+import ./command { Action }
 import ./help
 import ./hub { Player, Session, Shared }
 
@@ -43,7 +43,12 @@ fn serve_visitor(edit connection: listener.Connection) -> Membership? {
 
     // A line that's too long ends the connection here, since it may be a web page's request.
     line = connection.read_line(max_line_size)
-    match parse_or_advise(edit connection, line) else continue {
+    typed = command.parse(line) catch mistake {
+      advise(edit connection, mistake.advice)
+      continue
+    }
+
+    match typed {
       :join(troupe, name) => {
         player = Player { troupe, name }
         session = shared_state.change(
@@ -74,7 +79,12 @@ fn serve_player(edit connection: listener.Connection, session: Session) {
 
     connection.mark_idle()
     line = read_line_or_notice(edit connection, session, edit is_skipping) else continue
-    match parse_or_advise(edit connection, line) else continue {
+    typed = command.parse(line) catch mistake {
+      refuse(edit connection, session, mistake.advice, is_for_cue: mistake.is_in_cue)
+      continue
+    }
+
+    match typed {
       :join(_, _) => advise(edit connection, "You're already in a troupe.")
       :act(action) => act(edit connection, session, action, edit remarks)
       :help => connection.send(help.rules())
@@ -102,7 +112,7 @@ fn act(
     Shared,
     (state, tx) => state.act(edit tx, session, action, seed),
   ) catch refusal {
-    advise(edit connection, refusal.advice())
+    refuse(edit connection, session, refusal.advice(), is_for_cue: refusal is :nobody_there)
     return
   }
 
@@ -137,11 +147,12 @@ fn read_line_or_notice(
   none
 }
 
-fn parse_or_advise(edit connection: listener.Connection, line: [u8]) -> Command? {
-  command.parse(line) catch mistake {
-    advise(edit connection, mistake.advice)
-    none
-  }
+// A step is refused along with its cue, and the turn won't wait for a dancer who had chosen before.
+fn refuse(edit connection: listener.Connection, session: Session, advice: Str, is_for_cue: Bool) {
+  // This comes first, since the turn may be played while a send waits.
+  does_move_stand = is_for_cue and shared_state.read(Shared, state => state.has_chosen(session))
+  advise(edit connection, advice)
+  if does_move_stand { connection.send("* Your earlier move still stands.\n") }
 }
 
 fn advise(edit connection: listener.Connection, advice: Str) { connection.send("! {advice}\n") }

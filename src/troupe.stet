@@ -334,6 +334,8 @@ fn Troupe.choose(edit self, index: Int, move: Move) -> List<Message> fails Refus
   [tell(@lineup.friends[index].name, "* Waiting for {undecided.join(", ")}.\n")]
 }
 
+pub fn Troupe.has_chosen(self, name: Str) -> Bool { @lineup.has_chosen(name) }
+
 // Whether someone has chosen a move or called for the turn, and is waiting for it to be played.
 pub fn Troupe.is_waiting(self) -> Bool { @lineup.is_waiting() }
 
