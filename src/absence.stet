@@ -22,3 +22,27 @@ pub fn sitting_out_lasts(edit troupe: Troupe, name: Text, event: Event, seed: In
 
   _ = troupe.reply_to(event, seed)
 }
+
+spec fn Troupe.has_missed_none(self, name: Str) -> Bool {
+  every friend in @lineup.friends { friend.name != name or friend.missed_turns == 0 }
+}
+
+// Once a dancer's move is accepted, they end that turn with no missed turns, whatever else happens
+// in it. One who leaves is forgotten, so this follows them only that far.
+pub fn a_turn_chosen_in_time_is_never_missed(
+  edit troupe: Troupe,
+  name: Text,
+  move: Move,
+  events: [Event],
+  seed: Int,
+) fails Refusal {
+  proved require troupe.lineup.place_of(name) is not none and not troupe.sits_out(name)
+  claim if succeeds { troupe.has_missed_none(name) }
+
+  turn = troupe.show?.turns_played
+  _ = troupe.act(name, :move(move), seed)
+  for event in events {
+    if troupe.show?.turns_played != turn or event == :leaves(name) { return }
+    _ = troupe.reply_to(event, seed)
+  }
+}

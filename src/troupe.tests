@@ -730,3 +730,54 @@ test "nobody can say anything in a parade, and trying brings back nobody who's s
     expect told(notices, name) == "* {speaker} says: well done\n"
   }
 }
+
+test "friends are told of each move they lose, and sit out just for two turns with no choice" (
+  seed: Int,
+) {
+  var rng = random.new(seed), troupe = started("p0 p1 p2 p3")
+  var standing = Map<Text, Size>()  // the place that each friend's move is for
+  var in_time = Set<Text>()         // who has chosen in this turn, whatever became of the move
+  var missed = Map<Text, Int>()
+  for _ in 0..400 {
+    if troupe.show is none { break }
+    (name, happening): (Text, Happening) = if rng.chance(0.1)
+        and troupe.lineup.friend_at(0) is some(head) {
+      (head.name, :leaves)
+    } else {
+      ("p{rng.below(6)}", draw_happening(edit rng))
+    }
+
+    if happening is :leaves {
+      standing.swap_remove(name)
+      in_time.swap_remove(name)
+      missed.swap_remove(name)
+    } else if missed.get(name) == 2 and happening is not :times_out {
+      missed[name] = 0
+    } else if happening is :moves and troupe.lineup.place_of(name) is some(place) {
+      standing[name] = place
+      in_time.add(name)
+      missed[name] = 0
+    }
+
+    before = copy troupe
+    notices = troupe.undergo(name, happening, troupe.draw_move(name, edit rng))
+    if troupe.show?.turns_played != before.show?.turns_played {
+      for friend in troupe.lineup.friends {
+        was_dancing = before.lineup.place_of(friend.name) is not none
+        if was_dancing and not in_time.has(friend.name) { missed.increment(friend.name) }
+      }
+
+      standing.clear()
+      in_time.clear()
+    }
+
+    for friend in troupe.lineup.friends {
+      expect friend.is_sitting_out() == (missed.get(friend.name) == 2)
+      is_lost = standing.get(friend.name) is some(place) and friend.place != place
+      text = told(notices, friend.name)
+      expect text.count("* Your move was for your old place.") == Int(is_lost)
+      expect text.contains("Type your step again.\n\n== Turn") == is_lost
+      if is_lost { standing.swap_remove(friend.name) }
+    }
+  }
+}
