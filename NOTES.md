@@ -2,7 +2,10 @@
 
 ## Open questions about the spec
 
-None.
+**Should a deadline outlast the only move that was chosen?** A deadline stands for a new head who
+has lost his move, so long as anyone else has chosen or called. If his was the only one, the parade
+pauses until the next step, as it does whenever nobody is waiting. Either way, that turn doesn't
+count toward his sitting out.
 
 ## Rules that must always hold
 
@@ -29,6 +32,7 @@ None.
 14. Whatever I say comes as one line, under my own name.
 15. Saying something is never a move, and changes nothing in the troupe.
 16. No connection gets more than 20 lines of talk to me in any minute.
+17. A turn in which I chose a move in time never counts toward my sitting out.
 
 ## Other rules
 
@@ -76,10 +80,14 @@ None.
   usual minute to take what was already on its way, and then the goodbye.
 - When the head leaves or sits out, the foremost friend takes it, and has to choose again. A parade
   goes on with fewer than three friends, and is forgotten when the last one leaves.
+- A friend who loses a chosen move by getting the head is told so, alone and just before their new
+  screen. If the turn then times out, an apprentice stands in, and the news and replay say so. A
+  call isn't a chosen move, so a caller who gets a place is neither told this nor let off the turn.
 - Places that open go to those in line, foremost first, in the troupe's order, and they're told who
   is ahead of them.
 - A friend who takes over a place isn't told what became of its last step.
-- A new place brings no more time: a deadline that's running stands, even for a new head.
+- A new place brings no more time, even for a new head: a deadline stands while a choice or a call
+  is left.
 - A cue is for a place. A friend who gets the head as a turn times out doesn't see the cues that
   were sent to their old place in that turn.
 - Everyone sees the whole dragon once the parade is over.

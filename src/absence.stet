@@ -42,7 +42,30 @@ pub fn a_turn_chosen_in_time_is_never_missed(
   turn = troupe.show?.turns_played
   _ = troupe.act(name, :move(move), seed)
   for event in events {
+    invariant if troupe.show?.turns_played == turn {
+      troupe.was_in_time(name)
+    } else {
+      troupe.has_missed_none(name)
+    }
+
     if troupe.show?.turns_played != turn or event == :leaves(name) { return }
-    _ = troupe.reply_to(event, seed)
+    stays_in_time(edit troupe, name, event, seed)
   }
+}
+
+spec fn Troupe.was_in_time(self, name: Str) -> Bool {
+  any friend in @lineup.friends { friend.name == name and friend.was_in_time }
+}
+
+fn stays_in_time(edit troupe: Troupe, name: Text, event: Event, seed: Int) {
+  proved require troupe.was_in_time(name) and troupe.show is not none and event != :leaves(name)
+  claim if was_played(old troupe.show, troupe.show) {
+    troupe.has_missed_none(name)
+  } else {
+    troupe.was_in_time(name)
+  } by {
+    cases event
+  }
+
+  _ = troupe.reply_to(event, seed)
 }

@@ -17,7 +17,8 @@ pub data Friend {
   place: Size? = none,
   has_danced: Bool = false,  // whether the friend had this place when the last turn was played
   has_chosen: Bool = false,
-  has_called: Bool = false,  // whether the friend, who is in line, has called for the turn
+  was_in_time: Bool = false,  // whether the friend chose in this turn, even if that move was lost
+  has_called: Bool = false,   // whether the friend, who is in line, has called for the turn
   missed_turns: Size = 0,
   last_replay: Size = 0,  // the turn of the last parade that the friend last looked at, or 0
 }
@@ -47,6 +48,11 @@ pub type Lineup { pub readonly friends: List<Friend> = [] }
 
   // A call for the turn ends when its friend gets a place.
   claim every friend in @friends { friend.place is none or not friend.has_called }
+
+  // A friend who chose in this turn has no missed turns.
+  claim every friend in @friends {
+    if friend.was_in_time { friend.missed_turns == 0 } else { not friend.has_chosen }
+  }
 
 pub fn Lineup.new() -> Lineup { Lineup {} }
 
@@ -84,6 +90,7 @@ pub fn Lineup.note_choice(edit self, index: Int) {
   require 0 <= index < @friends.size, @friends[index].place is not none
 
   @friends[index].has_chosen = true
+  @friends[index].was_in_time = true
   @friends[index].missed_turns = 0
 }
 
@@ -102,6 +109,7 @@ pub fn Lineup.next_turn(edit self, size: Size) -> List<Message> {
   for edit friend in @friends {
     friend.has_danced = friend.place is not none
     friend.has_chosen = false
+    friend.was_in_time = false
     friend.has_called = false
   }
 
@@ -109,11 +117,11 @@ pub fn Lineup.next_turn(edit self, size: Size) -> List<Message> {
   @announce_places(placed) + @screens()
 }
 
-// Counts a missed turn for each dancer who hasn't chosen a move, and returns the news of that.
+// Counts a missed turn for each dancer who never chose a move for it, and returns the news of that.
 pub fn Lineup.note_missed_turn(edit self) -> Text {
   var news = "* The drum won't wait. An apprentice stands in for {@undecided().join(", ")}.\n"
   for edit friend in @friends {
-    if friend.place is none or friend.has_chosen { continue }
+    if friend.place is none or friend.was_in_time { continue }
     friend.missed_turns += 1
     if friend.is_sitting_out() {
       friend.place = none
@@ -248,6 +256,15 @@ pub fn Lineup.announce_places(self, placed: [Dancer]) -> List<Message> {
     role = if dancer.place == 0 { "the head" } else { "as dancer {dancer.place + 1}" }
     @tell_all("* {dancer.name} takes over {role}.\n")
   })
+}
+
+// A friend who chose in this turn before getting a new place has lost that move.
+pub fn Lineup.show_new_place(self, dancer: Dancer) -> List<Message> {
+  if @friend_at(dancer.place)?.was_in_time != true { return [screen_for(dancer.name)] }
+  [
+    tell(dancer.name, "* Your move was for your old place. Type your step again.\n"),
+    screen_for(dancer.name),
+  ]
 }
 
 // Tells each friend who is waiting for a place who will get one first.

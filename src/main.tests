@@ -1253,3 +1253,17 @@ test "a friend who gets the head without having chosen still misses the turn" wi
     expect receive("bob").starts_with("{bob_is_late}* bob sits out")
   })
 }
+
+test "a parade pauses if the only move is lost, and that turn still doesn't count" with scenarios {
+  with_short_patience(() => {
+    _ = start_trio()
+    _ = send("bob", "x\n")
+    quit("ann")
+    expect receive("bob").contains(move_lost)
+    expect_no_news_for_five_seconds(["bob"])
+    for turn in 1..=3 {
+      time_out_with(["cy"])
+      expect receive("bob").contains("* bob sits out") == (turn == 3)
+    }
+  })
+}

@@ -266,7 +266,7 @@ fn Troupe.begin(edit self, take past: History) -> List<Message> {
 
 fn Troupe.fill_places_and_show(edit self) -> List<Message> {
   placed = @lineup.fill_places((@show else return []).body.size)
-  @lineup.announce_places(placed) + placed.map(dancer => screen_for(dancer.name))
+  @lineup.announce_places(placed) + placed.flat_map(dancer => @lineup.show_new_place(dancer))
 }
 
 fn Troupe.look(self, friend: Friend) -> List<Message> fails Refusal {
@@ -363,7 +363,9 @@ fn Troupe.performers(self) -> List<Performer> {
 fn Troupe.play_turn(edit self, take performers: List<Performer>) -> List<Message> {
   claim was_played(old @show, @show) and not @is_waiting()
   claim every friend in @lineup.friends {
-    any was in old @lineup.friends { was.name == friend.name }
+    any was in old @lineup.friends {
+      was.name == friend.name and was.missed_turns == friend.missed_turns
+    }
   }
 
   claim keeps_absences(old self, self, but: none)
