@@ -1267,3 +1267,27 @@ test "a parade pauses if the only move is lost, and that turn still doesn't coun
     }
   })
 }
+
+// Has bob cue the apprentice behind him, and returns his screen once it has had a turn to obey.
+fn screen_after_cue(words: Str) -> Text {
+  _ = start_trio()
+  quit("cy")
+  _ = send("ann", "x\n") + send("bob", "x back {words}\n") + send("ann", "x\n")
+  send("bob", "x\n")
+}
+
+test "an apprentice obeys an order whose step is followed by punctuation" with scenarios {
+  with_short_patience(() => {
+    text = screen_after_cue(each("e, then n", "E!", "east...", "east is blocked"))
+    expect text.contains("B behind: an apprentice, 1 south and 1 east\n")
+  })
+}
+
+test "other punctuation doesn't make an order, and a friend's own step can have none"
+    with scenarios {
+  with_short_patience(() => {
+    text = screen_after_cue(each("e?", "e,n", ",e", "go e", "!"))
+    expect text.contains("B behind: an apprentice, 1 south\n")
+    expect send("bob", "e,\n") == unknown
+  })
+}
