@@ -3,6 +3,8 @@ import ./cue { Cue, Heard }
 import ./grid { Spot, Step }
 import ./street { Street }
 
+const punctuation = ascii_set(",.;:!")  // A question such as `e?` is no order.
+
 // An apprentice obeys a cue from ahead that begins with a step, and otherwise follows the dancer
 // ahead. It knows only where people stand, and not what they're about to do.
 pub fn step(route: Street, body: [Spot], place: Int, heard: Heard) -> Step {
@@ -19,7 +21,10 @@ pub fn step(route: Street, body: [Spot], place: Int, heard: Heard) -> Step {
   }) else panic("neighbors never share a square")
 }
 
-fn ordered_step(words: Str) -> Step? { grid.step_named(try words.words().first()) }
+fn ordered_step(words: Str) -> Step? {
+  first = try words.words().first()
+  grid.step_named(first.trim_end_chars(punctuation))
+}
 
 // An apprentice passes on what it heard. If it heard two cues, the one from ahead goes on.
 pub fn relay(heard: Heard) -> Cue? {
