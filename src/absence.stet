@@ -1,4 +1,5 @@
-// Proves when a friend sits out, which is when their name can be taken. Nothing calls this code.
+// Proves how long a friend sits out, and which turns never count toward it. Nothing calls this
+// code.
 part of troupe
 
 // Whether the friend leaves, takes their name back or asks to come back.
@@ -16,9 +17,7 @@ pub fn sitting_out_lasts(edit troupe: Troupe, name: Text, event: Event, seed: In
   proved require troupe.sits_out(name)
 
   spec is_ended_by_friend = event.ends_absence_of(name, is_parade_on: old troupe.show is not none)
-  claim troupe.sits_out(name) != (is_ended_by_friend or has_begun(old troupe, troupe)) by {
-    cases event
-  }
+  claim troupe.sits_out(name) != (is_ended_by_friend or has_begun(old troupe, troupe))
 
   _ = troupe.reply_to(event, seed)
 }
@@ -63,8 +62,6 @@ fn stays_in_time(edit troupe: Troupe, name: Text, event: Event, seed: Int) {
     troupe.has_missed_none(name)
   } else {
     troupe.was_in_time(name)
-  } by {
-    cases event
   }
 
   _ = troupe.reply_to(event, seed)

@@ -57,7 +57,7 @@ pub fn choosing_tells_nothing(
   seed: Int,
 ) -> ProofOnly<Bool> fails nothing {
   proved require differ_only_in_moves(a, b)
-  claim result by { cases (old a).lineup.place_of(name) is none }
+  claim result
 
   spec before = a.show
   first = a.reply_to(:acts(name, :move(move)), seed)
