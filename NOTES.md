@@ -1,12 +1,5 @@
 # Notes
 
-## Open questions about the spec
-
-**Should a deadline outlast the only move that was chosen?** A deadline stands for a new head who
-has lost his move, so long as anyone else has chosen or called. If his was the only one, the parade
-pauses until the next step, as it does whenever nobody is waiting. Either way, that turn doesn't
-count toward his sitting out.
-
 ## Rules that must always hold
 
 1. The dragon stays in one piece: I'm never more than two steps from my neighbors, and never on
@@ -64,8 +57,8 @@ count toward his sitting out.
 - A step from a friend in line calls for the turn. It starts the clock as a dancer's does, and a
   deadline that's running stands. Its cue may point either way, since the step and cue are dropped.
 - A call ends when the turn is played, or its friend leaves or gets a place.
-- A parade is paused whenever there's no choice or call, and the next one gets the whole wait.
-  Nothing but a step starts the clock.
+- A parade is paused whenever there's no choice or call, even if that's because a new head lost the
+  only move. The next one gets the whole wait. Nothing but a step starts the clock.
 - An apprentice dances for a friend who misses a turn, and at the head it stands still. A friend who
   misses two in a row sits out. In a parade, their next step, `look`, `start` or `again` only asks
   for a place. Missed turns are forgotten when the next parade begins.
