@@ -2,22 +2,10 @@
 import random
 import tasks
 import server/scenarios { checkpoint, close, send_sigterm, wait, write_bytes }
-
-fn with_server(scenario: fn()) {
-  scenarios.run(main, settings: ["--listen", "127.0.0.1:8090"], scenario)
-}
-
-// Sends text on the named connection, which stays open, and returns what arrives within a second.
-fn send(connection: Str, text: Str) -> Text {
-  write_bytes(connection, text, 1s).bytes().utf8_lossy()
-}
-
-fn receive(connection: Str) -> Text { send(connection, "") }
-
-// Connects under the player's name, and returns what follows the welcome.
-fn join(troupe: Str, name: Str) -> Text {
-  expect receive(name).starts_with("THE GROWING PARADE DRAGON\n")
-  send(name, "join {troupe} {name}\r\n")
+import ./scenes/helpers {
+  connect, dance_to_the_end, expect_heard, expect_no_news_for_five_seconds, flood_cy, gather_trio,
+  join, last_words, play_turn, quit, receive, receive_timeout, send, start_trio,
+  start_with_di_in_line, time_out_with, trio, with_server,
 }
 
 test "friends hear who joins and leaves their own troupe" with scenarios {
@@ -39,8 +27,7 @@ const name_taken_between_parades = "! Someone in that troupe already has that na
 test "a mistake gets advice, and the player can try again" with scenarios {
   with_server(() => {
     _ = join("red", "ann")
-    _ = receive("twin")
-    expect send("twin", "join red ANN\n") == name_taken_between_parades
+    expect join("red", "ANN", on: "twin") == name_taken_between_parades
     expect send("twin", "hello\n").starts_with("! I don't know that command.")
     expect send("twin", "join red amy\n") == "* amy joined. The troupe is ann, amy.\n"
     expect send("twin", "{"x".repeat(5000)}\njoin red al\n")
@@ -62,12 +49,12 @@ test "however lines are cut up, each gets one answer, and no notice waits for th
     with scenarios {
   with_server(() => {
     var rng = random.new(seed), input = ""
-    var answers = List<(Int, Text)>()  // each with the position of the newline that causes it
+    var expected = List<(Int, Text)>()  // each with the position of the newline that causes it
     for _ in 0..6 {
       size = [4, 255, 256, 257, 258, 512, 513, 4 + rng.below(2000)][rng.below(8)]
       input.add("look".pad_start(size) + ["\n", "\r\n"][rng.below(2)])
       answer = if size <= 256 { "* The troupe is ann.\n" } else { "! That line is too long.\n" }
-      answers.push((input.size - 1, answer))
+      expected.push((input.size - 1, answer))
     }
 
     _ = join("red", "ann")
@@ -75,7 +62,7 @@ test "however lines are cut up, each gets one answer, and no notice waits for th
     while sent < input.size {
       rest_of_line = input[sent..].find_or_end('\n')
       end = min(input.size, sent + [1, rest_of_line, rng.below(900)][rng.below(3)])
-      due = answers.filter(((at, _)) => sent <= at < end).map(((_, answer)) => answer)
+      due = expected.filter(((at, _)) => sent <= at < end).map(((_, answer)) => answer)
       expect send("ann", input[sent..end]) == due.join("")
       sent = end
 
@@ -113,28 +100,6 @@ test "a shutdown says goodbye, and doesn't wait for an idle player" with scenari
     expect checkpoint().at - since.at < 1000
     expect receive("ann") == "! The server is shutting down.\n"
   })
-}
-
-const trio = ["ann", "bob", "cy"]
-
-// Has ann, bob and cy join a troupe. Nobody has anything left to read.
-fn gather_trio() {
-  for name in trio { _ = join("red", name) }
-  for name in trio { _ = receive(name) }
-}
-
-// Starts a parade of ann, bob and cy, and returns their first screens.
-fn start_trio() -> List<Text> {
-  gather_trio()
-  trio.map(name => send(name, if name == "ann" { "start\n" } else { "" }))
-}
-
-// Sends each friend's move, and returns the screens that follow.
-fn play_turn(ann: Str, bob: Str, cy: Str) -> List<Text> {
-  expect send("ann", "{ann}\n") == "* Waiting for bob, cy.\n"
-  expect send("bob", "{bob}\n") == "* Waiting for cy.\n"
-  last = send("cy", "{cy}\n")
-  [receive("ann"), receive("bob"), last]
 }
 
 test "only the head is sent the street and the crowd's wish" with scenarios {
@@ -185,7 +150,7 @@ test "a turn waits 45 seconds from the first move, however often that's changed"
 
 test "--patience sets how long a turn waits" with scenarios {
   patience = each(5s, 2m)
-  scenarios.run(main, settings: ["--listen", "127.0.0.1:8090", "--patience", "{patience}"], () => {
+  with_server(patience, () => {
     _ = start_trio()
     _ = send("ann", "x\n")
     wait(patience - 2s)
@@ -215,20 +180,6 @@ test "a turn goes on when one friend drops out just as another steps" with scena
     wait(1m)
     expect receive("ann") == ""
   })
-}
-
-// Has guests come and go until cy, who doesn't read, has been told about `size` bytes.
-fn flood_cy(size: Int) {
-  var told = 0
-  while told < size {
-    for _ in 0..20 {
-      _ = write_bytes("guest", "join red a-very-long-name\nquit\n", 1ms)
-      close("guest")
-    }
-
-    told += receive("ann").size
-    _ = receive("bob")
-  }
 }
 
 test "a friend who stops reading can't stop the turns" with scenarios {
@@ -275,7 +226,7 @@ test "a refused move is told to nobody else, and leaves the last one standing" w
 
 test "a visitor can't act, and is let go after ten silent minutes" with scenarios {
   with_server(() => {
-    _ = receive("visitor")
+    connect("visitor")
     expect send("visitor", "n\n") == "! First type: join TROUPE NAME\n"
     wait(9m)
     expect receive("visitor") == ""
@@ -347,33 +298,8 @@ test "other streets and other secret moves change nothing that the body is sent"
   })
 }
 
-// Runs a scene on a server whose turns wait two seconds.
-fn with_short_patience(scenario: fn()) {
-  scenarios.run(main, settings: ["--listen", "127.0.0.1:8090", "--patience", "2s"], scenario)
-}
-
-// Starts a parade of ann, bob and cy, with di in line. Nobody has anything left to read.
-fn start_with_di_in_line() {
-  _ = start_trio()
-  expect join("red", "di").ends_with("* You'll get the next place that opens in the dragon.\n")
-  for name in trio { _ = receive(name) }
-}
-
-// Returns what comes next, which has to take two seconds from `since`. The drum beats every 250 ms,
-// and a reply ends with 100 ms of silence.
-fn receive_timeout(connection: Str, since: scenarios.Checkpoint) -> Text {
-  text = write_bytes(connection, "", 5s).bytes().utf8_lossy()
-  expect 2100 <= checkpoint().at - since.at <= 2400
-  text
-}
-
-fn expect_no_news_for_five_seconds(connections: [Str]) {
-  wait(5s)
-  for connection in connections { expect receive(connection) == "" }
-}
-
 test "a friend in line can call for turns until the quiet dancers sit out" with scenarios {
-  with_short_patience(() => {
+  with_server(patience: 2s, () => {
     start_with_di_in_line()
     drum = "* The drum won't wait. An apprentice stands in for ann, bob, cy.\n"
     first_call = checkpoint()
@@ -392,7 +318,7 @@ test "a friend in line can call for turns until the quiet dancers sit out" with 
 }
 
 test "joining, look, start and a malformed move don't start the clock" with scenarios {
-  with_short_patience(() => {
+  with_server(patience: 2s, () => {
     start_with_di_in_line()
     expect send("di", "look\n")
       == "! You're still waiting for a place in the dragon. Type x if the dancers have gone quiet.\n"
@@ -404,7 +330,7 @@ test "joining, look, start and a malformed move don't start the clock" with scen
 }
 
 test "a call moves nobody, cues nobody, and ends when the turn is played" with scenarios {
-  with_short_patience(() => {
+  with_server(patience: 2s, () => {
     start_with_di_in_line()
     expect send("di", "e back secret\n") == "* Waiting for ann, bob, cy.\n"
     for text in play_turn("n", "n", "n") {
@@ -418,7 +344,7 @@ test "a call moves nobody, cues nobody, and ends when the turn is played" with s
 }
 
 test "a call ends when its friend gets a place, and doesn't become her move" with scenarios {
-  with_short_patience(() => {
+  with_server(patience: 2s, () => {
     start_with_di_in_line()
     _ = send("di", "e forward secret\n") + send("cy", "quit\n")
     for name in ["ann", "bob", "di"] {
@@ -435,7 +361,7 @@ test "a call ends when its friend gets a place, and doesn't become her move" wit
 }
 
 test "a call doesn't move a deadline that's running" with scenarios {
-  with_short_patience(() => {
+  with_server(patience: 2s, () => {
     start_with_di_in_line()
     step = checkpoint()
     _ = send("ann", "n\n")
@@ -453,28 +379,8 @@ test "a call doesn't move a deadline that's running" with scenarios {
 const back = "* bob is back on a new connection.\n"
 const replaced = "! Someone has joined under your name.\n"
 
-// Has these friends stand still until the turn times out, and read all that they're sent.
-fn time_out_with(names: [Str]) {
-  for name in names { _ = send(name, "x\n") }
-  wait(3s)
-  for name in names { expect receive(name).contains("* The drum won't wait.") }
-}
-
-// Opens a connection that isn't named after its player, and returns what follows the welcome.
-fn join_on(connection: Str, name: Str) -> Text {
-  _ = receive(connection)
-  send(connection, "join red {name}\n")
-}
-
-// Sends text, and returns all that arrives before the server closes the connection.
-fn last_words(connection: Str, text: Str = "") -> Text {
-  reply = scenarios.write_bytes_until(connection, text, 1s, so_far => so_far.is_closed())
-  expect reply.is_closed()
-  reply.bytes().utf8_lossy()
-}
-
 test "a friend who sits out can take his name back in a troupe of eight" with scenarios {
-  with_short_patience(() => {
+  with_server(patience: 2s, () => {
     names = ["ann", "bob", "cy", "di", "eve", "fay", "gus", "hal"]
     seven = names.filter(name => name != "bob")
     for name in names { _ = join("red", name) }
@@ -483,7 +389,7 @@ test "a friend who sits out can take his name back in a troupe of eight" with sc
     expect receive("bob").contains("* bob sits out")
 
     news = "{back}* bob takes over as dancer 2.\n"
-    expect join_on("new bob", "bob").starts_with("{news}\n== Turn 3 of")
+    expect join("red", "bob", on: "new bob").starts_with("{news}\n== Turn 3 of")
     expect last_words("bob") == replaced
     close("bob")
     for name in seven { expect receive(name) == news }
@@ -502,7 +408,7 @@ test "a friend who sits out can take his name back in a troupe of eight" with sc
 test "a name can be taken back just while it's sitting out, and then only the new connection counts" (
   seed: Int,
 ) with scenarios {
-  with_short_patience(() => {
+  with_server(patience: 2s, () => {
     var rng = random.new(seed), sitting_out = Set<Text>()
     names: List<Text> = List.filled_by(2 + rng.below(6), i => "p{i}")
     var connections = copy names
@@ -521,7 +427,7 @@ test "a name can be taken back just while it's sitting out, and then only the ne
       at = rng.below(names.size)
       (name, earlier) = (names[at], connections[at])
       _ = receive(earlier)
-      reply = join_on("try {round}", name)
+      reply = join("red", name, on: "try {round}")
       if not sitting_out.has(name) {
         expect reply == name_taken
         expect receive(earlier) == "" and receive("ann") == ""
@@ -543,16 +449,18 @@ test "a name can be taken back just while it's sitting out, and then only the ne
   })
 }
 
+// Tries to take the name on the connection "twin", which has to be open already.
 fn expect_name_is_kept(name: Str, refusal: Str = name_taken) {
   _ = receive(name)
-  expect join_on("twin", name) == refusal
+  expect send("twin", "join red {name}\n") == refusal
   expect receive(name) == ""
 }
 
 test "a name can't be taken before the first parade, from a dancer or from a friend in line"
     with scenarios {
-  with_short_patience(() => {
+  with_server(patience: 2s, () => {
     for name in trio { _ = join("red", name) }
+    connect("twin")
     expect_name_is_kept("bob", name_taken_between_parades)
     _ = send("ann", "start\n")
     for _ in 0..2 {
@@ -569,20 +477,20 @@ test "a name can't be taken before the first parade, from a dancer or from a fri
 }
 
 test "a friend who takes his name back waits in line if his place has gone" with scenarios {
-  with_short_patience(() => {
+  with_server(patience: 2s, () => {
     start_with_di_in_line()
     for _ in 0..2 { time_out_with(["ann", "cy"]) }
     expect receive("di").contains("* di takes over as dancer 2.\n")
-    expect join_on("new bob", "bob")
+    expect join("red", "bob", on: "new bob")
       == "{back}* You'll get the next place that opens in the dragon.\n"
-    expect join_on("third bob", "bob") == name_taken
+    expect join("red", "bob", on: "third bob") == name_taken
     for name in ["ann", "cy", "di"] { expect receive(name) == back }
     expect_no_news_for_five_seconds(["new bob"])
   })
 }
 
 test "of two new connections and the old one at once, exactly one ends up as bob" with scenarios {
-  with_short_patience(() => {
+  with_server(patience: 2s, () => {
     _ = start_trio()
     for _ in 0..2 { time_out_with(["ann", "cy"]) }
     rivals = ["bob", "second", "third"]
@@ -607,12 +515,12 @@ test "of two new connections and the old one at once, exactly one ends up as bob
 
 test "a backed-up connection's text and its end don't reach the one that takes its name"
     with scenarios {
-  with_short_patience(() => {
+  with_server(patience: 2s, () => {
     _ = start_trio()
     for _ in 0..2 { time_out_with(["ann", "bob"]) }
     flood_cy(each(80_000, 140_000))  // The second overflows cy's outbox.
     news = "* cy is back on a new connection.\n* cy takes over as dancer 3.\n"
-    expect join_on("new cy", "cy").starts_with("{news}\n== Turn 3 of")
+    expect join("red", "cy", on: "new cy").starts_with("{news}\n== Turn 3 of")
     if each(true, false) {
       text = last_words("cy")
       expect text.ends_with(".\n{replaced}") and not text.contains("is back")
@@ -638,23 +546,6 @@ const short_dance: List<List<Text>> = [
   ["w", "x", "x"],
 ]
 
-// Has these friends, head first, make the moves and then stand still. Returns the finale.
-fn dance_to_the_end(names: [Str], moves: [List<Text>] = []) -> Text {
-  for turn in 0..100 {
-    replies = List.filled_by(names.size, place => {
-      send(names[place], "{moves.get(turn)?.get(place) else "x"}\n")
-    })
-
-    news = names.map(receive)
-    if news[0].contains("== The parade is over") {
-      expect replies.last() == news[0]
-      return news[0]
-    }
-  }
-
-  panic("the parade didn't end")
-}
-
 // Starts new troupes of ann, bob and cy until the first crowd has this wish. Returns ann's screen.
 fn start_trio_wishing(wish: Str) -> Text {
   loop {
@@ -664,17 +555,12 @@ fn start_trio_wishing(wish: Str) -> Text {
   }
 }
 
-fn quit(name: Str) {
-  _ = last_words(name, "quit\n")
-  close(name)
-}
-
 fn try_line(number: Int, best: Int) -> Text {
   "* Try {number} on this street. Best applause: {best}. Type recap, replay or again.\n"
 }
 
 test "the finale offers a recap, which only the asker gets" with scenarios {
-  with_short_patience(() => {
+  with_server(patience: 2s, () => {
     (wish, applause, fate) = each(("arch", 9, "granted in turn 4"), ("banner", 3, "missed"))
     _ = start_trio_wishing(wish)
     expect dance_to_the_end(trio, short_dance).ends_with(
@@ -701,7 +587,7 @@ fn road_on(text: Str) -> List<Text> {
 }
 
 test "a newcomer can replay a turn of a friend who has left" with scenarios {
-  with_short_patience(() => {
+  with_server(patience: 2s, () => {
     road = road_on(start_trio_wishing("arch"))
     _ = dance_to_the_end(trio, short_dance)
     quit("ann")
@@ -726,7 +612,7 @@ test "a newcomer can replay a turn of a friend who has left" with scenarios {
 
 test "each friend steps through the replays alone, and a refusal doesn't lose their turn"
     with scenarios {
-  with_short_patience(() => {
+  with_server(patience: 2s, () => {
     _ = start_trio()
     _ = dance_to_the_end(trio, short_dance)
     expect send("bob", "replay\n").starts_with("== Replay of turn 1 of 100,")
@@ -753,7 +639,7 @@ test "each friend steps through the replays alone, and a refusal doesn't lose th
 
 test "a replay names who an apprentice stood in for, and has no changed move or call"
     with scenarios {
-  with_short_patience(() => {
+  with_server(patience: 2s, () => {
     start_with_di_in_line()
     _ = send("ann", "e back oops\nx back w\n") + send("di", "n back secret\n")
     time_out_with(["cy"])
@@ -770,7 +656,7 @@ test "a replay names who an apprentice stood in for, and has no changed move or 
 }
 
 test "again brings back the street and counts the tries, and start counts afresh" with scenarios {
-  with_short_patience(() => {
+  with_server(patience: 2s, () => {
     road = road_on(start_trio_wishing("arch"))
     _ = dance_to_the_end(trio, short_dance)
     expect send("cy", "again\n").starts_with("* The drums begin, and bob lifts the head.\n")
@@ -798,7 +684,7 @@ test "again brings back the street and counts the tries, and start counts afresh
 
 test "again needs as many friends as the first try, and an empty troupe forgets its street"
     with scenarios {
-  with_short_patience(() => {
+  with_server(patience: 2s, () => {
     four = ["ann", "bob", "cy", "di"]
     for name in four { _ = join("red", name) }
     for line in ["recap", "replay", "again"] { expect send("di", "{line}\n") == none_finished }
@@ -823,7 +709,7 @@ test "again needs as many friends as the first try, and an empty troupe forgets 
 
 test "of friends who look back and try again at once, one starts and none sees the new parade"
     with scenarios {
-  with_short_patience(() => {
+  with_server(patience: 2s, () => {
     _ = start_trio()
     _ = dance_to_the_end(trio, short_dance)
     line = each("recap\n", "replay 4\n")
@@ -840,12 +726,6 @@ test "of friends who look back and try again at once, one starts and none sees t
 }
 
 const no_words = "! Type say and your words, as in: say ready when you are\n"
-
-// Sends a line, for which the speaker and the other listeners have to get just `news`.
-fn expect_heard(speaker: Str, line: Str, news: Str, listeners: [Str] = trio) {
-  expect send(speaker, "{line}\n") == "{news}\n"
-  for name in listeners.filter(name => name != speaker) { expect receive(name) == "{news}\n" }
-}
 
 test "what's said reaches just those who are in the troupe at the time" with scenarios {
   with_server(() => {
@@ -899,7 +779,7 @@ test "a friend can say 100 characters, and a refusal is for the speaker alone" w
 test "a visitor has to join before saying anything, and may then talk alone" with scenarios {
   with_server(() => {
     gather_trio()
-    _ = receive("visitor")
+    connect("visitor")
     expect send("visitor", "say hello\n") == "! First type: join TROUPE NAME\n"
     expect send("visitor", "say\n") == no_words
     _ = send("visitor", "join gold ed\n")
@@ -933,7 +813,7 @@ test "what's said after a parade changes no replay, recap or next try" with scen
 }
 
 test "friends who talk at once all read the same lines in the same order" with scenarios {
-  with_short_patience(() => {
+  with_server(patience: 2s, () => {
     gather_trio()
     texts = simulate(only: [], () => tasks.map(trio, name => {
       send(name, if name == "cy" { "" } else { numbered_lines("say", 100) }) + receive(name)
@@ -954,7 +834,7 @@ test "friends who talk at once all read the same lines in the same order" with s
 }
 
 test "in a parade, say reaches nobody and doesn't start the clock" with scenarios {
-  with_short_patience(() => {
+  with_server(patience: 2s, () => {
     start_with_di_in_line()
     names = ["ann", "bob", "cy", "di"]
     for name in names {
@@ -990,17 +870,20 @@ fn finish_without_bob(missed_turns: Int) {
 }
 
 test "a friend who's sitting out when the parade ends can still take his name back" with scenarios {
-  with_short_patience(() => {
+  with_server(patience: 2s, () => {
     finish_without_bob(missed_turns: each(100, 2))
     expect send("bob", "replay 4\n").starts_with("== Replay of turn 4 of 100,")
     expect_heard("bob", "say hi", "* bob says: hi")
     expect send("bob", "n\n") == "! There's no parade yet. Type start when everyone is here.\n"
 
-    expect join_on("new bob", "bob") == back + next_lineup
+    expect join("red", "bob", on: "new bob") == back + next_lineup
     for name in ["ann", "cy"] { expect receive(name) == back }
     expect last_words("bob") == replaced
     expect send("new bob", "replay\n").starts_with("== Replay of turn 1 of 100,")
-    for name in ["bob", "cy"] { expect join_on("twin", name) == name_taken_between_parades }
+    connect("twin")
+    for name in ["bob", "cy"] {
+      expect send("twin", "join red {name}\n") == name_taken_between_parades
+    }
 
     _ = send("ann", "again\n")
     expect receive("new bob").contains("@ you, dancer 1 of 3")
@@ -1009,36 +892,36 @@ test "a friend who's sitting out when the parade ends can still take his name ba
 
 test "after a parade, look brings back a friend who's sitting out, and keeps his replay's turn"
     with scenarios {
-  with_short_patience(() => {
+  with_server(patience: 2s, () => {
     finish_without_bob(missed_turns: 100)
     _ = send("bob", "replay 4\n")
     expect send("bob", "look\n") == next_lineup
-    expect join_on("twin", "bob") == name_taken_between_parades
+    expect join("red", "bob", on: "twin") == name_taken_between_parades
     expect_no_news_for_five_seconds(trio)
     expect send("bob", "replay\n").starts_with("== Replay of turn 5 of 100,")
   })
 }
 
 test "a friend who's sitting out can begin the next parade, and lines up for it" with scenarios {
-  with_short_patience(() => {
+  with_server(patience: 2s, () => {
     finish_without_bob(missed_turns: 100)
     (line, tries) = each(("again\n", 2), ("start\n", 1))
     text = send("bob", line)
     expect text.starts_with("* The drums begin, and bob lifts the head.\n")
     expect text.contains("@ you, dancer 1 of 3")
-    expect join_on("twin", "bob") == name_taken
+    expect join("red", "bob", on: "twin") == name_taken
     expect dance_to_the_end(["bob", "cy", "ann"]).contains(try_line(tries, best: 0))
   })
 }
 
 test "a friend who misses only a parade's last turn keeps his name, and starts the next afresh"
     with scenarios {
-  with_short_patience(() => {
+  with_server(patience: 2s, () => {
     finish_without_bob(missed_turns: 1)
-    expect join_on("twin", "bob") == name_taken_between_parades
+    expect join("red", "bob", on: "twin") == name_taken_between_parades
     _ = send("ann", "again\n")
     time_out_with(["ann", "cy"])
-    expect join_on("twin", "bob") == name_taken
+    expect send("twin", "join red bob\n") == name_taken
   })
 }
 
@@ -1054,7 +937,7 @@ fn wait_until(delay: Duration, since: scenarios.Checkpoint) {
 }
 
 test "a flood of talk is cut to 20 lines a minute, and drops nobody" with scenarios {
-  with_short_patience(() => {
+  with_server(patience: 2s, () => {
     gather_trio()
     first_line = checkpoint()
 
@@ -1146,7 +1029,7 @@ const nobody_there = "! There's nobody on that side of you. Type your step again
 const unknown = "! I don't know that command. Type help for a list.\n"
 
 test "a dancer whose change is refused is told that her earlier move stands" with scenarios {
-  with_short_patience(() => {
+  with_server(patience: 2s, () => {
     _ = start_trio()
     expect send("ann", "e sideways\n") == no_way
     _ = send("ann", "n back coil\n")
@@ -1220,7 +1103,7 @@ const bob_is_late = "* The drum won't wait. An apprentice stands in for bob.\n"
 
 test "a friend who loses his move by getting the head is told, and that turn doesn't count"
     with scenarios {
-  with_short_patience(() => {
+  with_server(patience: 2s, () => {
     _ = start_trio()
     step = checkpoint()
     _ = send("bob", "x\n") + send("cy", "x\n")
@@ -1242,7 +1125,7 @@ test "a friend who loses his move by getting the head is told, and that turn doe
 }
 
 test "a friend who gets the head without having chosen still misses the turn" with scenarios {
-  with_short_patience(() => {
+  with_server(patience: 2s, () => {
     _ = start_trio()
     _ = send("cy", "x\n")
     quit("ann")
@@ -1255,7 +1138,7 @@ test "a friend who gets the head without having chosen still misses the turn" wi
 }
 
 test "a parade pauses if the only move is lost, and that turn still doesn't count" with scenarios {
-  with_short_patience(() => {
+  with_server(patience: 2s, () => {
     _ = start_trio()
     _ = send("bob", "x\n")
     quit("ann")
@@ -1277,7 +1160,7 @@ fn screen_after_cue(words: Str) -> Text {
 }
 
 test "an apprentice obeys an order whose step is followed by punctuation" with scenarios {
-  with_short_patience(() => {
+  with_server(patience: 2s, () => {
     text = screen_after_cue(each("e, then n", "E!", "east...", "east is blocked"))
     expect text.contains("B behind: an apprentice, 1 south and 1 east\n")
   })
@@ -1285,7 +1168,7 @@ test "an apprentice obeys an order whose step is followed by punctuation" with s
 
 test "other punctuation doesn't make an order, and a friend's own step can have none"
     with scenarios {
-  with_short_patience(() => {
+  with_server(patience: 2s, () => {
     text = screen_after_cue(each("e?", "e,n", ",e", "go e", "!"))
     expect text.contains("B behind: an apprentice, 1 south\n")
     expect send("bob", "e,\n") == unknown
