@@ -2,6 +2,7 @@
 import random
 import tasks
 import server/scenarios { checkpoint, close, send_sigterm, wait, write_bytes }
+import ./scenes/answers
 import ./scenes/helpers {
   connect, dance_to_the_end, expect_heard, expect_no_news_for_five_seconds, flood_cy, gather_trio,
   join, last_words, play_turn, quit, receive, receive_timeout, send, start_trio,
@@ -21,17 +22,14 @@ test "friends hear who joins and leaves their own troupe" with scenarios {
   })
 }
 
-const name_taken = "! Someone in that troupe already has that name. If that's you, try again once you've missed two turns.\n"
-const name_taken_between_parades = "! Someone in that troupe already has that name. If that's you, use another name, or try again once you've missed two turns of the next parade.\n"
-
 test "a mistake gets advice, and the player can try again" with scenarios {
   with_server(() => {
     _ = join("red", "ann")
-    expect join("red", "ANN", on: "twin") == name_taken_between_parades
-    expect send("twin", "hello\n").starts_with("! I don't know that command.")
+    expect join("red", "ANN", on: "twin") == answers.name_taken_between_parades
+    expect send("twin", "hello\n") == answers.unknown
     expect send("twin", "join red amy\n") == "* amy joined. The troupe is ann, amy.\n"
     expect send("twin", "{"x".repeat(5000)}\njoin red al\n")
-      == "! That line is too long.\n! You're already in a troupe.\n"
+      == answers.long_line + answers.already_joined
   })
 }
 
@@ -53,7 +51,7 @@ test "however lines are cut up, each gets one answer, and no notice waits for th
     for _ in 0..6 {
       size = [4, 255, 256, 257, 258, 512, 513, 4 + rng.below(2000)][rng.below(8)]
       input.add("look".pad_start(size) + ["\n", "\r\n"][rng.below(2)])
-      answer = if size <= 256 { "* The troupe is ann.\n" } else { "! That line is too long.\n" }
+      answer = if size <= 256 { "* The troupe is ann.\n" } else { answers.long_line }
       expected.push((input.size - 1, answer))
     }
 
@@ -86,7 +84,7 @@ test "a web page can't join a troupe" with scenarios {
 test "of nine who join at once, eight get in" with scenarios {
   with_server(() => {
     replies = simulate(only: [], () => tasks.map_index(9, i => join("red", "p{i}")))
-    expect replies.count(reply => reply == "! That troupe already has eight friends.\n") == 1
+    expect replies.count(reply => reply == answers.troupe_full) == 1
     expect replies.count(reply => reply.contains(" joined.")) == 8
   })
 }
@@ -98,7 +96,7 @@ test "a shutdown says goodbye, and doesn't wait for an idle player" with scenari
     send_sigterm()
     expect since.exit_codes() == [0]
     expect checkpoint().at - since.at < 1000
-    expect receive("ann") == "! The server is shutting down.\n"
+    expect receive("ann") == answers.shutting_down
   })
 }
 
@@ -197,7 +195,7 @@ test "a friend who falls 64 KB behind in reading is dropped" with scenarios {
   with_server(() => {
     _ = start_trio()
     flood_cy(140_000)  // The network holds another 64 KB.
-    expect receive("cy").ends_with("! You fell too far behind.\n")
+    expect receive("cy").ends_with(answers.too_far_behind)
     expect receive("ann") == "* cy left. The troupe is ann, bob.\n"
   })
 }
@@ -217,7 +215,7 @@ test "a refused move is told to nobody else, and leaves the last one standing" w
   with_server(() => {
     _ = start_trio()
     _ = send("ann", "e\n")
-    expect send("ann", "w forward hi\n").starts_with("! There's nobody on that side of you.")
+    expect send("ann", "w forward hi\n") == answers.nobody_there + answers.still_stands
     expect send("bob", "x\n") == "* Waiting for cy.\n"
     _ = send("cy", "x\n")
     expect receive("ann").contains("You stepped east.")
@@ -227,11 +225,11 @@ test "a refused move is told to nobody else, and leaves the last one standing" w
 test "a visitor can't act, and is let go after ten silent minutes" with scenarios {
   with_server(() => {
     connect("visitor")
-    expect send("visitor", "n\n") == "! First type: join TROUPE NAME\n"
+    expect send("visitor", "n\n") == answers.not_joined
     wait(9m)
     expect receive("visitor") == ""
     wait(1m)
-    expect receive("visitor") == "! You didn't join a troupe in time.\n"
+    expect receive("visitor") == answers.idle_visitor
   })
 }
 
@@ -320,10 +318,9 @@ test "a friend in line can call for turns until the quiet dancers sit out" with 
 test "joining, look, start and a malformed move don't start the clock" with scenarios {
   with_server(patience: 2s, () => {
     start_with_di_in_line()
-    expect send("di", "look\n")
-      == "! You're still waiting for a place in the dragon. Type x if the dancers have gone quiet.\n"
-    expect send("di", "start\n") == "! The parade has already started.\n"
-    expect send("di", "n sideways\n").starts_with("! A cue follows a step")
+    expect send("di", "look\n") == answers.no_place
+    expect send("di", "start\n") == answers.already_started
+    expect send("di", "n sideways\n") == answers.no_way
     expect_no_news_for_five_seconds(["ann", "bob", "cy", "di"])
     expect send("ann", "look\n").contains("== Turn 1 of")
   })
@@ -377,7 +374,6 @@ test "a call doesn't move a deadline that's running" with scenarios {
 }
 
 const back = "* bob is back on a new connection.\n"
-const replaced = "! Someone has joined under your name.\n"
 
 test "a friend who sits out can take his name back in a troupe of eight" with scenarios {
   with_server(patience: 2s, () => {
@@ -390,7 +386,7 @@ test "a friend who sits out can take his name back in a troupe of eight" with sc
 
     news = "{back}* bob takes over as dancer 2.\n"
     expect join("red", "bob", on: "new bob").starts_with("{news}\n== Turn 3 of")
-    expect last_words("bob") == replaced
+    expect last_words("bob") == answers.replaced
     close("bob")
     for name in seven { expect receive(name) == news }
 
@@ -429,7 +425,7 @@ test "a name can be taken back just while it's sitting out, and then only the ne
       _ = receive(earlier)
       reply = join("red", name, on: "try {round}")
       if not sitting_out.has(name) {
-        expect reply == name_taken
+        expect reply == answers.name_taken
         expect receive(earlier) == "" and receive("ann") == ""
         continue
       }
@@ -438,7 +434,8 @@ test "a name can be taken back just while it's sitting out, and then only the ne
       sitting_out.swap_remove(name)
       connections[at] = "try {round}"
       if rng.chance(0.7) {
-        expect last_words(earlier, ["", "x\n", "look\n", "quit\n"][rng.below(4)]) == replaced
+        expect last_words(earlier, ["", "x\n", "look\n", "quit\n"][rng.below(4)])
+          == answers.replaced
       }
 
       if rng.chance(0.7) { close(earlier) }
@@ -450,7 +447,7 @@ test "a name can be taken back just while it's sitting out, and then only the ne
 }
 
 // Tries to take the name on the connection "twin", which has to be open already.
-fn expect_name_is_kept(name: Str, refusal: Str = name_taken) {
+fn expect_name_is_kept(name: Str, refusal: Str = answers.name_taken) {
   _ = receive(name)
   expect send("twin", "join red {name}\n") == refusal
   expect receive(name) == ""
@@ -461,7 +458,7 @@ test "a name can't be taken before the first parade, from a dancer or from a fri
   with_server(patience: 2s, () => {
     for name in trio { _ = join("red", name) }
     connect("twin")
-    expect_name_is_kept("bob", name_taken_between_parades)
+    expect_name_is_kept("bob", answers.name_taken_between_parades)
     _ = send("ann", "start\n")
     for _ in 0..2 {
       expect_name_is_kept("bob")
@@ -481,9 +478,8 @@ test "a friend who takes his name back waits in line if his place has gone" with
     start_with_di_in_line()
     for _ in 0..2 { time_out_with(["ann", "cy"]) }
     expect receive("di").contains("* di takes over as dancer 2.\n")
-    expect join("red", "bob", on: "new bob")
-      == "{back}* You'll get the next place that opens in the dragon.\n"
-    expect join("red", "bob", on: "third bob") == name_taken
+    expect join("red", "bob", on: "new bob") == back + answers.first_in_line
+    expect join("red", "bob", on: "third bob") == answers.name_taken
     for name in ["ann", "cy", "di"] { expect receive(name) == back }
     expect_no_news_for_five_seconds(["new bob"])
   })
@@ -503,7 +499,7 @@ test "of two new connections and the old one at once, exactly one ends up as bob
     expect replies.count(reply => reply.contains("== Turn 3")) == 1
     winner = rivals[replies.find_where(reply => reply.contains("== Turn 3")) else panic("no bob")]
     news = receive("ann")
-    expect news.contains(back) == replies[0].ends_with(replaced)
+    expect news.contains(back) == replies[0].ends_with(answers.replaced)
     for rival in rivals {
       if rival != winner { close(rival) }
     }
@@ -523,7 +519,7 @@ test "a backed-up connection's text and its end don't reach the one that takes i
     expect join("red", "cy", on: "new cy").starts_with("{news}\n== Turn 3 of")
     if each(true, false) {
       text = last_words("cy")
-      expect text.ends_with(".\n{replaced}") and not text.contains("is back")
+      expect text.ends_with(".\n{answers.replaced}") and not text.contains("is back")
     } else {
       wait(65s)
       expect write_bytes("cy", "", 1s).is_closed()
@@ -533,10 +529,6 @@ test "a backed-up connection's text and its end don't reach the one that takes i
     expect send("new cy", "x\n") == "* Waiting for ann, bob.\n"
   })
 }
-
-const not_over = "! That has to wait until the parade is over.\n"
-const none_finished = "! Your troupe hasn't finished a parade yet.\n"
-const no_such_turn = "! Type replay and a turn from 1 to 100.\n"
 
 // The moves of dancers 1 to 3 in each turn. They make an arch in turn 4.
 const short_dance: List<List<Text>> = [
@@ -627,12 +619,12 @@ test "each friend steps through the replays alone, and a refusal doesn't lose th
 
     expect send("cy", "replay\n").starts_with("== Replay of turn 1 of 100,")
     for turn in ["0", "101", "-1", "two", "1 2"] {
-      expect send("bob", "replay {turn}\n") == no_such_turn
+      expect send("bob", "replay {turn}\n") == answers.no_such_turn
     }
 
     expect send("bob", "replay\n").starts_with("== Replay of turn 3 of 100,")
     expect send("bob", "replay 100\n").starts_with("== Replay of turn 100 of 100,")
-    expect send("bob", "replay\n") == no_such_turn
+    expect send("bob", "replay\n") == answers.no_such_turn
     expect_no_news_for_five_seconds(trio)
   })
 }
@@ -664,8 +656,11 @@ test "again brings back the street and counts the tries, and start counts afresh
     expect road_on(text) == road and text.contains("This crowd wishes for: arch\n")
 
     _ = receive("ann")
-    for line in ["recap", "replay 1", "replay two"] { expect send("ann", "{line}\n") == not_over }
-    expect send("ann", "again\n") == "! The parade has already started.\n"
+    for line in ["recap", "replay 1", "replay two"] {
+      expect send("ann", "{line}\n") == answers.not_over
+    }
+
+    expect send("ann", "again\n") == answers.already_started
     expect_no_news_for_five_seconds(trio)
     expect send("ann", "look\n").contains("== Turn 1 of")
 
@@ -687,7 +682,10 @@ test "again needs as many friends as the first try, and an empty troupe forgets 
   with_server(patience: 2s, () => {
     four = ["ann", "bob", "cy", "di"]
     for name in four { _ = join("red", name) }
-    for line in ["recap", "replay", "again"] { expect send("di", "{line}\n") == none_finished }
+    for line in ["recap", "replay", "again"] {
+      expect send("di", "{line}\n") == answers.none_finished
+    }
+
     _ = send("di", "start\n") + dance_to_the_end(four)
 
     quit("di")
@@ -703,7 +701,7 @@ test "again needs as many friends as the first try, and an empty troupe forgets 
     expect send("fay", "again\n").contains("@ you, dancer 4 of 4")
     for name in ["cy", "ann", "eve", "fay"] { quit(name) }
     _ = join("red", "ann")
-    expect send("ann", "recap\n") == none_finished
+    expect send("ann", "recap\n") == answers.none_finished
   })
 }
 
@@ -719,13 +717,11 @@ test "of friends who look back and try again at once, one starts and none sees t
     }))
 
     expect replies.all(text => text.count("* The drums begin") == 1)
-    expect replies.count(text => text.contains("! The parade has already started.\n")) == 1
-    expect replies[2].starts_with(answer) != replies[2].contains(not_over)
+    expect replies.count(text => text.contains(answers.already_started)) == 1
+    expect replies[2].starts_with(answer) != replies[2].contains(answers.not_over)
     expect replies[2].count("== Re") == Int(replies[2].starts_with(answer))
   })
 }
-
-const no_words = "! Type say and your words, as in: say ready when you are\n"
 
 test "what's said reaches just those who are in the troupe at the time" with scenarios {
   with_server(() => {
@@ -764,14 +760,13 @@ test "a friend can say 100 characters, and a refusal is for the speaker alone" w
       expect_heard("cy", "say {letter.repeat(100)}", "* cy says: {letter.repeat(100)}")
     }
 
-    too_many = "! You can say at most 100 characters.\n"
-    expect send("cy", "say {"a".repeat(101)}\n") == too_many
-    expect send("cy", "say {"龍".repeat(90)}\n") == "! That line is too long.\n"
-    expect send("cy", "say\n") == no_words
-    expect send("cy", "say   \n") == no_words
-    expect send("cy", "say hi\u{1b}\n") == "! You can't say control characters.\n"
-    expect send("cy", "say {"a".repeat(100)}\u{1b}\n") == too_many
-    expect send("cy", "sayhello\n") == "! I don't know that command. Type help for a list.\n"
+    expect send("cy", "say {"a".repeat(101)}\n") == answers.long_say
+    expect send("cy", "say {"龍".repeat(90)}\n") == answers.long_line
+    expect send("cy", "say\n") == answers.empty_say
+    expect send("cy", "say   \n") == answers.empty_say
+    expect send("cy", "say hi\u{1b}\n") == answers.unprintable_say
+    expect send("cy", "say {"a".repeat(100)}\u{1b}\n") == answers.long_say
+    expect send("cy", "sayhello\n") == answers.unknown
     expect_no_news_for_five_seconds(trio)
   })
 }
@@ -780,8 +775,8 @@ test "a visitor has to join before saying anything, and may then talk alone" wit
   with_server(() => {
     gather_trio()
     connect("visitor")
-    expect send("visitor", "say hello\n") == "! First type: join TROUPE NAME\n"
-    expect send("visitor", "say\n") == no_words
+    expect send("visitor", "say hello\n") == answers.not_joined
+    expect send("visitor", "say\n") == answers.empty_say
     _ = send("visitor", "join gold ed\n")
     expect send("visitor", "say anyone here?\n") == "* ed says: anyone here?\n"
     expect_no_news_for_five_seconds(trio)
@@ -819,17 +814,18 @@ test "friends who talk at once all read the same lines in the same order" with s
       send(name, if name == "cy" { "" } else { numbered_lines("say", 100) }) + receive(name)
     }))
 
-    expect texts.map(text => text.count(too_fast)) == [80, 80, 0]
+    expect texts.map(text => text.count(answers.too_many_says)) == [80, 80, 0]
     lines = texts[2].lines()
-    expect lines.size == 40 and texts.all(text => text.replace(too_fast, "") == texts[2])
+    expect lines.size == 40
+      and texts.all(text => text.replace(answers.too_many_says, "") == texts[2])
     for name in ["ann", "bob"] {
       said = lines.filter(line => line.starts_with("* {name} says: "))
       expect said.join("\n") + "\n" == numbered_lines("* {name} says:", 20)
     }
 
     _ = send("cy", "start\n") + receive("ann")
-    expect send("ann", "say hi\n") == too_fast
-    expect send("cy", "say hi\n") == not_over
+    expect send("ann", "say hi\n") == answers.too_many_says
+    expect send("cy", "say hi\n") == answers.not_over
   })
 }
 
@@ -838,7 +834,7 @@ test "in a parade, say reaches nobody and doesn't start the clock" with scenario
     start_with_di_in_line()
     names = ["ann", "bob", "cy", "di"]
     for name in names {
-      expect send(name, "say all go e\nsay\n") == not_over + no_words
+      expect send(name, "say all go e\nsay\n") == answers.not_over + answers.empty_say
     }
 
     expect_no_news_for_five_seconds(names)
@@ -850,7 +846,7 @@ test "words that race with start reach everyone before the drums, or nobody" wit
     gather_trio()
     lines = ["say wait\n", "start\n", ""]
     texts = simulate(only: [], () => tasks.map_index(3, at => send(trio[at], lines[at])))
-    is_refused = texts[0].contains(not_over)
+    is_refused = texts[0].contains(answers.not_over)
     for text in texts {
       expect text.starts_with("* ann says: wait\n* The drums begin") != is_refused
       expect text.count("says:") == Int(not is_refused)
@@ -874,15 +870,15 @@ test "a friend who's sitting out when the parade ends can still take his name ba
     finish_without_bob(missed_turns: each(100, 2))
     expect send("bob", "replay 4\n").starts_with("== Replay of turn 4 of 100,")
     expect_heard("bob", "say hi", "* bob says: hi")
-    expect send("bob", "n\n") == "! There's no parade yet. Type start when everyone is here.\n"
+    expect send("bob", "n\n") == answers.not_started
 
     expect join("red", "bob", on: "new bob") == back + next_lineup
     for name in ["ann", "cy"] { expect receive(name) == back }
-    expect last_words("bob") == replaced
+    expect last_words("bob") == answers.replaced
     expect send("new bob", "replay\n").starts_with("== Replay of turn 1 of 100,")
     connect("twin")
     for name in ["bob", "cy"] {
-      expect send("twin", "join red {name}\n") == name_taken_between_parades
+      expect send("twin", "join red {name}\n") == answers.name_taken_between_parades
     }
 
     _ = send("ann", "again\n")
@@ -896,7 +892,7 @@ test "after a parade, look brings back a friend who's sitting out, and keeps his
     finish_without_bob(missed_turns: 100)
     _ = send("bob", "replay 4\n")
     expect send("bob", "look\n") == next_lineup
-    expect join("red", "bob", on: "twin") == name_taken_between_parades
+    expect join("red", "bob", on: "twin") == answers.name_taken_between_parades
     expect_no_news_for_five_seconds(trio)
     expect send("bob", "replay\n").starts_with("== Replay of turn 5 of 100,")
   })
@@ -909,7 +905,7 @@ test "a friend who's sitting out can begin the next parade, and lines up for it"
     text = send("bob", line)
     expect text.starts_with("* The drums begin, and bob lifts the head.\n")
     expect text.contains("@ you, dancer 1 of 3")
-    expect join("red", "bob", on: "twin") == name_taken
+    expect join("red", "bob", on: "twin") == answers.name_taken
     expect dance_to_the_end(["bob", "cy", "ann"]).contains(try_line(tries, best: 0))
   })
 }
@@ -918,14 +914,12 @@ test "a friend who misses only a parade's last turn keeps his name, and starts t
     with scenarios {
   with_server(patience: 2s, () => {
     finish_without_bob(missed_turns: 1)
-    expect join("red", "bob", on: "twin") == name_taken_between_parades
+    expect join("red", "bob", on: "twin") == answers.name_taken_between_parades
     _ = send("ann", "again\n")
     time_out_with(["ann", "cy"])
-    expect send("twin", "join red bob\n") == name_taken
+    expect send("twin", "join red bob\n") == answers.name_taken
   })
 }
-
-const too_fast = "! You can say at most 20 lines a minute.\n"
 
 // Returns lines that end in the numbers from 1 to `count`.
 fn numbered_lines(start: Str, count: Size) -> Text {
@@ -950,12 +944,12 @@ test "a flood of talk is cut to 20 lines a minute, and drops nobody" with scenar
 
     heard = numbered_lines("* ann says:{words}", 20)
     for name in ["bob", "cy"] { expect receive(name) == heard }
-    expect reply == heard + too_fast.repeat(4980)
+    expect reply == heard + answers.too_many_says.repeat(4980)
 
     expect_heard("bob", "say hi", "* bob says: hi")
-    expect send("ann", "say\n") == no_words
+    expect send("ann", "say\n") == answers.empty_say
     wait_until(59s, since: first_line)
-    expect send("ann", "say soon\n") == too_fast
+    expect send("ann", "say soon\n") == answers.too_many_says
     wait_until(61s, since: first_line)
     expect_heard("ann", "say now", "* ann says: now")
   })
@@ -988,9 +982,9 @@ test "a say is refused for its pace just when its connection has had 20 accepted
       var heard = "", refusals = ""
       for number in 1..=count {
         if accepted_at[at].count(then => now - then < 60_000) >= 20 {
-          refusals.add(too_fast)
+          refusals.add(answers.too_many_says)
         } else if round >= parade_round {
-          refusals.add(not_over)
+          refusals.add(answers.not_over)
         } else {
           accepted_at[at].push(now)
           heard.add("* {speaker} says: {number}\n")
@@ -1016,35 +1010,28 @@ test "however much seven friends say, one who pauses reading for a minute isn't 
     }
 
     text = receive("bob")
-    expect not text.contains("! You fell too far behind.") and text.count(" says: ") == 2 * 7 * 20
+    expect not text.contains(answers.too_far_behind) and text.count(" says: ") == 2 * 7 * 20
     expect send("bob", "say hi\n") == "* bob says: hi\n"
   })
 }
 
-const still_stands = "* Your earlier move still stands.\n"
-const no_way = "! A cue follows a step, as in: n back coil next, or: x forward wait\n"
-const long_cue = "! A cue has at most 16 characters. Type your step again.\n"
-const unprintable_cue = "! A cue can't have control characters. Type your step again.\n"
-const nobody_there = "! There's nobody on that side of you. Type your step again.\n"
-const unknown = "! I don't know that command. Type help for a list.\n"
-
 test "a dancer whose change is refused is told that her earlier move stands" with scenarios {
   with_server(patience: 2s, () => {
     _ = start_trio()
-    expect send("ann", "e sideways\n") == no_way
+    expect send("ann", "e sideways\n") == answers.no_way
     _ = send("ann", "n back coil\n")
-    expect send("ann", "e back go east after this\n") == long_cue + still_stands
-    expect send("ann", "e sideways\n") == no_way + still_stands
-    expect send("ann", "e forward hi\n") == nobody_there + still_stands
-    expect send("ann", "e back a\u{1b}\n") == unprintable_cue + still_stands
-    expect send("ann", "say hi\n") == not_over
-    expect send("ann", "zzz\n") == unknown
+    expect send("ann", "e back go east after this\n") == answers.long_cue + answers.still_stands
+    expect send("ann", "e sideways\n") == answers.no_way + answers.still_stands
+    expect send("ann", "e forward hi\n") == answers.nobody_there + answers.still_stands
+    expect send("ann", "e back a\u{1b}\n") == answers.unprintable_cue + answers.still_stands
+    expect send("ann", "say hi\n") == answers.not_over
+    expect send("ann", "zzz\n") == answers.unknown
 
     expect send("bob", "x\n") == "* Waiting for cy.\n"
     expect send("cy", "x\n").starts_with("\n== Turn 2 of")
     expect receive("ann").contains("You stepped north.")
     expect receive("bob").contains("Cue from ahead: coil\n")
-    expect send("ann", "e sideways\n") == no_way
+    expect send("ann", "e sideways\n") == answers.no_way
   })
 }
 
@@ -1061,14 +1048,14 @@ test "a friend is told that a move stands just when a cue is refused and that mo
         name = names[rng.below(4)]
         (way, no_neighbor) = if name == "cy" { ("forward", "back") } else { ("back", "forward") }
         step = ["n", "E", "south", "w", "x"][rng.below(5)]
-        reminder = if standing.has(name) { still_stands } else { "" }
+        reminder = if standing.has(name) { answers.still_stands } else { "" }
         (line, answer): (Text, Text) = match rng.below(10) {
-          0 => ("{step} {["sideways", "back", "f"][rng.below(3)]}", no_way + reminder)
-          1 => ("{step} {way} {"a".repeat(17 + rng.below(200))}", long_cue + reminder)
-          2 => ("{step} {way} a\u{7}", unprintable_cue + reminder)
-          3 if name is "ann" | "cy" => ("{step} {no_neighbor} hi", nobody_there + reminder)
-          4 => ("say\nsay hi\nrecap", no_words + not_over + not_over)
-          5 => ("{step}, back hi\nstart", unknown + "! The parade has already started.\n")
+          0 => ("{step} {["sideways", "back", "f"][rng.below(3)]}", answers.no_way + reminder)
+          1 => ("{step} {way} {"a".repeat(17 + rng.below(200))}", answers.long_cue + reminder)
+          2 => ("{step} {way} a\u{7}", answers.unprintable_cue + reminder)
+          3 if name is "ann" | "cy" => ("{step} {no_neighbor} hi", answers.nobody_there + reminder)
+          4 => ("say\nsay hi\nrecap", answers.empty_say + answers.not_over + answers.not_over)
+          5 => ("{step}, back hi\nstart", answers.unknown + answers.already_started)
           else => {
             if standing.size == 2 and not standing.has(name) and name != "di" { continue }
             words = "turn {turn} try {round}"  // An apprentice may pass on an earlier turn's.
@@ -1091,13 +1078,13 @@ test "a friend is told that a move stands just when a cue is refused and that mo
       }
 
       screens.add(names.map(receive).join(""))
-      expect screens.count(": turn {turn} ") == standing.size and not screens.contains(still_stands)
+      expect screens.count(": turn {turn} ") == standing.size
+        and not screens.contains(answers.still_stands)
       for _, words in standing { expect screens.contains(": {words}\n") }
     }
   })
 }
 
-const move_lost = "* Your move was for your old place. Type your step again.\n"
 const bob_takes_over = "* ann left. The troupe is bob, cy.\n* bob takes over the head.\n"
 const bob_is_late = "* The drum won't wait. An apprentice stands in for bob.\n"
 
@@ -1108,9 +1095,9 @@ test "a friend who loses his move by getting the head is told, and that turn doe
     step = checkpoint()
     _ = send("bob", "x\n") + send("cy", "x\n")
     quit("ann")
-    expect receive("bob").starts_with("{bob_takes_over}{move_lost}\n== Turn 1 of")
+    expect receive("bob").starts_with("{bob_takes_over}{answers.move_lost}\n== Turn 1 of")
     expect receive("cy") == bob_takes_over
-    if each(false, true) { expect send("bob", "e sideways\n") == no_way }
+    if each(false, true) { expect send("bob", "e sideways\n") == answers.no_way }
     expect receive_timeout("bob", step).starts_with("{bob_is_late}\n== Turn 2 of")
     expect receive("cy").starts_with("{bob_is_late}\n== Turn 2 of")
 
@@ -1142,7 +1129,7 @@ test "a parade pauses if the only move is lost, and that turn still doesn't coun
     _ = start_trio()
     _ = send("bob", "x\n")
     quit("ann")
-    expect receive("bob").contains(move_lost)
+    expect receive("bob").contains(answers.move_lost)
     expect_no_news_for_five_seconds(["bob"])
     for turn in 1..=3 {
       time_out_with(["cy"])
@@ -1171,6 +1158,6 @@ test "other punctuation doesn't make an order, and a friend's own step can have 
   with_server(patience: 2s, () => {
     text = screen_after_cue(each("e?", "e,n", ",e", "go e", "!"))
     expect text.contains("B behind: an apprentice, 1 south\n")
-    expect send("bob", "e,\n") == unknown
+    expect send("bob", "e,\n") == answers.unknown
   })
 }
