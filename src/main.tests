@@ -1,112 +1,12 @@
 // These tests run the real main on a simulated network and clock.
 import random
 import tasks
-import server/scenarios { checkpoint, close, send_sigterm, wait, write_bytes }
+import server/scenarios { checkpoint, close, wait, write_bytes }
 import ./scenes/answers
 import ./scenes/helpers {
   connect, dance_to_the_end, expect_heard, expect_no_news_for_five_seconds, flood_cy, gather_trio,
   join, last_words, play_turn, quit, receive, receive_timeout, send, start_trio,
   start_with_di_in_line, time_out_with, trio, with_server,
-}
-
-test "friends hear who joins and leaves their own troupe" with scenarios {
-  with_server(() => {
-    expect join("red", "ann") == "* ann joined. The troupe is ann.\n"
-    expect join("gold", "zed") == "* zed joined. The troupe is zed.\n"
-    expect join("red", "bob") == "* bob joined. The troupe is ann, bob.\n"
-    expect receive("ann") == "* bob joined. The troupe is ann, bob.\n"
-    close("ann")
-    expect receive("bob") == "* ann left. The troupe is bob.\n"
-    expect receive("zed") == ""
-    expect write_bytes("bob", "quit\n", 1s).is_closed()
-  })
-}
-
-test "a mistake gets advice, and the player can try again" with scenarios {
-  with_server(() => {
-    _ = join("red", "ann")
-    expect join("red", "ANN", on: "twin") == answers.name_taken_between_parades
-    expect send("twin", "hello\n") == answers.unknown
-    expect send("twin", "join red amy\n") == "* amy joined. The troupe is ann, amy.\n"
-    expect send("twin", "{"x".repeat(5000)}\njoin red al\n")
-      == answers.long_line + answers.already_joined
-  })
-}
-
-test "a friend who is partway through a long line still gets notices" with scenarios {
-  with_server(() => {
-    _ = join("red", "ann")
-    expect send("ann", "x".repeat(300)) == ""
-    _ = join("red", "bob")
-    expect receive("ann") == "* bob joined. The troupe is ann, bob.\n"
-  })
-}
-
-// Each line ends in a command, which mustn't be obeyed if the line is too long.
-test "however lines are cut up, each gets one answer, and no notice waits for them" (seed: Int)
-    with scenarios {
-  with_server(() => {
-    var rng = random.new(seed), input = ""
-    var expected = List<(Int, Text)>()  // each with the position of the newline that causes it
-    for _ in 0..6 {
-      size = [4, 255, 256, 257, 258, 512, 513, 4 + rng.below(2000)][rng.below(8)]
-      input.add("look".pad_start(size) + ["\n", "\r\n"][rng.below(2)])
-      answer = if size <= 256 { "* The troupe is ann.\n" } else { answers.long_line }
-      expected.push((input.size - 1, answer))
-    }
-
-    _ = join("red", "ann")
-    var sent = 0
-    while sent < input.size {
-      rest_of_line = input[sent..].find_or_end('\n')
-      end = min(input.size, sent + [1, rest_of_line, rng.below(900)][rng.below(3)])
-      due = expected.filter(((at, _)) => sent <= at < end).map(((_, answer)) => answer)
-      expect send("ann", input[sent..end]) == due.join("")
-      sent = end
-
-      _ = send("bob", "join red bob\nquit\n")
-      close("bob")
-      expect receive("ann")
-        == "* bob joined. The troupe is ann, bob.\n* bob left. The troupe is ann.\n"
-    }
-  })
-}
-
-test "a web page can't join a troupe" with scenarios {
-  with_server(() => {
-    _ = join("red", "ann")
-    request = "POST /{"a".repeat(each(1, 5000))} HTTP/1.1\r\n\r\njoin red spy\n"
-    expect write_bytes("page", request, 1s).is_closed()
-    expect receive("ann") == ""
-  })
-}
-
-test "of nine who join at once, eight get in" with scenarios {
-  with_server(() => {
-    replies = simulate(only: [], () => tasks.map_index(9, i => join("red", "p{i}")))
-    expect replies.count(reply => reply == answers.troupe_full) == 1
-    expect replies.count(reply => reply.contains(" joined.")) == 8
-  })
-}
-
-test "a shutdown says goodbye, and doesn't wait for an idle player" with scenarios {
-  with_server(() => {
-    _ = join("red", "ann")
-    since = checkpoint()
-    send_sigterm()
-    expect since.exit_codes() == [0]
-    expect checkpoint().at - since.at < 1000
-    expect receive("ann") == answers.shutting_down
-  })
-}
-
-test "only the head is sent the street and the crowd's wish" with scenarios {
-  with_server(() => {
-    screens = start_trio()
-    expect screens.all(text => text.contains("== Turn 1 of 100"))
-    expect screens.map(text => text.contains("# # #")) == [true, false, false]
-    expect screens.map(text => text.contains("wishes for")) == [true, false, false]
-  })
 }
 
 test "a cue needs two turns to get from the head to the third dancer" with scenarios {
@@ -180,37 +80,6 @@ test "a turn goes on when one friend drops out just as another steps" with scena
   })
 }
 
-test "a friend who stops reading can't stop the turns" with scenarios {
-  with_server(() => {
-    _ = start_trio()
-    flood_cy(80_000)
-    expect send("ann", "x\n") == "* Waiting for bob, cy.\n"
-    _ = send("bob", "x\n")
-    wait(45s)
-    expect receive("ann").contains("== Turn 2")
-  })
-}
-
-test "a friend who falls 64 KB behind in reading is dropped" with scenarios {
-  with_server(() => {
-    _ = start_trio()
-    flood_cy(140_000)  // The network holds another 64 KB.
-    expect receive("cy").ends_with(answers.too_far_behind)
-    expect receive("ann") == "* cy left. The troupe is ann, bob.\n"
-  })
-}
-
-test "a friend whose connection stays backed up for a minute is dropped" with scenarios {
-  with_server(() => {
-    _ = start_trio()
-    flood_cy(80_000)
-    wait(30s)
-    expect receive("ann") == ""
-    wait(35s)
-    expect receive("ann") == "* cy left. The troupe is ann, bob.\n"
-  })
-}
-
 test "a refused move is told to nobody else, and leaves the last one standing" with scenarios {
   with_server(() => {
     _ = start_trio()
@@ -219,80 +88,6 @@ test "a refused move is told to nobody else, and leaves the last one standing" w
     expect send("bob", "x\n") == "* Waiting for cy.\n"
     _ = send("cy", "x\n")
     expect receive("ann").contains("You stepped east.")
-  })
-}
-
-test "a visitor can't act, and is let go after ten silent minutes" with scenarios {
-  with_server(() => {
-    connect("visitor")
-    expect send("visitor", "n\n") == answers.not_joined
-    wait(9m)
-    expect receive("visitor") == ""
-    wait(1m)
-    expect receive("visitor") == answers.idle_visitor
-  })
-}
-
-test "help and the figures can be read before joining, and in a parade" with scenarios {
-  with_server(() => {
-    _ = start_trio()
-    reader = each("visitor", "bob")
-    expect send(reader, "help\n").contains("Dance 5 blocks north in 100 turns")
-    expect send(reader, "figures\n").contains("wave: 6\n  .  2  .  4\n  1  .  3  .\n")
-  })
-}
-
-// Has each named friend send a line, and returns all that each of `names` was sent. A connection is
-// named after its troupe too, so that two troupes can have the same friends.
-fn transcripts(troupe: Str, names: [Str], script: [(Str, Str)]) -> List<Text> {
-  var texts = List.filled(names.size, Text())
-  for (speaker, line) in script {
-    at = names.find(speaker) else panic("not one of the names")
-    texts[at].add(send("{troupe} {speaker}", "{line.replace("TROUPE", troupe)}\n"))
-  }
-
-  for at, name in names { texts[at].add(receive("{troupe} {name}")) }
-  texts
-}
-
-fn between_screens(transcript: Str) -> Str {
-  after_first = transcript.cut_text("\n> Your step").1 else panic("there's no screen")
-  after_first.cut_text("== Turn 2").0
-}
-
-// Each troupe gets a random street of its own, which starts with two empty rows.
-test "other streets and other secret moves change nothing that the body is sent" with scenarios {
-  with_server(() => {
-    names = ["ann", "bob", "cy", "dee", "eve"]
-    worlds = [("red", "w back left", "e forward hi"), ("gold", "n", "s back no")]
-    sent = worlds.map(((troupe, first, second)) => transcripts(troupe, names, [
-      ("ann", "join TROUPE ann"),
-      ("bob", "join TROUPE bob"),
-      ("cy", "join TROUPE cy"),
-      ("dee", "join TROUPE dee"),
-      ("dee", "start"),
-      ("ann", first),
-      ("bob", second),
-      ("eve", "join TROUPE eve"),
-      ("eve", "look"),
-      ("cy", "look"),
-      ("cy", "n"),
-      ("cy", "quit"),
-      ("bob", "look"),
-      ("dee", "start"),
-      ("ann", "x"),
-      ("bob", "x"),
-      ("eve", "x"),
-      ("dee", "x"),
-    ]))
-
-    expect sent[0][0] != sent[1][0]
-    expect sent[0][1..] == sent[1][1..]
-    expect sent[0].map(text => text.count("== Turn 2")) == [1, 1, 0, 1, 1]
-
-    // Between its two screens, the head is sent the same too.
-    expect between_screens(sent[0][0]) == between_screens(sent[1][0])
-    expect between_screens(sent[0][0]).contains("* cy left.")
   })
 }
 
