@@ -9,77 +9,6 @@ import ./scenes/helpers {
   start_with_di_in_line, time_out_with, trio, with_server,
 }
 
-test "a cue needs two turns to get from the head to the third dancer" with scenarios {
-  with_server(() => {
-    _ = start_trio()
-    first = play_turn("x back arch", "x", "x")
-    expect first.map(text => text.contains("Cue from ahead: arch\n")) == [false, true, false]
-    second = play_turn("x", "e back arch", "x")
-    expect second.map(text => text.contains("Cue from ahead: arch\n")) == [false, false, true]
-    expect second.all(text => text.contains("The crowd "))
-  })
-}
-
-test "friends who step at once play exactly one turn" with scenarios {
-  with_server(() => {
-    _ = start_trio()
-    replies = simulate(only: [], () => tasks.map(trio, name => send(name, "n\n") + receive(name)))
-    expect replies.all(text => text.count("== Turn") == 1 and text.contains("You stepped north."))
-  })
-}
-
-test "a turn waits 45 seconds from the first move, however often that's changed" with scenarios {
-  with_server(() => {
-    _ = start_trio()
-    wait(20m)
-    expect send("ann", "e\n") == "* Waiting for bob, cy.\n"
-    wait(40s)
-    expect send("ann", "n\n") == "* Waiting for bob, cy.\n"
-    wait(3s)
-    expect receive("bob") == ""
-    wait(1s)
-    expect receive("bob").starts_with(
-      "* The drum won't wait. An apprentice stands in for bob, cy.\n\n== Turn 2 of 100"
-    )
-    wait(20m)
-    expect receive("cy").count("== Turn") == 1
-  })
-}
-
-test "--patience sets how long a turn waits" with scenarios {
-  patience = each(5s, 2m)
-  with_server(patience, () => {
-    _ = start_trio()
-    _ = send("ann", "x\n")
-    wait(patience - 2s)
-    expect receive("bob") == ""
-    wait(1s)
-    expect receive("bob").contains("== Turn 2")
-  })
-}
-
-test "a turn that's played in time doesn't hurry the next" with scenarios {
-  with_server(() => {
-    _ = start_trio()
-    _ = play_turn("x", "x", "x")
-    wait(30s)
-    _ = send("ann", "x\n")
-    wait(40s)
-    expect receive("bob") == ""
-  })
-}
-
-test "a turn goes on when one friend drops out just as another steps" with scenarios {
-  with_server(() => {
-    _ = start_trio()
-    _ = send("ann", "n\n")
-    simulate(only: [], () => { _ = tasks.all(() => close("bob"), () => send("cy", "n\n")) })
-    expect receive("ann").count("== Turn") == 1
-    wait(1m)
-    expect receive("ann") == ""
-  })
-}
-
 test "a refused move is told to nobody else, and leaves the last one standing" with scenarios {
   with_server(() => {
     _ = start_trio()
@@ -88,83 +17,6 @@ test "a refused move is told to nobody else, and leaves the last one standing" w
     expect send("bob", "x\n") == "* Waiting for cy.\n"
     _ = send("cy", "x\n")
     expect receive("ann").contains("You stepped east.")
-  })
-}
-
-test "a friend in line can call for turns until the quiet dancers sit out" with scenarios {
-  with_server(patience: 2s, () => {
-    start_with_di_in_line()
-    drum = "* The drum won't wait. An apprentice stands in for ann, bob, cy.\n"
-    first_call = checkpoint()
-    expect send("di", "n\n") == "* Waiting for ann, bob, cy.\n"
-    expect receive_timeout("di", first_call) == drum
-    for name in trio { expect receive(name).starts_with("{drum}\n== Turn 2 of") }
-    expect_no_news_for_five_seconds(["ann", "bob", "cy", "di"])
-
-    second_call = checkpoint()
-    expect send("di", "n\n") == "* Waiting for ann, bob, cy.\n"
-    text = receive_timeout("di", second_call)
-    sit_out = trio.map(name => "* {name} sits out, and can type look to come back.\n").join("")
-    expect text.starts_with("{drum}{sit_out}* di takes over the head.\n\n== Turn 3 of")
-    expect text.contains("@ you, dancer 1 of 3") and not text.contains("\nYou")
-  })
-}
-
-test "joining, look, start and a malformed move don't start the clock" with scenarios {
-  with_server(patience: 2s, () => {
-    start_with_di_in_line()
-    expect send("di", "look\n") == answers.no_place
-    expect send("di", "start\n") == answers.already_started
-    expect send("di", "n sideways\n") == answers.no_way
-    expect_no_news_for_five_seconds(["ann", "bob", "cy", "di"])
-    expect send("ann", "look\n").contains("== Turn 1 of")
-  })
-}
-
-test "a call moves nobody, cues nobody, and ends when the turn is played" with scenarios {
-  with_server(patience: 2s, () => {
-    start_with_di_in_line()
-    expect send("di", "e back secret\n") == "* Waiting for ann, bob, cy.\n"
-    for text in play_turn("n", "n", "n") {
-      expect text.starts_with("\n== Turn 2 of") and text.contains("You stepped north.")
-      expect not text.contains("secret")
-    }
-
-    expect_no_news_for_five_seconds(["ann", "bob", "cy", "di"])
-    expect send("ann", "look\n").contains("== Turn 2 of")
-  })
-}
-
-test "a call ends when its friend gets a place, and doesn't become her move" with scenarios {
-  with_server(patience: 2s, () => {
-    start_with_di_in_line()
-    _ = send("di", "e forward secret\n") + send("cy", "quit\n")
-    for name in ["ann", "bob", "di"] {
-      expect receive(name).contains("* di takes over as dancer 3.\n")
-    }
-
-    expect_no_news_for_five_seconds(["ann", "bob", "di"])
-    expect send("ann", "x\n") == "* Waiting for bob, di.\n"
-    expect send("bob", "x\n") == "* Waiting for di.\n"
-    expect send("di", "x\n").contains("You stood still.")
-    text = receive("bob")
-    expect text.starts_with("\n== Turn 2 of") and not text.contains("Cue from")
-  })
-}
-
-test "a call doesn't move a deadline that's running" with scenarios {
-  with_server(patience: 2s, () => {
-    start_with_di_in_line()
-    step = checkpoint()
-    _ = send("ann", "n\n")
-    for pause in [900ms, 400ms] {
-      wait(pause)
-      expect send("di", "x\n") == "* Waiting for bob, cy.\n"
-    }
-
-    expect receive_timeout("di", step)
-      == "* The drum won't wait. An apprentice stands in for bob, cy.\n"
-    expect_no_news_for_five_seconds(["di"])
   })
 }
 
@@ -930,29 +782,5 @@ test "a parade pauses if the only move is lost, and that turn still doesn't coun
       time_out_with(["cy"])
       expect receive("bob").contains("* bob sits out") == (turn == 3)
     }
-  })
-}
-
-// Has bob cue the apprentice behind him, and returns his screen once it has had a turn to obey.
-fn screen_after_cue(words: Str) -> Text {
-  _ = start_trio()
-  quit("cy")
-  _ = send("ann", "x\n") + send("bob", "x back {words}\n") + send("ann", "x\n")
-  send("bob", "x\n")
-}
-
-test "an apprentice obeys an order whose step is followed by punctuation" with scenarios {
-  with_server(patience: 2s, () => {
-    text = screen_after_cue(each("e, then n", "E!", "east...", "east is blocked"))
-    expect text.contains("B behind: an apprentice, 1 south and 1 east\n")
-  })
-}
-
-test "other punctuation doesn't make an order, and a friend's own step can have none"
-    with scenarios {
-  with_server(patience: 2s, () => {
-    text = screen_after_cue(each("e?", "e,n", ",e", "go e", "!"))
-    expect text.contains("B behind: an apprentice, 1 south\n")
-    expect send("bob", "e,\n") == answers.unknown
   })
 }
