@@ -33,6 +33,10 @@ pub const move_lost = "* Your move was for your old place. Type your step again.
 pub const none_finished = "! Your troupe hasn't finished a parade yet.\n"
 pub const no_such_turn = "! Type replay and a turn from 1 to 100.\n"
 
+pub fn try_line(number: Int, best: Int) -> Text {
+  "* Try {number} on this street. Best applause: {best}. Type recap, replay or again.\n"
+}
+
 // `say`
 pub const empty_say = "! Type say and your words, as in: say ready when you are\n"
 pub const long_say = "! You can say at most 100 characters.\n"
