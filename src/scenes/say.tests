@@ -1,11 +1,20 @@
-// These tests run the real main on a simulated network and clock.
+// The `say` command: its words, who gets them, when it's refused, and its pace.
 import random
 import tasks
 import server/scenarios { checkpoint, wait }
-import ./scenes/answers
-import ./scenes/helpers {
+import ./answers
+import ./helpers {
   connect, dance_to_the_end, expect_heard, expect_no_news_for_five_seconds, gather_trio, join,
   play_turn, quit, receive, send, start_trio, start_with_di_in_line, trio, with_server,
+}
+
+// Returns lines that end in the numbers from 1 to `count`.
+fn numbered_lines(start: Str, count: Size) -> Text {
+  List.filled_by(count, i => "{start} {i + 1}\n").join("")
+}
+
+fn wait_until(delay: Duration, since: scenarios.Checkpoint) {
+  wait(delay - Duration.from_ms(checkpoint().at - since.at))
 }
 
 test "what's said reaches just those who are in the troupe at the time" with scenarios {
@@ -92,28 +101,6 @@ test "what's said after a parade changes no replay, recap or next try" with scen
   })
 }
 
-test "friends who talk at once all read the same lines in the same order" with scenarios {
-  with_server(patience: 2s, () => {
-    gather_trio()
-    texts = simulate(only: [], () => tasks.map(trio, name => {
-      send(name, if name == "cy" { "" } else { numbered_lines("say", 100) }) + receive(name)
-    }))
-
-    expect texts.map(text => text.count(answers.too_many_says)) == [80, 80, 0]
-    lines = texts[2].lines()
-    expect lines.size == 40
-      and texts.all(text => text.replace(answers.too_many_says, "") == texts[2])
-    for name in ["ann", "bob"] {
-      said = lines.filter(line => line.starts_with("* {name} says: "))
-      expect said.join("\n") + "\n" == numbered_lines("* {name} says:", 20)
-    }
-
-    _ = send("cy", "start\n") + receive("ann")
-    expect send("ann", "say hi\n") == answers.too_many_says
-    expect send("cy", "say hi\n") == answers.not_over
-  })
-}
-
 test "in a parade, say reaches nobody and doesn't start the clock" with scenarios {
   with_server(patience: 2s, () => {
     start_with_di_in_line()
@@ -139,13 +126,26 @@ test "words that race with start reach everyone before the drums, or nobody" wit
   })
 }
 
-// Returns lines that end in the numbers from 1 to `count`.
-fn numbered_lines(start: Str, count: Size) -> Text {
-  List.filled_by(count, i => "{start} {i + 1}\n").join("")
-}
+test "friends who talk at once all read the same lines in the same order" with scenarios {
+  with_server(patience: 2s, () => {
+    gather_trio()
+    texts = simulate(only: [], () => tasks.map(trio, name => {
+      send(name, if name == "cy" { "" } else { numbered_lines("say", 100) }) + receive(name)
+    }))
 
-fn wait_until(delay: Duration, since: scenarios.Checkpoint) {
-  wait(delay - Duration.from_ms(checkpoint().at - since.at))
+    expect texts.map(text => text.count(answers.too_many_says)) == [80, 80, 0]
+    lines = texts[2].lines()
+    expect lines.size == 40
+      and texts.all(text => text.replace(answers.too_many_says, "") == texts[2])
+    for name in ["ann", "bob"] {
+      said = lines.filter(line => line.starts_with("* {name} says: "))
+      expect said.join("\n") + "\n" == numbered_lines("* {name} says:", 20)
+    }
+
+    _ = send("cy", "start\n") + receive("ann")
+    expect send("ann", "say hi\n") == answers.too_many_says
+    expect send("cy", "say hi\n") == answers.not_over
+  })
 }
 
 test "a flood of talk is cut to 20 lines a minute, and drops nobody" with scenarios {
