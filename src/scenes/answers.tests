@@ -5,6 +5,7 @@ pub const unknown = "! I don't know that command. Type help for a list.\n"
 pub const long_line = "! That line is too long.\n"
 
 // Joining
+pub const bad_join = "! Type join TROUPE NAME. Each is 1 to 16 letters, digits or dashes.\n"
 pub const not_joined = "! First type: join TROUPE NAME\n"
 pub const already_joined = "! You're already in a troupe.\n"
 pub const troupe_full = "! That troupe already has eight friends.\n"
@@ -32,6 +33,10 @@ pub const move_lost = "* Your move was for your old place. Type your step again.
 // Looking back
 pub const none_finished = "! Your troupe hasn't finished a parade yet.\n"
 pub const no_such_turn = "! Type replay and a turn from 1 to 100.\n"
+
+pub fn too_few_for_street(laid_for: Int) -> Text {
+  "! That street was laid for at least {laid_for} friends.\n"
+}
 
 pub fn try_line(number: Int, best: Int) -> Text {
   "* Try {number} on this street. Best applause: {best}. Type recap, replay or again.\n"

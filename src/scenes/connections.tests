@@ -2,7 +2,7 @@
 import random
 import server/scenarios { checkpoint, close, send_sigterm, wait, write_bytes }
 import ./answers
-import ./helpers { connect, flood_cy, join, receive, send, start_trio, with_server }
+import ./helpers { connect, flood_cy, join, last_words, receive, send, start_trio, with_server }
 
 test "a mistake gets advice, and the player can try again" with scenarios {
   with_server(() => {
@@ -21,6 +21,20 @@ test "help and the figures can be read before joining, and in a parade" with sce
     reader = each("visitor", "bob")
     expect send(reader, "help\n").contains("Dance 5 blocks north in 100 turns")
     expect send(reader, "figures\n").contains("wave: 6\n  .  2  .  4\n  1  .  3  .\n")
+  })
+}
+
+test "a visitor and a player get the same answers to the commands that they share" with scenarios {
+  with_server(() => {
+    if each(false, true) { _ = join("red", "ann") } else { connect("ann") }
+    for line in ["\n", "   \n"] { expect send("ann", line) == "" }
+
+    rules = send("ann", "help\n")
+    expect rules.starts_with("Dance 5 blocks north")
+    for line in ["?\n", "HELP\n"] { expect send("ann", line) == rules }
+    for line in ["help me\n", "quit now\n"] { expect send("ann", line) == answers.unknown }
+    expect send("ann", "join red\n") == answers.bad_join
+    expect last_words("ann", "QUIT\n") == ""
   })
 }
 

@@ -3,8 +3,8 @@ import tasks
 import server/scenarios
 import ./answers
 import ./helpers {
-  dance_to_the_end, expect_no_news_for_five_seconds, join, quit, receive, send, start_trio,
-  start_with_di_in_line, time_out_with, trio, with_server,
+  dance_to_the_end, expect_no_news_for_five_seconds, join, play_turn, quit, receive, send,
+  start_trio, start_with_di_in_line, time_out_with, trio, with_server,
 }
 
 // The moves of dancers 1 to 3 in each turn. They make an arch in turn 4.
@@ -120,6 +120,26 @@ test "a replay names who an apprentice stood in for, and has no changed move or 
   })
 }
 
+test "a friend's leaving can play the last turn, and its replay has an apprentice in her place"
+    with scenarios {
+  with_server(() => {
+    _ = start_trio()
+    for _ in 0..99 { _ = play_turn("x", "x", "x") }
+    _ = send("ann", "x\n") + send("bob", "x\n")
+    quit("cy")
+    for text in ["ann", "bob"].map(receive) {
+      expect text.starts_with(
+        "* cy left. The troupe is ann, bob.\n\n== The parade is over, after 100 turns ==\n"
+      )
+      expect text.ends_with("with bob as the head.\n")
+    }
+
+    expect send("ann", "replay 100\n").ends_with(
+      "\n1 ann: stood still\n2 bob: stood still\n3 an apprentice: tried north, canceled\n"
+    )
+  })
+}
+
 test "again brings back the street and counts the tries, and start counts afresh" with scenarios {
   with_server(patience: 2s, () => {
     road = road_on(start_trio_wishing("arch"))
@@ -163,7 +183,7 @@ test "again needs as many friends as the first try, and an empty troupe forgets 
 
     quit("di")
     _ = receive("ann")
-    expect send("ann", "again\n") == "! That street was laid for at least 4 friends.\n"
+    expect send("ann", "again\n") == answers.too_few_for_street(4)
     expect send("ann", "recap\n").starts_with("== Recap of 100 turns")
 
     _ = join("red", "eve") + join("red", "fay")

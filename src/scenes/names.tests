@@ -5,8 +5,8 @@ import server/scenarios { close, wait, write_bytes }
 import ./answers
 import ./helpers {
   connect, dance_to_the_end, expect_heard, expect_no_news_for_five_seconds, flood_cy, join,
-  last_words, play_turn, receive, send, start_trio, start_with_di_in_line, time_out_with, trio,
-  with_server,
+  last_words, play_turn, quit, receive, send, start_trio, start_with_di_in_line, time_out_with,
+  trio, with_server,
 }
 
 const back = "* bob is back on a new connection.\n"
@@ -218,6 +218,17 @@ test "a friend who's sitting out can begin the next parade, and lines up for it"
     expect text.contains("@ you, dancer 1 of 3")
     expect join("red", "bob", on: "twin") == answers.name_taken
     expect dance_to_the_end(["bob", "cy", "ann"]).contains(answers.try_line(tries, best: 0))
+  })
+}
+
+test "a refused start or again leaves a friend sitting out" with scenarios {
+  with_server(patience: 2s, () => {
+    finish_without_bob(missed_turns: 100)
+    quit("cy")
+    _ = receive("bob")
+    expect send("bob", "start\n") == "! It takes at least three friends to start.\n"
+    expect send("bob", "again\n") == answers.too_few_for_street(3)
+    expect join("red", "bob", on: "new bob") == "{back}* The troupe is bob, ann.\n"
   })
 }
 

@@ -2,8 +2,8 @@
 import server/scenarios { checkpoint, wait }
 import ./answers
 import ./helpers {
-  expect_no_news_for_five_seconds, quit, receive, receive_timeout, send, start_trio, time_out_with,
-  with_server,
+  expect_no_news_for_five_seconds, join, quit, receive, receive_timeout, send, start_trio,
+  time_out_with, with_server,
 }
 
 const bob_takes_over = "* ann left. The troupe is bob, cy.\n* bob takes over the head.\n"
@@ -56,5 +56,26 @@ test "a parade pauses if the only move is lost, and that turn still doesn't coun
       time_out_with(["cy"])
       expect receive("bob").contains("* bob sits out") == (turn == 3)
     }
+  })
+}
+
+test "each new head in a turn is told of a lost move, and only once" with scenarios {
+  with_server(() => {
+    for name in ["ann", "bob", "cy", "di"] { _ = join("red", name) }
+    _ = send("ann", "start\n") + send("bob", "e\n") + send("cy", "w\n")
+    quit("ann")
+    expect receive("bob").contains(answers.move_lost)
+    expect not receive("cy").contains(answers.move_lost)
+
+    quit("bob")
+    text = receive("cy")
+    screen = send("cy", "look\n")
+    expect screen.starts_with("\n== Turn 1 of") and not screen.contains(answers.move_lost)
+    news = "* bob left. The troupe is cy, di.\n* cy takes over the head.\n"
+    expect text == news + answers.move_lost + screen
+
+    expect send("cy", "x\n") == "* Waiting for di.\n"
+    _ = send("di", "x\n")
+    expect receive("cy").contains("You stood still.")
   })
 }

@@ -1,6 +1,6 @@
 // A move that's refused for its cue, and the earlier one that still stands.
 import random
-import server/scenarios { wait }
+import server/scenarios { wait, write_bytes }
 import ./answers
 import ./helpers { receive, send, start_trio, start_with_di_in_line, trio, with_server }
 
@@ -32,6 +32,23 @@ test "a dancer whose change is refused is told that her earlier move stands" wit
     expect receive("ann").contains("You stepped north.")
     expect receive("bob").contains("Cue from ahead: coil\n")
     expect send("ann", "e sideways\n") == answers.no_way
+  })
+}
+
+test "a line that's too long or isn't text leaves a move standing, with no word of it"
+    with scenarios {
+  with_server(() => {
+    _ = start_trio()
+    _ = send("ann", "n\n")
+    expect send("ann", "e back {"a".repeat(250)}\n") == answers.long_line
+    expect send("ann", "e back {"a".repeat(249)}\n") == answers.long_cue + answers.still_stands
+    for start in ["e back ", ""] {
+      reply = write_bytes("ann", concat([start, [255], "\n"]), 1s)
+      expect reply.bytes() == answers.unknown.bytes
+    }
+
+    _ = send("bob", "x\n") + send("cy", "x\n")
+    expect receive("ann").contains("You stepped north.")
   })
 }
 
