@@ -16,7 +16,7 @@ fn started(names: Str) -> Troupe {
   troupe
 }
 
-fn Troupe.say(edit self, name: Str, line: Str) -> List<Notice> {
+fn Troupe.type_line(edit self, name: Str, line: Str) -> List<Notice> {
   :act(action) = command.parse(line) else panic("not an action")
   @act(name, action, 1)
 }
@@ -27,42 +27,42 @@ fn told(notices: [Notice], name: Str) -> Text {
 
 test "a parade takes three friends, and starts once" {
   var troupe = gathered("ann bob")
-  expect troupe.say("ann", "start") fails Refusal.too_few
-  expect troupe.say("ann", "n") fails Refusal.not_started
+  expect troupe.type_line("ann", "start") fails Refusal.too_few
+  expect troupe.type_line("ann", "n") fails Refusal.not_started
   _ = troupe.join("cy")
-  expect troupe.say("cy", "start").size == 6
-  expect troupe.say("ann", "start") fails Refusal.already_started
+  expect troupe.type_line("cy", "start").size == 6
+  expect troupe.type_line("ann", "start") fails Refusal.already_started
 }
 
 test "a move is secret, and can be changed until the turn is played" {
   var troupe = started("ann bob cy")
-  before = troupe.say("bob", "look")
-  expect troupe.say("ann", "e back oops")
+  before = troupe.type_line("bob", "look")
+  expect troupe.type_line("ann", "e back oops")
     == [Notice { to: "ann", text: "* Waiting for bob, cy.\n" }]
-  expect troupe.say("bob", "look") == before
-  _ = troupe.say("ann", "n") + troupe.say("bob", "n")
-  notices = troupe.say("cy", "n")
+  expect troupe.type_line("bob", "look") == before
+  _ = troupe.type_line("ann", "n") + troupe.type_line("bob", "n")
+  notices = troupe.type_line("cy", "n")
   expect told(notices, "ann").contains("You stepped north.")
   expect not told(notices, "bob").contains("oops")
 }
 
 test "a cue can't be passed off either end" {
   var troupe = started("ann bob cy")
-  expect troupe.say("ann", "n forward hi") fails Refusal.nobody_there
-  expect troupe.say("cy", "n back hi") fails Refusal.nobody_there
+  expect troupe.type_line("ann", "n forward hi") fails Refusal.nobody_there
+  expect troupe.type_line("cy", "n back hi") fails Refusal.nobody_there
   expect not troupe.is_waiting()
 }
 
 test "when the last to choose leaves, an apprentice dances and the turn is played" {
   var troupe = started("ann bob cy")
-  _ = troupe.say("ann", "n") + troupe.say("cy", "n")
+  _ = troupe.type_line("ann", "n") + troupe.type_line("cy", "n")
   expect told(troupe.leave("bob"), "cy").contains("A ahead: an apprentice, 1 north")
 }
 
 test "after a parade, everyone sees the dragon and the next friend gets the head" {
   var troupe = started("ann bob cy"), notices = List<Notice>()
   for _ in 0..100 {
-    for name in ["ann", "bob", "cy"] { notices = troupe.say(name, "x") }
+    for name in ["ann", "bob", "cy"] { notices = troupe.type_line(name, "x") }
   }
 
   expect told(notices, "cy") == """
@@ -77,16 +77,16 @@ test "after a parade, everyone sees the dragon and the next friend gets the head
     * Type start for another parade, with bob as the head.
 
     """
-  expect told(troupe.say("ann", "start"), "bob").contains("dancer 1 of 3")
+  expect told(troupe.type_line("ann", "start"), "bob").contains("dancer 1 of 3")
 }
 
 test "when the head leaves, the foremost friend takes it and chooses again" {
   var troupe = started("ann bob cy")
-  _ = troupe.say("bob", "e") + troupe.say("cy", "x")
+  _ = troupe.type_line("bob", "e") + troupe.type_line("cy", "x")
   notices = troupe.leave("ann")
   expect told(notices, "bob").contains("@ you, dancer 1 of 3")
   expect told(notices, "cy").ends_with("* bob takes over the head.\n")
-  expect told(troupe.say("bob", "n"), "cy").contains("== Turn 2")
+  expect told(troupe.type_line("bob", "n"), "cy").contains("== Turn 2")
 }
 
 test "a friend who comes back takes over from the apprentice" {
@@ -99,14 +99,15 @@ test "a latecomer sees nothing until the dragon grows, and then gets the new leg
   var troupe = started("ann bob cy"), notices = List<Notice>()
   troupe.show = helpers.parade_on(3)
   expect told(troupe.join("dee"), "dee").ends_with("next place that opens in the dragon.\n")
-  expect troupe.say("dee", "look") fails Refusal.no_place
+  expect troupe.type_line("dee", "look") fails Refusal.no_place
   if each(false, true) {
-    expect troupe.say("dee", "n") == [Notice { to: "dee", text: "* Waiting for ann, bob, cy.\n" }]
+    expect troupe.type_line("dee", "n")
+      == [Notice { to: "dee", text: "* Waiting for ann, bob, cy.\n" }]
   }
 
   for _ in 0..8 {
     expect told(notices, "dee") == ""
-    for name in ["ann", "bob", "cy"] { notices = troupe.say(name, "n") }
+    for name in ["ann", "bob", "cy"] { notices = troupe.type_line(name, "n") }
   }
 
   expect told(notices, "dee").contains("@ you, dancer 4 of 4")
@@ -133,7 +134,7 @@ test "whoever comes, goes or steps, the places stay in order and only the head s
     } else if rng.chance(0.05) {
       troupe.leave(name)
     } else {
-      troupe.say(name, lines[rng.below(lines.size)]) catch _ { continue }
+      troupe.type_line(name, lines[rng.below(lines.size)]) catch _ { continue }
     }
 
     head = troupe.lineup.friend_at(0)?.name
@@ -155,21 +156,21 @@ test "whoever comes, goes or steps, the places stay in order and only the head s
 }
 
 fn Troupe.play_without_ann(edit self) -> List<Notice> {
-  _ = @say("bob", "x") + @say("cy", "x")
+  _ = @type_line("bob", "x") + @type_line("cy", "x")
   @stop_waiting()
 }
 
 test "a head who misses two turns in a row sits out, and can come back to another place" {
   var troupe = started("ann bob cy")
   _ = troupe.play_without_ann()
-  for name in ["ann", "bob", "cy"] { _ = troupe.say(name, "x") }
+  for name in ["ann", "bob", "cy"] { _ = troupe.type_line(name, "x") }
   expect not told(troupe.play_without_ann(), "ann").contains("sits out")
 
   notices = troupe.play_without_ann()
   expect told(notices, "ann").contains("* ann sits out")
   expect told(notices, "bob").contains("@ you, dancer 1 of 3")
-  expect told(troupe.say("bob", "x"), "bob") == "* Waiting for cy.\n"
-  expect told(troupe.say("ann", each("look", "n")), "ann").contains("@ you, dancer 2 of 3")
+  expect told(troupe.type_line("bob", "x"), "bob") == "* Waiting for cy.\n"
+  expect told(troupe.type_line("ann", each("look", "n")), "ann").contains("@ you, dancer 2 of 3")
   expect troupe.lineup.undecided() == ["ann", "cy"]
 }
 
@@ -178,7 +179,7 @@ test "a friend who sat out can take the head of a dragon that everyone else has 
   _ = troupe.play_without_ann() + troupe.play_without_ann()
   _ = troupe.leave("bob") + troupe.leave("cy")
   expect not troupe.is_waiting()
-  expect told(troupe.say("ann", "look"), "ann").contains("@ you, dancer 1 of 3")
+  expect told(troupe.type_line("ann", "look"), "ann").contains("@ you, dancer 1 of 3")
 }
 
 test "the head goes to the foremost friend, and not to whoever joined first" {
@@ -196,29 +197,32 @@ test "a friend in line misses no turns, and gets the place of one who sits out" 
 test "a friend who sat out lines up for the next parade" {
   var troupe = started("ann bob cy")
   _ = troupe.play_without_ann() + troupe.play_without_ann()
-  while troupe.show is not none { _ = troupe.say("bob", "x") + troupe.say("cy", "x") }
-  expect told(troupe.say("bob", "start"), "ann").contains("@ you, dancer 3 of 3")
-  expect told(troupe.say("ann", "n"), "ann") == "* Waiting for bob, cy.\n"
+  while troupe.show is not none {
+    _ = troupe.type_line("bob", "x") + troupe.type_line("cy", "x")
+  }
+
+  expect told(troupe.type_line("bob", "start"), "ann").contains("@ you, dancer 3 of 3")
+  expect told(troupe.type_line("ann", "n"), "ann") == "* Waiting for bob, cy.\n"
 }
 
 test "a friend who takes over the head isn't told the old head's step as their own" {
   var troupe = started("ann bob cy")
-  _ = troupe.say("ann", "e") + troupe.say("bob", "x") + troupe.say("cy", "x")
+  _ = troupe.type_line("ann", "e") + troupe.type_line("bob", "x") + troupe.type_line("cy", "x")
   expect not told(troupe.leave("ann"), "bob").contains("You stepped east.")
-  expect not told(troupe.say("bob", "look"), "bob").contains("You stepped east.")
-  _ = troupe.say("bob", "n")
-  expect told(troupe.say("cy", "n"), "bob").contains("You stepped north.")
+  expect not told(troupe.type_line("bob", "look"), "bob").contains("You stepped east.")
+  _ = troupe.type_line("bob", "n")
+  expect told(troupe.type_line("cy", "n"), "bob").contains("You stepped north.")
 }
 
 // Something that can happen to a troupe. A friend who isn't in it yet joins, whatever the case.
-type Happening = says(Text) | moves | leaves | times_out
+type Happening = types(Text) | moves | leaves | times_out
 
 fn draw_happening(edit rng: random.Rng) -> Happening {
   match rng.below(20) {
     0 => :leaves
     1 | 2 => :times_out
-    3 | 4 => :says("start")
-    5..=7 => :says("look")
+    3 | 4 => :types("start")
+    5..=7 => :types("look")
     else => :moves
   }
 }
@@ -228,8 +232,8 @@ fn Troupe.undergo(edit self, name: Str, happening: Happening, move: Str) -> List
   {
     if not @lineup.friends.any(friend => friend.name == name) { return @join(name) }
     match happening {
-      :says(line) => @say(name, line)
-      :moves => @say(name, move)
+      :types(line) => @type_line(name, line)
+      :moves => @type_line(name, move)
       :leaves => @leave(name)
       :times_out => if @is_waiting() { @stop_waiting() } else { [] }
     }
@@ -371,12 +375,12 @@ test "after any history, a friend who keeps stepping gets to dance if all the ot
 
   for friend in troupe.lineup.friends {
     var alone = copy troupe
-    if friend.is_sitting_out() { _ = alone.say(friend.name, "x") }
+    if friend.is_sitting_out() { _ = alone.type_line(friend.name, "x") }
 
     // After a turn that they may have chosen for, seven friends sit out, two in every two turns.
     for _ in 0..9 {
       turn = alone.show?.turns_played else break
-      _ = alone.say(friend.name, "x")
+      _ = alone.type_line(friend.name, "x")
       if alone.is_waiting() { _ = alone.stop_waiting() }
       expect alone.show?.turns_played != turn
     }
@@ -410,7 +414,7 @@ test "whoever comes or goes, a turn waits for just as long as a choice or a call
 // Has the dancers stand still until the parade is over, and returns the finale.
 fn Troupe.stand_to_the_end(edit self) -> Text {
   loop {
-    notices = @say(@lineup.undecided()[0], "x")
+    notices = @type_line(@lineup.undecided()[0], "x")
     if @show is none { return notices[0].text }
   }
 }
@@ -418,26 +422,28 @@ fn Troupe.stand_to_the_end(edit self) -> Text {
 test "looking back needs a finished parade, and doesn't bring back a friend who's sitting out" {
   line = each("recap", "replay", "replay 1")
   var troupe = gathered("ann bob cy")
-  expect troupe.say("ann", line) fails Refusal.none_finished
+  expect troupe.type_line("ann", line) fails Refusal.none_finished
   for _ in 0..2 {
-    _ = troupe.say("ann", "start") + troupe.play_without_ann() + troupe.play_without_ann()
-    for name in ["ann", "bob"] { expect troupe.say(name, line) fails Refusal.not_over }
+    _ = troupe.type_line("ann", "start") + troupe.play_without_ann() + troupe.play_without_ann()
+    for name in ["ann", "bob"] { expect troupe.type_line(name, line) fails Refusal.not_over }
     expect troupe.lineup.place_of("ann") is none
     _ = troupe.stand_to_the_end()
-    expect troupe.say("ann", line).map(notice => notice.to) == ["ann"]
+    expect troupe.type_line("ann", line).map(notice => notice.to) == ["ann"]
   }
 }
 
 // Returns the lines of a replay that say who danced, and how.
 fn Troupe.dancers_in(edit self, turn: Int) -> List<Text> {
-  text = @say(@lineup.friends[0].name, "replay {turn}")[0].text
+  text = @type_line(@lineup.friends[0].name, "replay {turn}")[0].text
   text.lines().filter(line => line[0].is_digit()).map(line => copy line)
 }
 
 test "a replay has no move of a friend who left, or who was given the head and chose no other" {
   var troupe = started("ann bob cy")
-  _ = troupe.say("ann", "e back gone") + troupe.say("bob", "w back moved") + troupe.leave("ann")
-  _ = troupe.say("cy", "x") + troupe.stop_waiting()
+  _ = troupe.type_line("ann", "e back gone")
+    + troupe.type_line("bob", "w back moved")
+    + troupe.leave("ann")
+  _ = troupe.type_line("cy", "x") + troupe.stop_waiting()
   _ = troupe.stand_to_the_end()
   expect troupe.dancers_in(1) == [
     "1 an apprentice for bob: stood still",
@@ -448,7 +454,7 @@ test "a replay has no move of a friend who left, or who was given the head and c
 
 test "a replay leaves out a cue that an apprentice passed off the tail" {
   var troupe = started("ann bob cy")
-  _ = troupe.say("ann", "x") + troupe.say("bob", "x back e") + troupe.leave("cy")
+  _ = troupe.type_line("ann", "x") + troupe.type_line("bob", "x back e") + troupe.leave("cy")
   _ = troupe.stand_to_the_end()
   expect troupe.dancers_in(1)[1..]
     == ["2 bob: stood still; cued back: e", "3 an apprentice: tried north, canceled"]
@@ -458,41 +464,41 @@ test "a replay leaves out a cue that an apprentice passed off the tail" {
 test "plain replay begins at turn 1 after a friend's own join, and for each new parade" {
   var troupe = gathered("ann bob cy")
   for _ in 0..2 {
-    _ = troupe.say("ann", "start")
+    _ = troupe.type_line("ann", "start")
     _ = troupe.stand_to_the_end()
     for name in ["ann", "bob"] {
-      expect told(troupe.say(name, "replay"), name).starts_with("== Replay of turn 1 of")
+      expect told(troupe.type_line(name, "replay"), name).starts_with("== Replay of turn 1 of")
     }
 
     _ = troupe.leave("ann") + troupe.join("ann")
-    expect told(troupe.say("ann", "replay"), "ann").starts_with("== Replay of turn 1 of")
-    expect told(troupe.say("bob", "replay"), "bob").starts_with("== Replay of turn 2 of")
+    expect told(troupe.type_line("ann", "replay"), "ann").starts_with("== Replay of turn 1 of")
+    expect told(troupe.type_line("bob", "replay"), "bob").starts_with("== Replay of turn 2 of")
   }
 }
 
 test "in a parade, again does just what start does" {
   var troupe = started("ann bob cy")
   _ = troupe.play_without_ann() + troupe.play_without_ann()
-  expect troupe.say("bob", "again") fails Refusal.already_started
+  expect troupe.type_line("bob", "again") fails Refusal.already_started
   var twin = copy troupe
-  expect troupe.say("ann", "again") == twin.say("ann", "start")
+  expect troupe.type_line("ann", "again") == twin.type_line("ann", "start")
   expect troupe.lineup.place_of("ann") == 1
 }
 
 test "two friends who type again are told what the street needs, if they have one" {
   var troupe = gathered("ann bob")
-  expect troupe.say("ann", "again") fails Refusal.none_finished
-  _ = troupe.join("cy") + troupe.say("ann", "start")
+  expect troupe.type_line("ann", "again") fails Refusal.none_finished
+  _ = troupe.join("cy") + troupe.type_line("ann", "start")
   _ = troupe.stand_to_the_end()
   _ = troupe.leave("cy")
-  expect troupe.say("ann", "again") fails Refusal.too_few_for_street(3)
+  expect troupe.type_line("ann", "again") fails Refusal.too_few_for_street(3)
 }
 
 test "more friends get the same street and the same wishes" (seed: Int) {
   var troupe = gathered("ann bob cy")
   _ = troupe.start(seed)
   _ = troupe.stand_to_the_end()
-  _ = troupe.join("di") + troupe.join("eve") + troupe.say("eve", "again")
+  _ = troupe.join("di") + troupe.join("eve") + troupe.type_line("eve", "again")
   first = parade.from_seed(3, seed)
   expect troupe.show == Parade(5, first.route, first.crowds)
 }
@@ -500,7 +506,7 @@ test "more friends get the same street and the same wishes" (seed: Int) {
 test "the best applause is what a try ended with, and not the most that it had" {
   var troupe = gathered("ann bob cy")
   _ = troupe.begin(History(helpers.parade_on(3, [(3, 1, :lettuce), (3, 2, :puddle)])))
-  for _ in 0..6 { _ = troupe.say(troupe.lineup.undecided()[0], "n") }
+  for _ in 0..6 { _ = troupe.type_line(troupe.lineup.undecided()[0], "n") }
   expect troupe.stand_to_the_end().contains("Best applause: 3.")
 }
 
@@ -511,7 +517,7 @@ fn Troupe.wander(edit self, seed: Int) -> List<Parade> {
   while (copy @show) is some(show) {
     for place, name in @lineup.undecided() {
       step = helpers.step_onward(show, place).key
-      _ = @say(name, if rng.chance(0.05) { @draw_move(name, edit rng) } else { step })
+      _ = @type_line(name, if rng.chance(0.05) { @draw_move(name, edit rng) } else { step })
     }
 
     shows.push(show)
@@ -524,19 +530,19 @@ test "on the same street with as many friends, the same moves give the same para
   var troupe = gathered("ann bob cy")
   _ = troupe.start(seed)
   first_try = troupe.wander(seed)
-  summary = troupe.say("ann", "recap")
-  _ = troupe.leave("bob") + troupe.join("di") + troupe.say("di", "again")
+  summary = troupe.type_line("ann", "recap")
+  _ = troupe.leave("bob") + troupe.join("di") + troupe.type_line("di", "again")
   expect troupe.wander(seed) == first_try
-  expect troupe.say("ann", "recap") == summary
+  expect troupe.type_line("ann", "recap") == summary
 }
 
 // Has the dancers walk up the street to the parade's end, and returns all that the head is told.
 fn Troupe.walk_to_the_end(edit self) -> Text {
   head = copy @lineup.friends[0].name
-  var text = told(@say(head, "look"), head)
+  var text = told(@type_line(head, "look"), head)
   while (copy @show) is some(show) {
     for place, name in @lineup.undecided() {
-      text.add(told(@say(name, helpers.step_onward(show, place).key), head))
+      text.add(told(@type_line(name, helpers.step_onward(show, place).key), head))
     }
   }
 
@@ -546,7 +552,7 @@ fn Troupe.walk_to_the_end(edit self) -> Text {
 fn Troupe.all_replays(edit self, name: Str) -> List<Text> {
   var replays = List<Text>()
   loop {
-    replays.push(told(@say(name, "replay"), name) catch Refusal(_) { return replays })
+    replays.push(told(@type_line(name, "replay"), name) catch Refusal(_) { return replays })
   }
 }
 
@@ -564,7 +570,7 @@ test "eight friends walk to the end, look back on it, and walk it again the same
   var troupe = gathered("p0 p1 p2 p3 p4 p5 p6 p7")
   _ = troupe.start(1)
   story = troupe.walk_to_the_end()
-  summary = told(troupe.say("p0", "recap"), "p0")
+  summary = told(troupe.type_line("p0", "recap"), "p0")
   replays = troupe.all_replays("p0")
 
   // Screen n is the one that follows turn n.
@@ -593,11 +599,13 @@ test "eight friends walk to the end, look back on it, and walk it again the same
     "== Replay of turn {screens.size} of {screens.size}, applause {applause} =="
   )
   expect count_drawn_dancers(last) == 13
-  expect troupe.say("p1", "replay {screens.size + 1}") fails Refusal.no_such_turn(screens.size)
+  expect troupe.type_line("p1", "replay {screens.size + 1}") fails Refusal.no_such_turn(
+    screens.size
+  )
 
-  _ = troupe.say("p0", "again")
+  _ = troupe.type_line("p0", "again")
   _ = troupe.walk_to_the_end()
-  expect told(troupe.say("p0", "recap"), "p0") == summary
+  expect told(troupe.type_line("p0", "recap"), "p0") == summary
   var renamed = troupe.all_replays("p0")
   for edit text in renamed {
     for place in 1..=8 {
@@ -703,11 +711,11 @@ test "however much one friend looks back, the others are told the same" (seed: I
   lines = ["recap", "replay", "replay 7", "replay two", "again"]
   for _ in 0..200 {
     is_parade_on = twin.show is not none
-    [answer] = twin.undergo("p0", :says(lines[rng.below(4)]), "") else panic("not one notice")
+    [answer] = twin.undergo("p0", :types(lines[rng.below(4)]), "") else panic("not one notice")
     expect answer.to == "p0" and (answer.text == Refusal.not_over.advice()) == is_parade_on
 
     name = "p{1 + rng.below(4)}"
-    happening = if rng.chance(0.3) { :says(lines[rng.below(5)]) } else { draw_happening(edit rng) }
+    happening = if rng.chance(0.3) { :types(lines[rng.below(5)]) } else { draw_happening(edit rng) }
     move = troupe.draw_move(name, edit rng)
     expect troupe.undergo(name, happening, move) == twin.undergo(name, happening, move)
   }
@@ -721,11 +729,11 @@ test "nobody can say anything in a parade, and trying brings back nobody who's s
   names = ["ann", "bob", "cy", "di", "eve"]
   speaker = names[each(0..5)]
   before = copy troupe
-  expect troupe.say(speaker, "say cart ahead, go e") fails Refusal.not_over
+  expect troupe.type_line(speaker, "say cart ahead, go e") fails Refusal.not_over
   expect troupe == before
 
   _ = troupe.stand_to_the_end()
-  notices = troupe.say(speaker, "say well done")
+  notices = troupe.type_line(speaker, "say well done")
   for name in names {
     expect told(notices, name) == "* {speaker} says: well done\n"
   }

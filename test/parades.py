@@ -14,11 +14,11 @@ class Bot:
     async def join(self, troupe, name):
         self.reader, self.writer = await asyncio.open_connection("127.0.0.1", PORT)
         self.last_step = None
-        self.say(f"join {troupe} {name}")
+        self.type_line(f"join {troupe} {name}")
         await self.read_until(f"* {name} joined")
         return self
 
-    def say(self, line):
+    def type_line(self, line):
         self.writer.write(f"{line}\r\n".encode())
 
     async def read_until(self, *starts):
@@ -78,7 +78,7 @@ def check(screens, turn):
 
 async def parade(bots, command):
     size = len(bots)
-    bots[-1].say(command)
+    bots[-1].type_line(command)
     for bot in bots:
         bot.last_step = None
     for turn in range(1, 102):
@@ -88,10 +88,10 @@ async def parade(bots, command):
             return screens[0]
 
         check(screens, turn)
-        bots[0].say(f"{lead(screens[0])} back {turn}")
+        bots[0].type_line(f"{lead(screens[0])} back {turn}")
         for place in range(1, size):
             cue = f" back {turn - place}" if turn > place and place < size - 1 else ""
-            bots[place].say(bots[place].follow(screens[place]) + cue)
+            bots[place].type_line(bots[place].follow(screens[place]) + cue)
     raise AssertionError("the parade didn't end")
 
 
@@ -100,8 +100,8 @@ async def look_back(bot, finale):
     turns = int(re.search(r"after (\d+) turns", finale)[1])
     applause = re.search(r"Applause: (\d+)", finale)[1]
     for _ in range(turns):
-        bot.say("replay")
-    bot.say("recap")
+        bot.type_line("replay")
+    bot.type_line("recap")
     text = await bot.read_until("Turns with a canceled step: ")
     assert text.count("== Replay of") == turns, text
     assert f"== Replay of turn {turns} of {turns}, applause {applause} ==" in text, text
