@@ -4,8 +4,8 @@ import ./grid
 import ./parade { Move }
 
 const max_name_size = 16
-const max_cue_length = 16      // in characters
-const max_remark_length = 100  // in characters
+const max_cue_length = 16   // in characters
+const max_say_length = 100  // in characters
 
 pub type Command = join(troupe: Text, name: Text) | act(Action) | help | figures | quit | blank
 
@@ -20,15 +20,15 @@ pub fn Action.asks_to_come_back(self, is_parade_on: Bool) -> Bool {
   self is :look or (is_parade_on and self is :start | :again | :move(_))
 }
 
-pub table Mistake    | is_in_cue: Bool | advice: Str {
-  unknown            | false           | "I don't know that command. Type help for a list."
-  bad_join           | false           | "Type join TROUPE NAME. Each is 1 to 16 letters, digits or dashes."
-  no_way             | true            | "A cue follows a step, as in: n back coil next, or: x forward wait"
-  long_cue           | true            | "A cue has at most 16 characters. Type your step again."
-  unprintable_cue    | true            | "A cue can't have control characters. Type your step again."
-  no_remark          | false           | "Type say and your words, as in: say ready when you are"
-  long_remark        | false           | "You can say at most 100 characters."
-  unprintable_remark | false           | "You can't say control characters."
+pub table Mistake | is_in_cue: Bool | advice: Str {
+  unknown         | false           | "I don't know that command. Type help for a list."
+  bad_join        | false           | "Type join TROUPE NAME. Each is 1 to 16 letters, digits or dashes."
+  no_way          | true            | "A cue follows a step, as in: n back coil next, or: x forward wait"
+  long_cue        | true            | "A cue has at most 16 characters. Type your step again."
+  unprintable_cue | true            | "A cue can't have control characters. Type your step again."
+  empty_say       | false           | "Type say and your words, as in: say ready when you are"
+  long_say        | false           | "You can say at most 100 characters."
+  unprintable_say | false           | "You can't say control characters."
 }
 
 pub fn parse(line: [u8]) -> Command fails Mistake {
@@ -53,7 +53,7 @@ pub fn parse(line: [u8]) -> Command fails Mistake {
     ["again"] => :act(:again)
     ["look"] => :act(:look)
     ["recap"] => :act(:recap)
-    ["say", ..] => :act(:say(parse_remark(words[1..])))
+    ["say", ..] => :act(:say(parse_say(words[1..])))
     ["help" | "?"] => :help
     ["figures"] => :figures
     ["quit"] => :quit
@@ -90,11 +90,11 @@ fn parse_cue(rest: [Str]) -> Cue? fails Mistake {
 }
 
 // Reads the words that follow `say`.
-fn parse_remark(rest: [Str]) -> Text fails Mistake {
+fn parse_say(rest: [Str]) -> Text fails Mistake {
   words = rest.join(" ")
-  if words.is_empty() { fail Mistake.no_remark }
-  if words.char_count() > max_remark_length { fail Mistake.long_remark }
-  if not is_printable(words) { fail Mistake.unprintable_remark }
+  if words.is_empty() { fail Mistake.empty_say }
+  if words.char_count() > max_say_length { fail Mistake.long_say }
+  if not is_printable(words) { fail Mistake.unprintable_say }
   words
 }
 

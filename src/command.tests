@@ -39,14 +39,14 @@ test "a cue can't move a neighbor's cursor or reorder their screen" {
 
 expect parse("  SAY   Coil, \t then\r\u{c}ARCH  ") == :act(:say("Coil, then ARCH"))
 expect parse("say {"a   ".repeat(49)}bc  ") == :act(:say("{"a ".repeat(49)}bc"))
-expect parse("say {"a ".repeat(50)}b") fails :long_remark
-expect parse("say {"e\u{301}".repeat(51)}") fails :long_remark
-expect parse("say \t") fails :no_remark
+expect parse("say {"a ".repeat(50)}b") fails :long_say
+expect parse("say {"e\u{301}".repeat(51)}") fails :long_say
+expect parse("say \t") fails :empty_say
 expect parse(concat(["say ", [0xff]])) fails :unknown
 
 test "what's said can't begin another line, move a cursor or reorder a screen" {
   control = each("\u{0}", "\u{8}", "\u{b}", "\u{1b}", "\u{85}", "\u{2028}", "\u{2029}", "\u{202e}")
-  expect parse("say a{control}z") fails :unprintable_remark
+  expect parse("say a{control}z") fails :unprintable_say
 }
 
 test "no line makes the parser panic" (line: List<u8>) {

@@ -207,12 +207,12 @@ pub fn Lineup.screens(self) -> List<Message> {
   @friends.filter(friend => friend.place is not none).map(friend => screen_for(friend.name))
 }
 
-// Says who dances each place of a dragon.
+// Returns who dances each place of a dragon.
 pub fn Lineup.names_by_place(self, size: Size) -> List<Text> {
   List.filled_by(size, place => @friend_at(place)?.name else "an apprentice")
 }
 
-// Says who would dance each place, if the turn were played now.
+// Returns who would dance each place, if the turn were played now.
 pub fn Lineup.performers(self, size: Size) -> List<Performer> {
   claim result.size == size
   claim every place in 0..size {

@@ -4,8 +4,8 @@ import cli
 import net
 import tasks
 import server/listener
+import ./connection { handle_connection, listener_options, send_goodbye }
 import ./hub { Shared }
-import ./talk
 
 type Patience = Duration where it >= 1s, "has to be at least 1s"
 
@@ -21,10 +21,10 @@ fn main() {
     has_listened = listener.serve(
       address.host,
       address.port,
-      talk.options,
+      listener_options,
       port => Console.line("listening on {address.line_with_port(port)}"),
-      connection => talk.handle_connection(edit connection),
-      talk.send_goodbye,
+      connection => handle_connection(edit connection),
+      send_goodbye,
       background: hub.beat_drum,
     )
     if not has_listened { tasks.quit(1) }

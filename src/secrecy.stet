@@ -90,7 +90,7 @@ pub fn a_move_with_no_place_leaves_no_trace(
 
 // A friend could put any secret into words, so none get through in a parade. At any other time they
 // reach each friend once, under the speaker's name. Either way, the troupe is left as it was.
-pub fn words_only_pass_between_parades(
+pub fn say_only_works_between_parades(
   edit troupe: Troupe,
   name: Text,
   words: Text,

@@ -236,7 +236,7 @@ pub fn Troupe.act(edit self, name: Str, action: Action, seed: Int) -> List<Notic
       :look => @look(@lineup.friends[index])
       :recap => [tell(name, recap.of(@last_finished()))]
       :replay(which) => [tell(name, @replay_for(index, which))]
-      :say(words) => @quote(name, words)
+      :say(words) => @say(name, words)
     }
   }
 
@@ -276,7 +276,7 @@ fn Troupe.look(self, friend: Friend) -> List<Message> fails Refusal {
 }
 
 // In a parade, words that reach everyone could give away the street or a move, and outrun any cue.
-fn Troupe.quote(self, name: Str, words: Str) -> List<Message> fails Refusal {
+fn Troupe.say(self, name: Str, words: Str) -> List<Message> fails Refusal {
   if @show is not none { fail Refusal.not_over }
   @lineup.tell_all("* {name} says: {words}\n")
 }

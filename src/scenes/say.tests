@@ -65,7 +65,7 @@ test "a friend can say 100 characters, and a refusal is for the speaker alone" w
   })
 }
 
-test "a visitor has to join before saying anything, and may then talk alone" with scenarios {
+test "a visitor has to join before saying anything, and may then say it alone" with scenarios {
   with_server(() => {
     gather_trio()
     connect("visitor")
@@ -126,7 +126,7 @@ test "words that race with start reach everyone before the drums, or nobody" wit
   })
 }
 
-test "friends who talk at once all read the same lines in the same order" with scenarios {
+test "friends who say things at once all read the same lines in the same order" with scenarios {
   with_server(patience: 2s, () => {
     gather_trio()
     texts = simulate(only: [], () => tasks.map(trio, name => {
@@ -148,7 +148,7 @@ test "friends who talk at once all read the same lines in the same order" with s
   })
 }
 
-test "a flood of talk is cut to 20 lines a minute, and drops nobody" with scenarios {
+test "a flood of says is cut to 20 lines a minute, and drops nobody" with scenarios {
   with_server(patience: 2s, () => {
     gather_trio()
     first_line = checkpoint()

@@ -11,9 +11,9 @@ import ./hub { Player, Session, Shared }
 const max_line_size = 256
 
 // A minute of a full troupe's longest lines has to fit in the outbox of a friend who isn't reading.
-const remark_limit = WindowLimit { n: 20, per: 1m }
+const say_limit = WindowLimit { n: 20, per: 1m }
 
-pub const options: listener.Options = listener.Options {
+pub const listener_options: listener.Options = listener.Options {
   idle_timeout: 10m,  // Time enough to read the rules before joining.
   shutdown_timeout: 4s,
   files_per_connection: 0,
@@ -71,7 +71,7 @@ fn serve_visitor(edit connection: listener.Connection) -> Membership? {
 }
 
 fn serve_player(edit connection: listener.Connection, session: Session) {
-  var is_skipping = false, remarks = Window()
+  var is_skipping = false, recent_says = Window()
   loop {
     outbox = shared_state.change(Shared, (state, _) => state.take_outbox(session))
     connection.send(outbox.text)
@@ -86,7 +86,7 @@ fn serve_player(edit connection: listener.Connection, session: Session) {
 
     match typed {
       :join(_, _) => advise(edit connection, "You're already in a troupe.")
-      :act(action) => act(edit connection, session, action, edit remarks)
+      :act(action) => act(edit connection, session, action, edit recent_says)
       :help => connection.send(help.rules())
       :figures => connection.send(help.figures())
       :quit => return
@@ -95,15 +95,15 @@ fn serve_player(edit connection: listener.Connection, session: Session) {
   }
 }
 
-// `remarks` counts the connection's `say`s, but only those that the troupe accepts.
+// `recent_says` counts only those that the troupe accepts.
 fn act(
   edit connection: listener.Connection,
   session: Session,
   action: Action,
-  edit remarks: Window,
+  edit recent_says: Window,
 ) {
-  if action is :say(_) and remarks.remaining(remark_limit, Clock.monotonic()) == 0 {
-    advise(edit connection, "You can say at most {remark_limit.n} lines a minute.")
+  if action is :say(_) and recent_says.remaining(say_limit, Clock.monotonic()) == 0 {
+    advise(edit connection, "You can say at most {say_limit.n} lines a minute.")
     return
   }
 
@@ -116,7 +116,7 @@ fn act(
     return
   }
 
-  if action is :say(_) { _ = remarks.try_take(remark_limit, Clock.monotonic()) }
+  if action is :say(_) { _ = recent_says.try_take(say_limit, Clock.monotonic()) }
 }
 
 // Returns none if there's a notice or a goodbye to send first, or if the line is too long. Such a

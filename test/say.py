@@ -8,7 +8,7 @@ PORT = int(os.environ["PORT"])
 NAMES = [f"a-very-long-one{i}" for i in range(8)]
 
 # Each has 100 characters, and makes a line of 256 bytes.
-REMARKS = [f"{number:024}{'龍' * 76}" for number in range(5000)]
+SAYS = [f"{number:024}{'龍' * 76}" for number in range(5000)]
 ALLOWED = 20
 TOO_FAST = "! You can say at most 20 lines a minute.\n"
 
@@ -20,24 +20,24 @@ async def join(name):
     return reader, writer
 
 
-async def chat(reader, writer):
-    writer.write("".join(f"say {words}\r\n" for words in REMARKS).encode())
-    refused = len(REMARKS) - ALLOWED
+async def say_all(reader, writer):
+    writer.write("".join(f"say {words}\r\n" for words in SAYS).encode())
+    refused = len(SAYS) - ALLOWED
     lines = [(await reader.readline()).decode() for _ in range(len(NAMES) * ALLOWED + refused)]
     assert lines.count(TOO_FAST) == refused
     return [line for line in lines if line != TOO_FAST]
 
 
-async def chat_all():
+async def say_all_at_once():
     friends = [await join(name) for name in NAMES]
     for reader, _ in friends:
         await reader.readuntil(f"{NAMES[-1]}. Type start when everyone is here.\n".encode())
 
-    heard = await asyncio.gather(*(chat(*friend) for friend in friends))
+    heard = await asyncio.gather(*(say_all(*friend) for friend in friends))
     assert all(lines == heard[0] for lines in heard)
     for name in NAMES:
         said = [line for line in heard[0] if line.startswith(f"* {name} ")]
-        assert said == [f"* {name} says: {words}\n" for words in REMARKS[:ALLOWED]], said
+        assert said == [f"* {name} says: {words}\n" for words in SAYS[:ALLOWED]], said
     for _, writer in friends:
         writer.close()
 
@@ -47,7 +47,7 @@ if __name__ == "__main__":
     with subprocess.Popen(command, stdout=subprocess.PIPE) as server:
         try:
             assert server.stdout.readline().startswith(b"listening on")
-            asyncio.run(asyncio.wait_for(chat_all(), 60))
+            asyncio.run(asyncio.wait_for(say_all_at_once(), 60))
         finally:
             server.terminate()
     assert server.returncode == 0
