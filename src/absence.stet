@@ -16,7 +16,7 @@ spec fn Event.ends_absence_of(self, name: Str, is_parade_on: Bool) -> Bool {
 pub fn sitting_out_lasts(edit troupe: Troupe, name: Text, event: Event, seed: Int) fails nothing {
   proved require troupe.sits_out(name)
 
-  spec is_ended_by_friend = event.ends_absence_of(name, is_parade_on: old troupe.show is not none)
+  spec is_ended_by_friend = event.ends_absence_of(name, is_parade_on: old troupe.parade is not none)
   claim troupe.sits_out(name) != (is_ended_by_friend or has_begun(old troupe, troupe))
 
   _ = troupe.reply_to(event, seed)
@@ -38,16 +38,16 @@ pub fn a_turn_chosen_in_time_is_never_missed(
   proved require troupe.lineup.place_of(name) is not none and not troupe.sits_out(name)
   claim if succeeds { troupe.has_missed_none(name) }
 
-  turn = troupe.show?.turns_played
+  turn = troupe.parade?.turns_played
   _ = troupe.act(name, :move(move), seed)
   for event in events {
-    invariant if troupe.show?.turns_played == turn {
+    invariant if troupe.parade?.turns_played == turn {
       troupe.was_in_time(name)
     } else {
       troupe.has_missed_none(name)
     }
 
-    if troupe.show?.turns_played != turn or event == :leaves(name) { return }
+    if troupe.parade?.turns_played != turn or event == :leaves(name) { return }
     stays_in_time(edit troupe, name, event, seed)
   }
 }
@@ -57,8 +57,8 @@ spec fn Troupe.was_in_time(self, name: Str) -> Bool {
 }
 
 fn stays_in_time(edit troupe: Troupe, name: Text, event: Event, seed: Int) {
-  proved require troupe.was_in_time(name) and troupe.show is not none and event != :leaves(name)
-  claim if was_played(old troupe.show, troupe.show) {
+  proved require troupe.was_in_time(name) and troupe.parade is not none and event != :leaves(name)
+  claim if was_played(old troupe.parade, troupe.parade) {
     troupe.has_missed_none(name)
   } else {
     troupe.was_in_time(name)

@@ -27,25 +27,26 @@ pub fn play(edit parade: Parade, turns: Str) {
 
 // Plays these turns as `play` does, and then has everyone stand still until the parade is over.
 pub fn history_of(opening: Parade, turns: Str) -> History {
-  var show = copy opening, past = History(opening)
-  while not show.is_over() {
-    stand = "x".repeat(show.body.size)
-    performers: List<Performer> = List.filled(show.body.size, :apprentice)
-    play(edit show, turns.words().get(show.turns_played) else stand)
-    past.record(Turn { performers, ended: show })
+  var parade = copy opening, past = History(opening)
+  while not parade.is_over() {
+    stand = "x".repeat(parade.body.size)
+    performers: List<Performer> = List.filled(parade.body.size, :apprentice)
+    play(edit parade, turns.words().get(parade.turns_played) else stand)
+    past.record(Turn { performers, ended: parade })
   }
 
   past
 }
 
 // The head goes north, or else toward the nearest gap beside a cart. The others follow.
-pub fn step_onward(show: Parade, place: Int) -> Step {
+pub fn step_onward(parade: Parade, place: Int) -> Step {
   if place > 0 {
-    return apprentice.step(show.route, show.body, place, Heard {})
+    return apprentice.step(parade.route, parade.body, place, Heard {})
   }
 
-  head = show.body[0]
-  gaps = List.filled_by(7, x => x).filter(x => show.route.ground(Spot { x, y: head.y + 1 }).is_open)
+  head = parade.body[0]
+  gaps =
+    List.filled_by(7, x => x).filter(x => parade.route.ground(Spot { x, y: head.y + 1 }).is_open)
   gap = gaps.min_by(x => (x - head.x).abs()) else panic("no cart fills a row")
   if gap == head.x { :north } else if gap > head.x { :east } else { :west }
 }

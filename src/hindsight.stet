@@ -3,12 +3,12 @@ part of troupe
 
 // Whether the history begins with a new parade, and ends with the one that's on or one that's over.
 spec fn Troupe.is_history_current(self) -> Bool {
-  past = @past else return @show is none
+  past = @past else return @parade is none
   latest = past.after(past.turns.size)
   opening = past.opening.value
   identical(opening, Parade(opening.body.size, opening.route, opening.crowds))
     and latest.turns_played == past.turns.size
-    and if @show is some(show) { identical(latest, show) } else { latest.is_over() }
+    and if @parade is some(parade) { identical(latest, parade) } else { latest.is_over() }
 }
 
 claim Troupe().is_history_current()
@@ -30,10 +30,11 @@ pub fn only_a_played_turn_is_remembered(edit troupe: Troupe, event: Event, seed:
     fails nothing {
   proved require troupe.is_history_current()
   claim troupe.is_history_current() by { cases event }
-  claim if was_played(old troupe.show, troupe.show) {
+  claim if was_played(old troupe.parade, troupe.parade) {
     has_grown(old troupe.past, troupe.past)
   } else {
-    (old troupe.show is none and troupe.show is not none) or identical(troupe.past, old troupe.past)
+    (old troupe.parade is none and troupe.parade is not none)
+      or identical(troupe.past, old troupe.past)
   } by {
     cases event
   }
@@ -49,9 +50,9 @@ pub fn looking_back_disturbs_nobody(
   seed: Int,
 ) -> List<Notice> fails Refusal {
   proved require action is :recap | :replay(_)
-  claim if old troupe.show is not none { fails Refusal.not_over }
+  claim if old troupe.parade is not none { fails Refusal.not_over }
   claim if action is :recap {
-    succeeds == (troupe.show is none and troupe.past is not none)
+    succeeds == (troupe.parade is none and troupe.past is not none)
   }
 
   claim if succeeds { result.size == 1 and result[0].to == name }
@@ -67,14 +68,14 @@ pub fn looking_back_disturbs_nobody(
 
 // A turn depends only on the parade and the moves, so tries that begin alike go on alike.
 pub fn again_begins_like_the_last_try(edit troupe: Troupe, name: Text, seed: Int) fails Refusal {
-  proved require troupe.is_history_current() and troupe.show is none
+  proved require troupe.is_history_current() and troupe.parade is none
 
   spec size = old troupe.lineup.friends.size
   claim succeeds == (old troupe.past is some(past) and size >= past.laid_for)
   claim if succeeds and old troupe.past is some(past) {
-    troupe.show is some(show)
-      and identical(show, Parade(size, past.opening.route, past.opening.crowds))
-      and (size != past.opening.body.size or identical(show, past.opening.value))
+    troupe.parade is some(parade)
+      and identical(parade, Parade(size, past.opening.route, past.opening.crowds))
+      and (size != past.opening.body.size or identical(parade, past.opening.value))
       and troupe.past?.laid_for == past.laid_for
   }
 

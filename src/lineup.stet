@@ -259,7 +259,7 @@ pub fn Lineup.announce_places(self, placed: [Dancer]) -> List<Message> {
 }
 
 // A friend who chose in this turn before getting a new place has lost that move.
-pub fn Lineup.show_new_place(self, dancer: Dancer) -> List<Message> {
+pub fn Lineup.greet_in_new_place(self, dancer: Dancer) -> List<Message> {
   if @friend_at(dancer.place)?.was_in_time != true { return [screen_for(dancer.name)] }
   [
     tell(dancer.name, "* Your move was for your old place. Type your step again.\n"),

@@ -6,10 +6,10 @@ import ./street
 pub fn of(past: History) -> Text {
   require past.is_finished()
 
-  show = past.after(past.turns.size)
-  var lines: List<Text> = ["== Recap of {show.turns_played} turns, applause {show.applause} =="]
-  blocks_reached = if show.has_arrived() { street.block_count } else { show.blocks_done + 1 }
-  for block, crowd in show.crowds[..blocks_reached] {
+  parade = past.after(past.turns.size)
+  var lines: List<Text> = ["== Recap of {parade.turns_played} turns, applause {parade.applause} =="]
+  blocks_reached = if parade.has_arrived() { street.block_count } else { parade.blocks_done + 1 }
+  for block, crowd in parade.crowds[..blocks_reached] {
     granted = past.turns.find_where(turn => turn.ended.crowds[block].seen.has(crowd.wish))
     fate = if granted is some(at) { "granted in turn {at + 1}" } else { "missed" }
     lines.push("Block {block + 1} wished for {crowd.wish.name}: {fate}.")

@@ -27,17 +27,17 @@ pub fn turn(seen: View, names: [Text]) -> Text {
 }
 
 // Once the parade is over, everyone may see the whole dragon.
-pub fn finale(show: Parade) -> Text {
-  require show.is_over()
+pub fn finale(parade: Parade) -> Text {
+  require parade.is_over()
 
-  var lines: List<Text> = ["", "== The parade is over, after {show.turns_played} turns =="]
-  lines.extend(show.reactions.map(describe_reaction))
-  if not show.has_arrived() {
-    lines.push("The drums stop with the dragon still in block {show.blocks_done + 1}.")
+  var lines: List<Text> = ["", "== The parade is over, after {parade.turns_played} turns =="]
+  lines.extend(parade.reactions.map(describe_reaction))
+  if not parade.has_arrived() {
+    lines.push("The drums stop with the dragon still in block {parade.blocks_done + 1}.")
   }
 
-  lines.extend(draw_dancers(show.body))
-  lines.push("Applause: {show.applause}. {verdict(show.applause)}")
+  lines.extend(draw_dancers(parade.body))
+  lines.push("Applause: {parade.applause}. {verdict(parade.applause)}")
   lines.join("\n") + "\n"
 }
 

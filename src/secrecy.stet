@@ -23,7 +23,7 @@ inline fn Troupe.reply_to(edit self, event: Event, seed: Int) -> Reply {
 }
 
 spec fn differ_only_in_moves(a: Troupe, b: Troupe) -> Bool {
-  identical(a.lineup, b.lineup) and identical(a.show, b.show) and identical(a.past, b.past)
+  identical(a.lineup, b.lineup) and identical(a.parade, b.parade) and identical(a.past, b.past)
 }
 
 // Whatever moves have been chosen, everyone is told the same until the turn is played. The troupes
@@ -37,9 +37,9 @@ pub fn chosen_moves_stay_secret(
   proved require differ_only_in_moves(a, b)
   claim result by { cases event }
 
-  spec before = a.show
+  spec before = a.parade
   (first, second) = (a.reply_to(event, seed), b.reply_to(event, seed))
-  spec is_kept = (was_played(before, a.show) and was_played(before, b.show))
+  spec is_kept = (was_played(before, a.parade) and was_played(before, b.parade))
     or (first == second and differ_only_in_moves(a, b))
 
   // Leaving takes the longest search, so it's proved by itself.
@@ -59,13 +59,13 @@ pub fn choosing_tells_nothing(
   proved require differ_only_in_moves(a, b)
   claim result
 
-  spec before = a.show
+  spec before = a.parade
   first = a.reply_to(:acts(name, :move(move)), seed)
   second = b.reply_to(:acts(name, :move(other_move)), seed)
   proof_only(
     first is :refused(:nobody_there)
       or second is :refused(:nobody_there)
-      or (was_played(before, a.show) and was_played(before, b.show))
+      or (was_played(before, a.parade) and was_played(before, b.parade))
       or (first == second and differ_only_in_moves(a, b))
   )
 }
@@ -97,7 +97,7 @@ pub fn say_only_works_between_parades(
   seed: Int,
 ) -> List<Notice> fails Refusal {
   claim identical(troupe, old troupe)
-  claim if troupe.show is none { succeeds } else { fails Refusal.not_over }
+  claim if troupe.parade is none { succeeds } else { fails Refusal.not_over }
   claim if succeeds {
     result.size == troupe.lineup.friends.size and every i, friend in troupe.lineup.friends {
       result[i].to == friend.name and result[i].text == "* {name} says: {words}\n"
@@ -121,11 +121,11 @@ spec fn Reply.is_alike(self, other: Reply, name: Str) -> Bool {
 
 // Whether both parades are under way with as many dancers, and a friend either has no place, or is
 // behind the head and has the same surroundings in both.
-spec fn cannot_tell_apart(a: Parade?, b: Parade?, cast: Lineup, name: Str) -> Bool {
+spec fn cannot_tell_apart(a: Parade?, b: Parade?, lineup: Lineup, name: Str) -> Bool {
   one = a else return false
   other = b else return false
   one.body.size == other.body.size
-    and if cast.place_of(name) is some(place) { view.look_alike(one, other, place) }
+    and if lineup.place_of(name) is some(place) { view.look_alike(one, other, place) }
 }
 
 // Take two troupes whose streets, wishes, dancers and moves differ in any way. If a friend isn't
@@ -152,11 +152,11 @@ pub fn only_the_head_is_told_of_the_street(
 }
 
 spec fn are_lined_up_alike(a: Troupe, b: Troupe) -> Bool {
-  identical(a.lineup, b.lineup) and a.show?.body.size == b.show?.body.size
+  identical(a.lineup, b.lineup) and a.parade?.body.size == b.parade?.body.size
 }
 
 spec fn keeps_street_from(viewer: Str, a: Troupe, b: Troupe, first: Reply, second: Reply) -> Bool {
-  not cannot_tell_apart(a.show, b.show, a.lineup, viewer)
+  not cannot_tell_apart(a.parade, b.parade, a.lineup, viewer)
     or (first.is_alike(second, viewer) and identical(a.lineup, b.lineup))
 }
 
@@ -172,7 +172,7 @@ fn joining_hides_the_street(
   first = Reply.told(a.join(name)) catch refusal { Reply.refused(refusal) }
   second = Reply.told(b.join(name)) catch refusal { Reply.refused(refusal) }
   prove identical(a.lineup, b.lineup)
-  proof all_written_out_alike(a.lineup, a.show, b.show, viewer)
+  proof all_written_out_alike(a.lineup, a.parade, b.parade, viewer)
   proof_only(keeps_street_from(viewer, a, b, first, second))
 }
 
@@ -187,8 +187,8 @@ fn leaving_hides_the_street(
 
   first = Reply.told(a.leave(name))
   second = Reply.told(b.leave(name))
-  prove if cannot_tell_apart(a.show, b.show, a.lineup, viewer) { identical(a.lineup, b.lineup) }
-  proof all_written_out_alike(a.lineup, a.show, b.show, viewer)
+  prove if cannot_tell_apart(a.parade, b.parade, a.lineup, viewer) { identical(a.lineup, b.lineup) }
+  proof all_written_out_alike(a.lineup, a.parade, b.parade, viewer)
   proof_only(keeps_street_from(viewer, a, b, first, second))
 }
 
@@ -206,7 +206,7 @@ fn acting_hides_the_street(
 
   first = Reply.told(a.act(name, action, seed)) catch refusal { Reply.refused(refusal) }
   second = Reply.told(b.act(name, action, other_seed)) catch refusal { Reply.refused(refusal) }
-  proof all_written_out_alike(a.lineup, a.show, b.show, viewer)
+  proof all_written_out_alike(a.lineup, a.parade, b.parade, viewer)
   proof_only(keeps_street_from(viewer, a, b, first, second))
 }
 
@@ -216,20 +216,20 @@ fn a_timeout_hides_the_street(edit a: Troupe, edit b: Troupe, viewer: Str) -> Pr
 
   first = Reply.told(a.stop_waiting())
   second = Reply.told(b.stop_waiting())
-  prove if cannot_tell_apart(a.show, b.show, a.lineup, viewer) { identical(a.lineup, b.lineup) }
-  proof all_written_out_alike(a.lineup, a.show, b.show, viewer)
+  prove if cannot_tell_apart(a.parade, b.parade, a.lineup, viewer) { identical(a.lineup, b.lineup) }
+  proof all_written_out_alike(a.lineup, a.parade, b.parade, viewer)
   proof_only(keeps_street_from(viewer, a, b, first, second))
 }
 
-proof fn all_written_out_alike(cast: Lineup, a: Parade?, b: Parade?, name: Str) {
+proof fn all_written_out_alike(lineup: Lineup, a: Parade?, b: Parade?, name: Str) {
   claim every messages: List<Message> {
-    if cannot_tell_apart(a, b, cast, name)
-        and write_out(messages, cast, a) returns x
-        and write_out(messages, cast, b) returns y {
+    if cannot_tell_apart(a, b, lineup, name)
+        and write_out(messages, lineup, a) returns x
+        and write_out(messages, lineup, b) returns y {
       sent_to(name, x) == sent_to(name, y)
     }
   } by {
-    written_out_alike(messages, cast, a, b, name)
+    written_out_alike(messages, lineup, a, b, name)
   }
 }
 
@@ -241,21 +241,22 @@ proof fn same_items_same_sent(a: [Notice], b: [Notice], name: Str) {
   if a.size > 0 { same_items_same_sent(a[..a.size - 1], b[..b.size - 1], name) }
 }
 
-proof fn written_out_alike(messages: [Message], cast: Lineup, a: Parade?, b: Parade?, name: Str) {
-  require cannot_tell_apart(a, b, cast, name)
-  claim if write_out(messages, cast, a) returns first
-      and write_out(messages, cast, b) returns second {
+proof fn written_out_alike(messages: [Message], lineup: Lineup, a: Parade?, b: Parade?, name: Str) {
+  require cannot_tell_apart(a, b, lineup, name)
+  claim if write_out(messages, lineup, a) returns first
+      and write_out(messages, lineup, b) returns second {
     sent_to(name, first) == sent_to(name, second)
   }
 
-  if write_out(messages, cast, a) returns first and write_out(messages, cast, b) returns second {
+  if write_out(messages, lineup, a) returns first
+      and write_out(messages, lineup, b) returns second {
     same_items_same_sent(first, second, name)
   }
 }
 
 // A claim can't call a method that edits, so this calls it on a copy.
 fn next_turn_of(before: Lineup, size: Size) -> (Lineup, List<Message>) {
-  var cast = copy before
-  messages = cast.next_turn(size)
-  (cast, messages)
+  var lineup = copy before
+  messages = lineup.next_turn(size)
+  (lineup, messages)
 }

@@ -46,10 +46,10 @@ pub fn Refusal.advice(self) -> Text {
   }
 }
 
-// The secrets are kept apart from the lineup: the street, in `show` and `past`, and `moves`.
+// The secrets are kept apart from the lineup: the street, in `parade` and `past`, and `moves`.
 pub type Troupe {
   lineup: Lineup = Lineup(),
-  show: Parade? = none,
+  parade: Parade? = none,
   moves: Map<Text, Move> = Map(),  // by name, and only read for a friend who `has_chosen`
   past: History? = none,           // of the parade that's on, or else of the last one
 }
@@ -111,11 +111,11 @@ spec fn keeps_moves(before: Troupe, after: Troupe, but: Str?) -> Bool {
 }
 
 spec fn was_played(before: Parade?, after: Parade?) -> Bool {
-  before is some(show) and after?.turns_played != show.turns_played
+  before is some(parade) and after?.turns_played != parade.turns_played
 }
 
 spec fn has_begun(before: Troupe, after: Troupe) -> Bool {
-  before.show is none and after.show is not none
+  before.parade is none and after.parade is not none
 }
 
 pub fn Troupe.new() -> Troupe { Troupe {} }
@@ -123,7 +123,7 @@ pub fn Troupe.new() -> Troupe { Troupe {} }
 pub fn Troupe.is_empty(self) -> Bool { @lineup.friends.is_empty() }
 
 pub fn Troupe.join(edit self, name: Str) -> List<Notice> fails Refusal {
-  claim identical(@show, old @show)
+  claim identical(@parade, old @parade)
   claim fails
     == if any friend in old @lineup.friends { friend.name == name } {
       not (old self).sits_out(name)
@@ -140,7 +140,7 @@ pub fn Troupe.join(edit self, name: Str) -> List<Notice> fails Refusal {
   messages = if @lineup.friends.find_where(friend => friend.name == name) is some(index) {
     // There's no telling who this is, so they can only have a name that's sitting out.
     if not @lineup.friends[index].is_sitting_out() {
-      fail if @show is none { Refusal.name_taken_between_parades } else { Refusal.name_taken }
+      fail if @parade is none { Refusal.name_taken_between_parades } else { Refusal.name_taken }
     }
 
     @lineup.note_replay(index, 0)
@@ -151,12 +151,12 @@ pub fn Troupe.join(edit self, name: Str) -> List<Notice> fails Refusal {
     @lineup.tell_all("* {name} joined. {@roll_call()}") + @find_place_for(@lineup.friends.size - 1)
   }
 
-  write_out(messages, @lineup, @show)
+  write_out(messages, @lineup, @parade)
 }
 
 fn Troupe.bring_back(edit self, index: Int) -> List<Message> {
   @lineup.come_back(index)
-  if @show is none {
+  if @parade is none {
     return [tell(@lineup.friends[index].name, "* {@roll_call()}")]
   }
 
@@ -164,16 +164,16 @@ fn Troupe.bring_back(edit self, index: Int) -> List<Message> {
 }
 
 fn Troupe.find_place_for(edit self, index: Int) -> List<Message> {
-  messages = @fill_places_and_show()
-  if @show is none or @lineup.friends[index].place is not none { return messages }
+  messages = @fill_places()
+  if @parade is none or @lineup.friends[index].place is not none { return messages }
   messages + @lineup.announce_line()
 }
 
 pub fn Troupe.leave(edit self, name: Str) -> List<Notice> {
   claim every friend in @lineup.friends { friend.name != name }
-  claim if was_played(old @show, @show) { (old self).waits_only_for(name) }
+  claim if was_played(old @parade, @parade) { (old self).waits_only_for(name) }
   claim not @is_stalled()
-  claim was_played(old @show, @show) or keeps_moves(old self, self, but: name)
+  claim was_played(old @parade, @parade) or keeps_moves(old self, self, but: name)
   claim before Troupe.play_turn(troupe, _) { keeps_moves(old self, troupe, but: name) }
   claim before Troupe.play_turn(troupe, named) { named == troupe.performers() }
   claim keeps_absences(old self, self, but: name)
@@ -181,26 +181,29 @@ pub fn Troupe.leave(edit self, name: Str) -> List<Notice> {
   @lineup.remove(name)
   @moves.swap_remove(name)
   prove every was in old @lineup.friends { was.name == name or @lineup.friends.has(was) }
-  news = @lineup.tell_all("* {name} left. {@roll_call()}") + @fill_places_and_show()
+  news = @lineup.tell_all("* {name} left. {@roll_call()}") + @fill_places()
   prove keeps_moves(old self, self, but: name)
   messages = news + @play_if_ready()
-  write_out(messages, @lineup, @show)
+  write_out(messages, @lineup, @parade)
 }
 
 // `seed` lays out the street, if the action starts a parade.
 pub fn Troupe.act(edit self, name: Str, action: Action, seed: Int) -> List<Notice> fails Refusal {
   // It takes the last friend's move to play a turn, and that always plays it.
-  claim if was_played(old @show, @show) { action is :move(_) and (old self).waits_only_for(name) }
+  claim if was_played(old @parade, @parade) {
+    action is :move(_) and (old self).waits_only_for(name)
+  }
+
   claim (old self).is_stalled() or not @is_stalled()
   claim if fails { identical(self, old self) }
 
   // Unless they're sitting out, any friend's step in a parade plays the turn or has it wait, which
   // ends in a timeout. Only a dancer's cue can be a reason to refuse it.
-  claim if action is :move(move) and old @show is not none and not (old self).sits_out(name) {
+  claim if action is :move(move) and old @parade is not none and not (old self).sits_out(name) {
     if fails {
       move.cue is not none and (old @lineup).place_of(name) is not none
     } else {
-      was_played(old @show, @show) or @is_waiting()
+      was_played(old @parade, @parade) or @is_waiting()
     }
   }
 
@@ -214,7 +217,7 @@ pub fn Troupe.act(edit self, name: Str, action: Action, seed: Int) -> List<Notic
     action is :move(move) and has_noted(old self, troupe, name, move)
   }
 
-  claim if succeeds and action is :move(move) and not was_played(old @show, @show) {
+  claim if succeeds and action is :move(move) and not was_played(old @parade, @parade) {
     (old self).sits_out(name) or has_noted(old self, self, name, move)
   }
 
@@ -226,7 +229,7 @@ pub fn Troupe.act(edit self, name: Str, action: Action, seed: Int) -> List<Notic
 
   // A friend who comes back has to see the dragon again before choosing a step.
   messages = if @lineup.friends[index].is_sitting_out()
-      and action.asks_to_come_back(is_parade_on: @show is not none) {
+      and action.asks_to_come_back(is_parade_on: @parade is not none) {
     @bring_back(index)
   } else {
     match action {
@@ -240,49 +243,49 @@ pub fn Troupe.act(edit self, name: Str, action: Action, seed: Int) -> List<Notic
     }
   }
 
-  write_out(messages, @lineup, @show)
+  write_out(messages, @lineup, @parade)
 }
 
 fn Troupe.start(edit self, seed: Int) -> List<Message> fails Refusal {
-  if @show is not none { fail Refusal.already_started }
+  if @parade is not none { fail Refusal.already_started }
   if @lineup.friends.size < min_friends { fail Refusal.too_few }
   @begin(History(parade.from_seed(@lineup.friends.size, seed)))
 }
 
 fn Troupe.start_again(edit self) -> List<Message> fails Refusal {
-  if @show is not none { fail Refusal.already_started }
+  if @parade is not none { fail Refusal.already_started }
   past = @last_finished()
   if @lineup.friends.size < past.laid_for { fail Refusal.too_few_for_street(past.laid_for) }
   @begin(past.next_try(@lineup.friends.size))
 }
 
 fn Troupe.begin(edit self, take past: History) -> List<Message> {
-  @show = past.opening.value
+  @parade = past.opening.value
   @past = past
   @lineup.begin_parade()
   @lineup.tell_all("* The drums begin, and {@lineup.friends[0].name} lifts the head.\n")
     + @lineup.screens()
 }
 
-fn Troupe.fill_places_and_show(edit self) -> List<Message> {
-  placed = @lineup.fill_places((@show else return []).body.size)
-  @lineup.announce_places(placed) + placed.flat_map(dancer => @lineup.show_new_place(dancer))
+fn Troupe.fill_places(edit self) -> List<Message> {
+  placed = @lineup.fill_places((@parade else return []).body.size)
+  @lineup.announce_places(placed) + placed.flat_map(dancer => @lineup.greet_in_new_place(dancer))
 }
 
 fn Troupe.look(self, friend: Friend) -> List<Message> fails Refusal {
-  if @show is none { return [tell(friend.name, "* {@roll_call()}")] }
+  if @parade is none { return [tell(friend.name, "* {@roll_call()}")] }
   if friend.place is none { fail Refusal.no_place }
   [screen_for(friend.name)]
 }
 
 // In a parade, words that reach everyone could give away the street or a move, and outrun any cue.
 fn Troupe.say(self, name: Str, words: Str) -> List<Message> fails Refusal {
-  if @show is not none { fail Refusal.not_over }
+  if @parade is not none { fail Refusal.not_over }
   @lineup.tell_all("* {name} says: {words}\n")
 }
 
 fn Troupe.last_finished(self) -> read History fails Refusal {
-  if @show is not none { fail Refusal.not_over }
+  if @parade is not none { fail Refusal.not_over }
   @past else fail Refusal.none_finished
 }
 
@@ -296,7 +299,7 @@ fn Troupe.replay_for(edit self, index: Int, which: WhichTurn) -> Text fails Refu
     :unreadable => 0
   }
 
-  claim succeeds == (@show is none and @past is some(past) and 1 <= wanted <= past.turns.size)
+  claim succeeds == (@parade is none and @past is some(past) and 1 <= wanted <= past.turns.size)
   claim if succeeds and @past is some(past) {
     result == replay.of(past, wanted) and @lineup.friends[index].last_replay == wanted
   }
@@ -317,7 +320,7 @@ fn Troupe.replay_for(edit self, index: Int, which: WhichTurn) -> Text fails Refu
 // A friend may choose again, until the last of them has chosen. The move of a friend in line is
 // dropped, and only calls for the turn.
 fn Troupe.choose(edit self, index: Int, move: Move) -> List<Message> fails Refusal {
-  size = (@show else fail Refusal.not_started).body.size
+  size = (@parade else fail Refusal.not_started).body.size
   if @lineup.friends[index].place is some(place) {
     if move.cue is some(cue) and place == if cue.way is :back { size - 1 } else { 0 } {
       fail Refusal.nobody_there
@@ -346,22 +349,22 @@ fn Troupe.play_if_ready(edit self) -> List<Message> {
 // Plays the turn without those who haven't chosen a move.
 pub fn Troupe.stop_waiting(edit self) -> List<Notice> {
   require @is_waiting()
-  claim was_played(old @show, @show) and not @is_waiting()
+  claim was_played(old @parade, @parade) and not @is_waiting()
   claim before Troupe.play_turn(troupe, _) { keeps_moves(old self, troupe, but: none) }
   claim before Troupe.play_turn(_, named) { named == (old self).performers() }
 
   performers = @performers()  // This comes first, since a friend who sits out loses their place.
   news = @lineup.note_missed_turn()
   messages = @lineup.tell_all(news) + @play_turn(performers)
-  write_out(messages, @lineup, @show)
+  write_out(messages, @lineup, @parade)
 }
 
 fn Troupe.performers(self) -> List<Performer> {
-  @lineup.performers((@show else panic("turns are only played in a parade")).body.size)
+  @lineup.performers((@parade else panic("turns are only played in a parade")).body.size)
 }
 
 fn Troupe.play_turn(edit self, take performers: List<Performer>) -> List<Message> {
-  claim was_played(old @show, @show) and not @is_waiting()
+  claim was_played(old @parade, @parade) and not @is_waiting()
   claim every friend in @lineup.friends {
     any was in old @lineup.friends {
       was.name == friend.name and was.missed_turns == friend.missed_turns
@@ -371,9 +374,9 @@ fn Troupe.play_turn(edit self, take performers: List<Performer>) -> List<Message
   claim keeps_absences(old self, self, but: none)
 
   // Unless the parade ends, the dragon's length is all that the lineup and the messages depend on.
-  claim if @show is some(show) {
-    (cast, messages) = next_turn_of(old @lineup, show.body.size)
-    identical(@lineup, cast) and identical(result, messages)
+  claim if @parade is some(parade) {
+    (lineup, messages) = next_turn_of(old @lineup, parade.body.size)
+    identical(@lineup, lineup) and identical(result, messages)
   }
 
   // Each friend's move goes to that friend's dancer, and apprentices dance the other places.
@@ -388,52 +391,55 @@ fn Troupe.play_turn(edit self, take performers: List<Performer>) -> List<Message
 
   // The history gains this turn, just as it was played.
   claim has_grown(old @past, @past)
-  claim before Parade.play_turn(show, _) { identical(some(show), old @show) }
-  claim last Parade.play_turn(show, _) returned _
+  claim before Parade.play_turn(parade, _) { identical(some(parade), old @parade) }
+  claim last Parade.play_turn(played, _) returned _
     and @past?.turns.last() is some(turn)
     and turn.performers == performers
-    and identical(turn.ended, show)
+    and identical(turn.ended, played)
 
-  edit show = @show else panic("moves are only chosen in a parade")
-  chosen: List<Move?> = List.filled_by(show.body.size, place => {
+  edit parade = @parade else panic("moves are only chosen in a parade")
+  chosen: List<Move?> = List.filled_by(parade.body.size, place => {
     friend = try @lineup.friend_at(place)
     if friend.has_chosen { @moves[friend.name] } else { none }
   })
 
   @moves.clear()
-  show.play_turn(chosen)
+  parade.play_turn(chosen)
   edit past = @past else panic("a history begins with its parade")
-  past.record(Turn { performers, ended: show })
-  if show.is_over() { @finish() } else { @lineup.next_turn(show.body.size) }
+  past.record(Turn { performers, ended: parade })
+  if parade.is_over() { @finish() } else { @lineup.next_turn(parade.body.size) }
 }
 
 fn Troupe.finish(edit self) -> List<Message> {
-  claim @show is none
+  claim @parade is none
 
-  show = @show.take() else panic("there's a parade to finish")
+  parade = @parade.take() else panic("there's a parade to finish")
   past = @past else panic("a history begins with its parade")
   @lineup.end_parade()
   @lineup.tell_all(
-    screen.finale(show)
+    screen.finale(parade)
       + "* Try {past.tries} on this street. Best applause: {past.best_applause}. Type recap, replay or again.\n"
       + "* Type start for another parade, with {@lineup.friends[0].name} as the head.\n"
   )
 }
 
 // Draws the screens among the messages, each from the place of the friend that it's for.
-fn write_out(messages: [Message], cast: Lineup, show: Parade?) -> List<Notice> {
-  messages.map(message => Notice { to: message.to, text: text_of(message, cast, show) })
+fn write_out(messages: [Message], lineup: Lineup, parade: Parade?) -> List<Notice> {
+  messages.map(message => Notice { to: message.to, text: text_of(message, lineup, parade) })
 }
 
-fn text_of(message: Message, cast: Lineup, show: Parade?) -> Text {
+fn text_of(message: Message, lineup: Lineup, parade: Parade?) -> Text {
   if message.content is :words(text) { return text }
-  dragon = show else panic("there are only screens in a parade")
-  place = cast.place_of(message.to) else panic("only a dancer has a screen")
-  var seen = view.of(dragon, place)
-  if not cast.has_danced(message.to) { seen.outcome = none }  // That step was someone else's.
-  screen.turn(seen, cast.names_by_place(dragon.body.size))
+  draw_screen(message.to, lineup, parade else panic("there are only screens in a parade"))
+}
+
+fn draw_screen(name: Str, lineup: Lineup, parade: Parade) -> Text {
+  place = lineup.place_of(name) else panic("only a dancer has a screen")
+  var seen = view.of(parade, place)
+  if not lineup.has_danced(name) { seen.outcome = none }  // That step was someone else's.
+  screen.turn(seen, lineup.names_by_place(parade.body.size))
 }
 
 fn Troupe.roll_call(self) -> Text {
-  @lineup.roll_call(can_start: @show is none and @lineup.friends.size >= min_friends)
+  @lineup.roll_call(can_start: @parade is none and @lineup.friends.size >= min_friends)
 }

@@ -97,7 +97,7 @@ test "a friend who comes back takes over from the apprentice" {
 
 test "a latecomer sees nothing until the dragon grows, and then gets the new legs" {
   var troupe = started("ann bob cy"), notices = List<Notice>()
-  troupe.show = helpers.parade_on(3)
+  troupe.parade = helpers.parade_on(3)
   expect told(troupe.join("dee"), "dee").ends_with("next place that opens in the dragon.\n")
   expect troupe.type_line("dee", "look") fails Refusal.no_place
   if each(false, true) {
@@ -144,7 +144,7 @@ test "whoever comes, goes or steps, the places stay in order and only the head s
     }
 
     if troupe.is_empty() { troupe = Troupe() }
-    size = troupe.show?.body.size else continue
+    size = troupe.parade?.body.size else continue
     places = troupe.lineup.friends.filter_map(friend => friend.place)
     expect Set.of(places).size == places.size
     expect places.size
@@ -197,7 +197,7 @@ test "a friend in line misses no turns, and gets the place of one who sits out" 
 test "a friend who sat out lines up for the next parade" {
   var troupe = started("ann bob cy")
   _ = troupe.play_without_ann() + troupe.play_without_ann()
-  while troupe.show is not none {
+  while troupe.parade is not none {
     _ = troupe.type_line("bob", "x") + troupe.type_line("cy", "x")
   }
 
@@ -246,7 +246,7 @@ fn Troupe.undergo(edit self, name: Str, happening: Happening, move: Str) -> List
 fn Troupe.draw_move(self, name: Str, edit rng: random.Rng) -> Text {
   step = ["n", "n", "n", "e", "s", "w", "x"][rng.below(7)]
   place = @lineup.place_of(name)
-  size = @show?.body.size else 0
+  size = @parade?.body.size else 0
   match rng.below(3) {
     0 if place != size - 1 => "{step} back {rng.below(99)}"
     1 if place != 0 => "{step} forward {rng.below(99)}"
@@ -258,11 +258,11 @@ test "until a turn is played, friends are told the same whatever has been chosen
   var rng = random.new(seed), troupe = Troupe(), twin = Troupe()
   for _ in 0..300 {
     (name, happening) = ("p{rng.below(6)}", draw_happening(edit rng))
-    turn = troupe.show?.turns_played
+    turn = troupe.parade?.turns_played
     notices = troupe.undergo(name, happening, troupe.draw_move(name, edit rng))
     twin_notices = twin.undergo(name, happening, twin.draw_move(name, edit rng))
-    expect troupe.show?.turns_played == twin.show?.turns_played
-    if turn is none or troupe.show?.turns_played == turn {
+    expect troupe.parade?.turns_played == twin.parade?.turns_played
+    if turn is none or troupe.parade?.turns_played == turn {
       expect notices == twin_notices
     } else {
       twin = copy troupe
@@ -271,13 +271,13 @@ test "until a turn is played, friends are told the same whatever has been chosen
 }
 
 fn Troupe.expect_own_screens(self, notices: [Notice], earlier: Lineup) {
-  show = @show else return
-  var names: List<Text> = List.filled(show.body.size, "an apprentice")
+  parade = @parade else return
+  var names: List<Text> = List.filled(parade.body.size, "an apprentice")
   for friend in @lineup.friends { names[friend.place else continue] = friend.name }
   for friend in @lineup.friends {
     text = told(notices, friend.name)
     expect text.count("== Turn") == Int(friend.place is not none)
-    var seen = view.of(show, friend.place else continue)
+    var seen = view.of(parade, friend.place else continue)
     if earlier.place_of(friend.name) != friend.place { seen.outcome = none }
     expect text.ends_with(screen.turn(seen, names))
   }
@@ -297,13 +297,13 @@ test "whoever comes or goes, a turn is danced with each friend's latest move" (s
 
     before = copy troupe
     notices = troupe.undergo(name, happening, line)
-    var expected = copy (before.show else continue)
-    show = troupe.show else {
+    var expected = copy (before.parade else continue)
+    parade = troupe.parade else {
       latest.clear()
       continue
     }
 
-    if show.turns_played > expected.turns_played {
+    if parade.turns_played > expected.turns_played {
       var chosen: List<Move?> = List.filled(expected.body.size, none)
       for _, (place, move) in latest { chosen[place] = move }
       expected.play_turn(chosen)
@@ -311,7 +311,7 @@ test "whoever comes or goes, a turn is danced with each friend's latest move" (s
       troupe.expect_own_screens(notices, before.lineup)
     }
 
-    expect (show.body, show.heard) == (expected.body, expected.heard)
+    expect (parade.body, parade.heard) == (expected.body, expected.heard)
     latest.retain((friend, (place, _)) => troupe.lineup.place_of(friend) == place)
     for friend in troupe.lineup.friends { expect friend.has_chosen == latest.has(friend.name) }
   }
@@ -331,15 +331,15 @@ test "whoever comes or goes, friends are told what became of their own steps, an
     name = "p{rng.below(6)}"
     before = copy troupe
     notices = troupe.undergo(name, draw_happening(edit rng), troupe.draw_move(name, edit rng))
-    if before.show is some(earlier) and troupe.show?.turns_played != earlier.turns_played {
+    if before.parade is some(earlier) and troupe.parade?.turns_played != earlier.turns_played {
       for friend in before.lineup.friends { danced[friend.name] = friend.place else continue }
     }
 
     danced.retain((friend, place) => troupe.lineup.place_of(friend) == place)
-    show = troupe.show else continue
-    names = troupe.lineup.names_by_place(show.body.size)
+    parade = troupe.parade else continue
+    names = troupe.lineup.names_by_place(parade.body.size)
     for notice in notices.filter(notice => notice.text.contains("== Turn")) {
-      own = danced.get(notice.to).map(place => screen.turn(view.of(show, place), names)) else ""
+      own = danced.get(notice.to).map(place => screen.turn(view.of(parade, place), names)) else ""
       expect outcomes_in(notice.text) == outcomes_in(own)
     }
   }
@@ -379,13 +379,13 @@ test "after any history, a friend who keeps stepping gets to dance if all the ot
 
     // After a turn that they may have chosen for, seven friends sit out, two in every two turns.
     for _ in 0..9 {
-      turn = alone.show?.turns_played else break
+      turn = alone.parade?.turns_played else break
       _ = alone.type_line(friend.name, "x")
       if alone.is_waiting() { _ = alone.stop_waiting() }
-      expect alone.show?.turns_played != turn
+      expect alone.parade?.turns_played != turn
     }
 
-    expect alone.show is none or alone.lineup.place_of(friend.name) == 0
+    expect alone.parade is none or alone.lineup.place_of(friend.name) == 0
   }
 }
 
@@ -398,14 +398,14 @@ test "whoever comes or goes, a turn waits for just as long as a choice or a call
     (name, happening) = ("p{rng.below(6)}", draw_happening(edit rng))
     if happening is :leaves { stepped.swap_remove(name) }
     if happening is :moves
-        and troupe.show is not none
+        and troupe.parade is not none
         and troupe.lineup.friends.any(each => each.name == name and not each.is_sitting_out()) {
       stepped[name] = troupe.lineup.place_of(name)
     }
 
-    turn = troupe.show?.turns_played
+    turn = troupe.parade?.turns_played
     _ = troupe.undergo(name, happening, troupe.draw_move(name, edit rng))
-    if troupe.show?.turns_played != turn { stepped.clear() }
+    if troupe.parade?.turns_played != turn { stepped.clear() }
     stepped.retain((friend, place) => troupe.lineup.place_of(friend) == place)
     expect troupe.is_waiting() == not stepped.is_empty()
   }
@@ -415,7 +415,7 @@ test "whoever comes or goes, a turn waits for just as long as a choice or a call
 fn Troupe.stand_to_the_end(edit self) -> Text {
   loop {
     notices = @type_line(@lineup.undecided()[0], "x")
-    if @show is none { return notices[0].text }
+    if @parade is none { return notices[0].text }
   }
 }
 
@@ -500,7 +500,7 @@ test "more friends get the same street and the same wishes" (seed: Int) {
   _ = troupe.stand_to_the_end()
   _ = troupe.join("di") + troupe.join("eve") + troupe.type_line("eve", "again")
   first = parade.from_seed(3, seed)
-  expect troupe.show == Parade(5, first.route, first.crowds)
+  expect troupe.parade == Parade(5, first.route, first.crowds)
 }
 
 test "the best applause is what a try ended with, and not the most that it had" {
@@ -513,17 +513,17 @@ test "the best applause is what a try ended with, and not the most that it had" 
 // Dances a parade with moves that depend only on the seed and on the parade, and returns how each
 // turn began. The dancers mostly walk up the street, so that they take lettuces and finish blocks.
 fn Troupe.wander(edit self, seed: Int) -> List<Parade> {
-  var rng = random.new(seed), shows = List<Parade>()
-  while (copy @show) is some(show) {
+  var rng = random.new(seed), parades = List<Parade>()
+  while (copy @parade) is some(parade) {
     for place, name in @lineup.undecided() {
-      step = helpers.step_onward(show, place).key
+      step = helpers.step_onward(parade, place).key
       _ = @type_line(name, if rng.chance(0.05) { @draw_move(name, edit rng) } else { step })
     }
 
-    shows.push(show)
+    parades.push(parade)
   }
 
-  shows
+  parades
 }
 
 test "on the same street with as many friends, the same moves give the same parade" (seed: Int) {
@@ -540,9 +540,9 @@ test "on the same street with as many friends, the same moves give the same para
 fn Troupe.walk_to_the_end(edit self) -> Text {
   head = copy @lineup.friends[0].name
   var text = told(@type_line(head, "look"), head)
-  while (copy @show) is some(show) {
+  while (copy @parade) is some(parade) {
     for place, name in @lineup.undecided() {
-      text.add(told(@type_line(name, helpers.step_onward(show, place).key), head))
+      text.add(told(@type_line(name, helpers.step_onward(parade, place).key), head))
     }
   }
 
@@ -667,20 +667,20 @@ test "whoever comes, goes or changes their mind, each replay shows what was danc
   var rng = random.new(seed), troupe = gathered("p0 p1 p2 p3"), expected = List<Text>()
   var latest = Map<Text, (Size, Move)>()  // each friend's move, and the place that it was meant for
   _ = troupe.start(seed)
-  while (copy troupe.show) is some(show) {
+  while (copy troupe.parade) is some(parade) {
     (name, happening) = ("p{rng.below(6)}", draw_happening(edit rng))
     var line = troupe.draw_move(name, edit rng)
     if happening is :moves and troupe.lineup.place_of(name) is some(place) {
-      if rng.chance(0.7) { line = helpers.step_onward(show, place).key + line[1..] }
+      if rng.chance(0.7) { line = helpers.step_onward(parade, place).key + line[1..] }
       :act(:move(move)) = command.parse(line) else panic("not a move")
       latest[name] = (place, move)
     }
 
     staying = troupe.lineup.friends.filter(each => each.name != name or happening is not :leaves)
     _ = troupe.undergo(name, happening, line)
-    if troupe.show?.turns_played != show.turns_played {
-      var chosen: List<Move?> = List.filled(show.body.size, none)
-      var names: List<Text> = List.filled(show.body.size, "an apprentice")
+    if troupe.parade?.turns_played != parade.turns_played {
+      var chosen: List<Move?> = List.filled(parade.body.size, none)
+      var names: List<Text> = List.filled(parade.body.size, "an apprentice")
       for friend in staying {
         place = friend.place else continue
         chosen[place] = latest.get(friend.name).map(((_, move)) => move)
@@ -691,7 +691,7 @@ test "whoever comes, goes or changes their mind, each replay shows what was danc
         }
       }
 
-      expected.push(modeled_replay(show, chosen, names))
+      expected.push(modeled_replay(parade, chosen, names))
       latest.clear()
     }
 
@@ -710,7 +710,7 @@ test "however much one friend looks back, the others are told the same" (seed: I
   var twin = copy troupe
   lines = ["recap", "replay", "replay 7", "replay two", "again"]
   for _ in 0..200 {
-    is_parade_on = twin.show is not none
+    is_parade_on = twin.parade is not none
     [answer] = twin.undergo("p0", :types(lines[rng.below(4)]), "") else panic("not one notice")
     expect answer.to == "p0" and (answer.text == Refusal.not_over.advice()) == is_parade_on
 
@@ -747,7 +747,7 @@ test "friends are told of each move they lose, and sit out just for two turns wi
   var in_time = Set<Text>()         // who has chosen in this turn, whatever became of the move
   var missed = Map<Text, Int>()
   for _ in 0..400 {
-    if troupe.show is none { break }
+    if troupe.parade is none { break }
     (name, happening): (Text, Happening) = if rng.chance(0.1)
         and troupe.lineup.friend_at(0) is some(head) {
       (head.name, :leaves)
@@ -769,7 +769,7 @@ test "friends are told of each move they lose, and sit out just for two turns wi
 
     before = copy troupe
     notices = troupe.undergo(name, happening, troupe.draw_move(name, edit rng))
-    if troupe.show?.turns_played != before.show?.turns_played {
+    if troupe.parade?.turns_played != before.parade?.turns_played {
       for friend in troupe.lineup.friends {
         was_dancing = before.lineup.place_of(friend.name) is not none
         if was_dancing and not in_time.has(friend.name) { missed.increment(friend.name) }

@@ -35,44 +35,44 @@ pub data Road {
 
 pub data Square { ground: Ground, has_dancer: Bool }
 
-pub fn of(show: Parade, place: Size) -> View {
-  require place < show.body.size, not show.is_over()
+pub fn of(parade: Parade, place: Size) -> View {
+  require place < parade.body.size, not parade.is_over()
   claim (result.road is not none) == (place == 0)
 
-  here = show.body[place]
+  here = parade.body[place]
   View {
-    news: news_of(show),
+    news: news_of(parade),
     place,
-    outcome: show.outcomes[place],
-    heard: show.heard[place],
-    underfoot: show.route.ground(here),
-    ahead: show.body.get(place - 1).map(spot => spot.seen_from(here)),
-    behind: show.body.get(place + 1).map(spot => spot.seen_from(here)),
-    road: if place == 0 { road_of(show) } else { none },
+    outcome: parade.outcomes[place],
+    heard: parade.heard[place],
+    underfoot: parade.route.ground(here),
+    ahead: parade.body.get(place - 1).map(spot => spot.seen_from(here)),
+    behind: parade.body.get(place + 1).map(spot => spot.seen_from(here)),
+    road: if place == 0 { road_of(parade) } else { none },
   }
 }
 
-fn news_of(show: Parade) -> News {
+fn news_of(parade: Parade) -> News {
   News {
-    turn: show.turns_played + 1,
-    block: show.blocks_done + 1,
-    size: show.body.size,
-    applause: show.applause,
-    reactions: show.reactions,
+    turn: parade.turns_played + 1,
+    block: parade.blocks_done + 1,
+    size: parade.body.size,
+    applause: parade.applause,
+    reactions: parade.reactions,
   }
 }
 
-fn road_of(show: Parade) -> Road {
-  head = show.body[0]
-  crowd = show.crowds[show.blocks_done]
+fn road_of(parade: Parade) -> Road {
+  head = parade.body[0]
+  crowd = parade.crowds[parade.blocks_done]
   Road {
     wish: crowd.wish,
     is_wish_granted: crowd.seen.has(crowd.wish),
     column: head.x,
-    rows_to_next_block: (show.blocks_done + 1) * street.block_length - head.y,
+    rows_to_next_block: (parade.blocks_done + 1) * street.block_length - head.y,
     rows: List.filled_by(rows_in_sight, row => List.filled_by(street.width, x => {
       spot = Spot { x, y: head.y + row }
-      Square { ground: show.route.ground(spot), has_dancer: show.body.has(spot) }
+      Square { ground: parade.route.ground(spot), has_dancer: parade.body.has(spot) }
     })),
   }
 }
