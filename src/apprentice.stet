@@ -7,7 +7,7 @@ const punctuation = ascii_set(",.;:!")  // A question such as `e?` is no order.
 
 // An apprentice obeys a cue from ahead that begins with a step, and otherwise follows the dancer
 // ahead. It knows only where people stand, and not what they're about to do.
-pub fn step(route: Street, body: [Spot], place: Int, heard: Heard) -> Step {
+pub fn step(street: Street, body: [Spot], place: Int, heard: Heard) -> Step {
   if place == 0 { return :stay }
   if heard.from_ahead is some(words) and ordered_step(words) is some(ordered) { return ordered }
 
@@ -16,7 +16,7 @@ pub fn step(route: Street, body: [Spot], place: Int, heard: Heard) -> Step {
   closer = Step.all.filter(each => here.after(each).distance(ahead) < here.distance(ahead))
   closer.min_by(each => {
     spot = here.after(each)
-    ground = route.ground(spot)
+    ground = street.ground(spot)
     (not ground.is_open, body.has(spot), ground is :puddle)
   }) else panic("neighbors never share a square")
 }

@@ -3,11 +3,11 @@ part of troupe
 
 // Whether the history begins with a new parade, and ends with the one that's on or one that's over.
 spec fn Troupe.is_history_current(self) -> Bool {
-  past = @past else return @parade is none
-  latest = past.after(past.turns.size)
-  opening = past.opening.value
-  identical(opening, Parade(opening.body.size, opening.route, opening.crowds))
-    and latest.turns_played == past.turns.size
+  history = @history else return @parade is none
+  latest = history.after(history.turns.size)
+  opening = history.opening.value
+  identical(opening, Parade(opening.body.size, opening.street, opening.crowds))
+    and latest.turns_played == history.turns.size
     and if @parade is some(parade) { identical(latest, parade) } else { latest.is_over() }
 }
 
@@ -31,10 +31,10 @@ pub fn only_a_played_turn_is_remembered(edit troupe: Troupe, event: Event, seed:
   proved require troupe.is_history_current()
   claim troupe.is_history_current() by { cases event }
   claim if was_played(old troupe.parade, troupe.parade) {
-    has_grown(old troupe.past, troupe.past)
+    has_grown(old troupe.history, troupe.history)
   } else {
     (old troupe.parade is none and troupe.parade is not none)
-      or identical(troupe.past, old troupe.past)
+      or identical(troupe.history, old troupe.history)
   } by {
     cases event
   }
@@ -52,7 +52,7 @@ pub fn looking_back_disturbs_nobody(
   proved require action is :recap | :replay(_)
   claim if old troupe.parade is not none { fails Refusal.not_over }
   claim if action is :recap {
-    succeeds == (troupe.parade is none and troupe.past is not none)
+    succeeds == (troupe.parade is none and troupe.history is not none)
   }
 
   claim if succeeds { result.size == 1 and result[0].to == name }
@@ -71,12 +71,12 @@ pub fn again_begins_like_the_last_try(edit troupe: Troupe, name: Text, seed: Int
   proved require troupe.is_history_current() and troupe.parade is none
 
   spec size = old troupe.lineup.friends.size
-  claim succeeds == (old troupe.past is some(past) and size >= past.laid_for)
-  claim if succeeds and old troupe.past is some(past) {
+  claim succeeds == (old troupe.history is some(history) and size >= history.laid_for)
+  claim if succeeds and old troupe.history is some(history) {
     troupe.parade is some(parade)
-      and identical(parade, Parade(size, past.opening.route, past.opening.crowds))
-      and (size != past.opening.body.size or identical(parade, past.opening.value))
-      and troupe.past?.laid_for == past.laid_for
+      and identical(parade, Parade(size, history.opening.street, history.opening.crowds))
+      and (size != history.opening.body.size or identical(parade, history.opening.value))
+      and troupe.history?.laid_for == history.laid_for
   }
 
   _ = troupe.act(name, :again, seed)

@@ -23,7 +23,7 @@ pub fn History.new(take opening: Parade) -> History {
 
 // Returns the history of another try on this street, by `size` friends.
 pub fn History.next_try(self, size: Size) -> History {
-  opening = Parade(size, @opening.route, @opening.crowds)
+  opening = Parade(size, @opening.street, @opening.crowds)
   History { ..self, tries: @tries + 1, opening: Frozen.of(opening), turns: [] }
 }
 

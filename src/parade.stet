@@ -9,6 +9,7 @@ import ./grid { Spot, Step }
 import ./street { Ground, Street }
 
 pub const max_turns = 100
+const middle_column = street.width / 2
 
 pub data Move { step: Step, cue: Cue? = none }
 
@@ -16,7 +17,7 @@ pub data Move { step: Step, cue: Cue? = none }
 pub type Outcome = took(Step) | ran_into(Ground) | held_back
 
 pub type Parade {
-  pub readonly route: Street,
+  pub readonly street: Street,
   pub readonly crowds: List<Crowd>,
   pub readonly body: List<Spot>,
   pub readonly turns_played: Size = 0,
@@ -36,13 +37,13 @@ pub type Parade {
   claim @outcomes.size == @body.size and @heard.size == @body.size
 
 // The dragon starts in a straight line down the middle, with its head on row 0.
-pub fn Parade.new(size: Size, take route: Street, take crowds: List<Crowd>) -> Parade {
+pub fn Parade.new(size: Size, take street: Street, take crowds: List<Crowd>) -> Parade {
   require size > 0
 
   Parade {
-    route,
+    street,
     crowds,
-    body: List.filled_by(size, place => Spot { x: street.width / 2, y: -place }),
+    body: List.filled_by(size, place => Spot { x: middle_column, y: -place }),
     first_size: size,
     outcomes: List.filled(size, none),
     heard: List.filled(size, Heard {}),
@@ -51,8 +52,8 @@ pub fn Parade.new(size: Size, take route: Street, take crowds: List<Crowd>) -> P
 
 pub fn from_seed(size: Size, seed: Int) -> Parade {
   var rng = random.new(seed)
-  route = street.lay(edit rng)
-  Parade(size, route, crowd.gather(size, edit rng))
+  street = street.lay(edit rng)
+  Parade(size, street, crowd.gather(size, edit rng))
 }
 
 pub fn Parade.has_arrived(self) -> Bool { @blocks_done == street.block_count }
@@ -72,7 +73,7 @@ pub fn Parade.play_turn(edit self, chosen: [Move?]) {
 
   // Nobody steps onto a cart or into the crowd.
   claim every i in 0..chosen.size {
-    @body[i] == (old @body)[i] or (old @route).ground(@body[i]).is_open
+    @body[i] == (old @body)[i] or (old @street).ground(@body[i]).is_open
   }
 
   // Two friends whose steps would stretch the cloth between them too far both stay.
@@ -80,8 +81,8 @@ pub fn Parade.play_turn(edit self, chosen: [Move?]) {
     if chosen[i - 1] is some(first) and chosen[i] is some(second) {
       a = (old @body)[i - 1].after(first.step)
       b = (old @body)[i].after(second.step)
-      if (old @route).ground(a).is_open
-          and (old @route).ground(b).is_open
+      if (old @street).ground(a).is_open
+          and (old @street).ground(b).is_open
           and not is_within_reach(a, b) {
         @body[i - 1] == (old @body)[i - 1] and @body[i] == (old @body)[i]
       }
@@ -100,7 +101,7 @@ pub fn Parade.play_turn(edit self, chosen: [Move?]) {
   // A friend's outcome says what really became of the step.
   claim every i in 0..chosen.size {
     if chosen[i] is some(move) {
-      is_true_of(@outcomes[i], old @route, (old @body)[i], move.step, @body[i])
+      is_true_of(@outcomes[i], old @street, (old @body)[i], move.step, @body[i])
     }
   }
 
@@ -108,12 +109,12 @@ pub fn Parade.play_turn(edit self, chosen: [Move?]) {
   // chose.
   claim @steps.size == chosen.size
   claim every i in 0..chosen.size {
-    is_true_of(@outcomes[i], old @route, (old @body)[i], @steps[i], @body[i])
+    is_true_of(@outcomes[i], old @street, (old @body)[i], @steps[i], @body[i])
       and if chosen[i] is some(move) { @steps[i] == move.step }
   }
 
   // No cart or puddle comes or goes.
-  claim loses_only_lettuces(old @route, @route)
+  claim loses_only_lettuces(old @street, @street)
 
   // All that a dancer hears is what a neighbor chose to send this turn, or what a neighboring
   // apprentice had heard in the turn before.
@@ -161,14 +162,14 @@ pub fn Parade.play_turn(edit self, chosen: [Move?]) {
   claim @body.size >= chosen.size and @first_size == old @first_size
 
   // New legs stand on open ground, and only wait if there's no free square within the tail's reach.
-  claim every i in chosen.size..@body.size { @route.ground(@body[i]).is_open }
-  claim @waiting_for_room == 0 or has_no_room(@route, @body)
+  claim every i in chosen.size..@body.size { @street.ground(@body[i]).is_open }
+  claim @waiting_for_room == 0 or has_no_room(@street, @body)
 
   claim @turns_played == old @turns_played + 1
 
   moves = List.filled_by(@body.size, place => chosen[place] else @apprentice_move(place))
   steps = moves.map(move => move.step)
-  prove range_list(0, steps.size).map(i => landing(@route, @body[i], steps[i])) == aims
+  prove range_list(0, steps.size).map(i => landing(@street, @body[i], steps[i])) == aims
 
   @dance(steps)
   @steps = steps
@@ -185,24 +186,24 @@ spec fn Parade.aim(self, place: Int, chosen: Move?) -> Spot {
   step = if chosen is some(move) {
     move.step
   } else {
-    apprentice.step(@route, @body, place, @heard[place])
+    apprentice.step(@street, @body, place, @heard[place])
   }
 
-  landing(@route, @body[place], step)
+  landing(@street, @body[place], step)
 }
 
 // A step into a cart or the crowd counts as standing still.
-spec fn landing(route: Street, from: Spot, step: Step) -> Spot {
-  if route.ground(from.after(step)).is_open { from.after(step) } else { from }
+spec fn landing(street: Street, from: Spot, step: Step) -> Spot {
+  if street.ground(from.after(step)).is_open { from.after(step) } else { from }
 }
 
-spec fn is_true_of(outcome: Outcome?, route: Street, from: Spot, step: Step, to: Spot) -> Bool {
+spec fn is_true_of(outcome: Outcome?, street: Street, from: Spot, step: Step, to: Spot) -> Bool {
   target = from.after(step)
   told = outcome else return false
   match told {
     :took(taken) => taken == step and to == target
-    :ran_into(ground) => to == from and ground == route.ground(target) and ground is :cart | :crowd
-    :held_back => to == from and to != target and route.ground(target).is_open
+    :ran_into(ground) => to == from and ground == street.ground(target) and ground is :cart | :crowd
+    :held_back => to == from and to != target and street.ground(target).is_open
   }
 }
 
@@ -214,10 +215,10 @@ spec fn loses_only_lettuces(before: Street, after: Street) -> Bool {
   }
 }
 
-spec fn has_no_room(route: Street, body: [Spot]) -> Bool {
+spec fn has_no_room(street: Street, body: [Spot]) -> Bool {
   opaque
   body.last() is some(tail) and every spot: Spot {
-    if is_within_reach(tail, spot) { body.has(spot) or not route.ground(spot).is_open }
+    if is_within_reach(tail, spot) { body.has(spot) or not street.ground(spot).is_open }
   }
 }
 
@@ -233,20 +234,20 @@ spec fn sent_forward(chosen: Move?, heard: Heard) -> Text? {
 
 fn Parade.apprentice_move(self, place: Int) -> Move {
   heard = @heard[place]
-  Move { step: apprentice.step(@route, @body, place, heard), cue: apprentice.relay(heard) }
+  Move { step: apprentice.step(@street, @body, place, heard), cue: apprentice.relay(heard) }
 }
 
 fn Parade.dance(edit self, steps: [Step]) {
   require steps.size == @body.size
 
   // Nobody is held back if all the steps fit, and nobody steps onto a cart or into the crowd.
-  spec aims = range_list(0, steps.size).map(i => landing(old @route, (old @body)[i], steps[i]))
+  spec aims = range_list(0, steps.size).map(i => landing(old @street, (old @body)[i], steps[i]))
   claim @body.size == steps.size
   claim if is_whole(aims) { @body == aims }
   claim cancels_only_clashes(aims, @body)
   claim leaves_contested_squares(old @body, aims, @body)
   claim every i in 0..steps.size {
-    is_true_of(@outcomes[i], @route, (old @body)[i], steps[i], @body[i])
+    is_true_of(@outcomes[i], @street, (old @body)[i], steps[i], @body[i])
   }
 
   claim every i in 0..steps.size {
@@ -254,17 +255,17 @@ fn Parade.dance(edit self, steps: [Step]) {
   }
 
   claim every i in 1..steps.size {
-    a = landing(@route, (old @body)[i - 1], steps[i - 1])
-    b = landing(@route, (old @body)[i], steps[i])
+    a = landing(@street, (old @body)[i - 1], steps[i - 1])
+    b = landing(@street, (old @body)[i], steps[i])
     is_within_reach(a, b) or (@body[i - 1] == (old @body)[i - 1] and @body[i] == (old @body)[i])
   }
 
   claim every i in 0..steps.size {
-    @body[i] == (old @body)[i] or @route.ground(@body[i]).is_open
+    @body[i] == (old @body)[i] or @street.ground(@body[i]).is_open
   }
 
   targets = List.filled_by(@body.size, place => @body[place].after(steps[place]))
-  wanted = List.filled_by(@body.size, place => if @route.ground(targets[place]).is_open {
+  wanted = List.filled_by(@body.size, place => if @street.ground(targets[place]).is_open {
     targets[place]
   } else {
     @body[place]
@@ -277,7 +278,7 @@ fn Parade.dance(edit self, steps: [Step]) {
     if wanted[place] == targets[place] {
       :held_back
     } else {
-      :ran_into(@route.ground(targets[place]))
+      :ran_into(@street.ground(targets[place]))
     }
   })
 }
@@ -285,13 +286,13 @@ fn Parade.dance(edit self, steps: [Step]) {
 // Returns the reactions to the squares that dancers have just stepped onto.
 fn Parade.tread(edit self) -> List<Reaction> {
   claim every reaction in result { reaction is :splash | :lettuce }
-  claim loses_only_lettuces(old @route, @route)
+  claim loses_only_lettuces(old @street, @street)
 
   var reactions = List<Reaction>()
   for place, spot in @body {
     if @outcomes[place] is not some(:took(step)) or step is :stay { continue }
-    if @route.ground(spot) is :puddle { reactions.push(:splash) }
-    if @route.take_lettuce(spot) { reactions.push(:lettuce) }
+    if @street.ground(spot) is :puddle { reactions.push(:splash) }
+    if @street.take_lettuce(spot) { reactions.push(:lettuce) }
   }
 
   reactions
@@ -307,10 +308,10 @@ fn Parade.grow(edit self) {
   claim @body.size >= old @body.size and @body[..old @body.size] == old @body
   claim @heard[..old @heard.size] == old @heard
   claim every i in old @heard.size..@heard.size { @heard[i] == Heard {} }
-  claim every i in old @body.size..@body.size { @route.ground(@body[i]).is_open }
-  claim @waiting_for_room == 0 or has_no_room(@route, @body)
+  claim every i in old @body.size..@body.size { @street.ground(@body[i]).is_open }
+  claim @waiting_for_room == 0 or has_no_room(@street, @body)
 
-  while @waiting_for_room > 0 and room_by_tail(@route, @body) is some(spot) {
+  while @waiting_for_room > 0 and room_by_tail(@street, @body) is some(spot) {
     @body.push(spot)
     @outcomes.push(none)
     @heard.push(Heard {})
@@ -319,13 +320,15 @@ fn Parade.grow(edit self) {
 }
 
 // Returns a free square within reach of the tail: the nearest, and of those the southernmost.
-fn room_by_tail(route: Street, body: [Spot]) -> Spot? {
+fn room_by_tail(street: Street, body: [Spot]) -> Spot? {
   require body.size > 0
   claim if result is some(spot) {
-    is_within_reach(body[body.size - 1], spot) and not body.has(spot) and route.ground(spot).is_open
+    is_within_reach(body[body.size - 1], spot)
+      and not body.has(spot)
+      and street.ground(spot).is_open
   }
 
-  claim if result is none { has_no_room(route, body) }
+  claim if result is none { has_no_room(street, body) }
 
   tail = body[body.size - 1]
   var around = List<Spot>()
@@ -336,7 +339,7 @@ fn room_by_tail(route: Street, body: [Spot]) -> Spot? {
   around
     .filter(
       spot => spot.distance(tail) <= cloth.reach
-        and route.ground(spot).is_open
+        and street.ground(spot).is_open
         and not body.has(spot)
     )
     .min_by(spot => spot.distance(tail))

@@ -147,7 +147,7 @@ test "in a whole parade, nobody jumps or stands on a cart, and the dragon keeps 
   var parade = from_seed(size, seed), rng = random.new(seed), farthest_row = 0
   while not parade.is_over() {
     before = copy parade.body
-    is_head_free = parade.route.ground(before[0].after(:north)).is_open
+    is_head_free = parade.street.ground(before[0].after(:north)).is_open
     parade.play_turn(List.filled_by(before.size, place => {
       if place == 0 and is_head_free and rng.chance(0.9) { return Move { step: :north } }
       if place == 0 or rng.chance(0.05) { Move { step: Step.all[rng.below(5)] } } else { none }
@@ -155,8 +155,8 @@ test "in a whole parade, nobody jumps or stands on a cart, and the dragon keeps 
 
     farthest_row = max(farthest_row, parade.body[0].y)
     expect parade.body.size + parade.waiting_for_room == size + farthest_row / 8
-    expect parade.waiting_for_room == 0 or room_by_tail(parade.route, parade.body) is none
-    expect parade.body.all(spot => parade.route.ground(spot).is_open)
+    expect parade.waiting_for_room == 0 or room_by_tail(parade.street, parade.body) is none
+    expect parade.body.all(spot => parade.street.ground(spot).is_open)
     for place, spot in before { expect parade.body[place].distance(spot) <= 1 }
   }
 }
@@ -175,7 +175,7 @@ test "a step in any direction splashes in a puddle, or takes a lettuce" (seed: I
     play(edit parade, List.filled_by(3, _ => Step.all[rng.below(5)].key).join(""))
     var trodden = List<Ground>()
     for place, stood in before.body {
-      if parade.body[place] != stood { trodden.push(before.route.ground(parade.body[place])) }
+      if parade.body[place] != stood { trodden.push(before.street.ground(parade.body[place])) }
     }
 
     expect parade.reactions.count(each => each is :splash) == trodden.count(each => each is :puddle)

@@ -3,23 +3,23 @@ import ./history { History }
 import ./parade { Parade }
 import ./street
 
-pub fn of(past: History) -> Text {
-  require past.is_finished()
+pub fn of(history: History) -> Text {
+  require history.is_finished()
 
-  parade = past.after(past.turns.size)
+  parade = history.after(history.turns.size)
   var lines: List<Text> = ["== Recap of {parade.turns_played} turns, applause {parade.applause} =="]
   blocks_reached = if parade.has_arrived() { street.block_count } else { parade.blocks_done + 1 }
   for block, crowd in parade.crowds[..blocks_reached] {
-    granted = past.turns.find_where(turn => turn.ended.crowds[block].seen.has(crowd.wish))
+    granted = history.turns.find_where(turn => turn.ended.crowds[block].seen.has(crowd.wish))
     fate = if granted is some(at) { "granted in turn {at + 1}" } else { "missed" }
     lines.push("Block {block + 1} wished for {crowd.wish.name}: {fate}.")
   }
 
   lines.extend([
-    "Figures: {listed(past.turns.flat_map(turn => applauded_figures(turn.ended)))}.",
-    "Turns with a lettuce: {turns_where(past, ended => ended.reactions.has(:lettuce))}.",
-    "Turns with a splash: {turns_where(past, ended => ended.reactions.has(:splash))}.",
-    "Turns with a canceled step: {turns_where(past, ended => ended.outcomes.has(:held_back))}.",
+    "Figures: {listed(history.turns.flat_map(turn => applauded_figures(turn.ended)))}.",
+    "Turns with a lettuce: {turns_where(history, ended => ended.reactions.has(:lettuce))}.",
+    "Turns with a splash: {turns_where(history, ended => ended.reactions.has(:splash))}.",
+    "Turns with a canceled step: {turns_where(history, ended => ended.outcomes.has(:held_back))}.",
   ])
 
   lines.join("\n") + "\n"
@@ -32,8 +32,8 @@ fn applauded_figures(ended: Parade) -> List<Text> {
   })
 }
 
-fn turns_where(past: History, counts: fn(Parade) -> Bool) -> Text {
-  listed(past.turns.filter(turn => counts(turn.ended)).map(turn => "{turn.ended.turns_played}"))
+fn turns_where(history: History, counts: fn(Parade) -> Bool) -> Text {
+  listed(history.turns.filter(turn => counts(turn.ended)).map(turn => "{turn.ended.turns_played}"))
 }
 
 fn listed(items: [Text]) -> Text {

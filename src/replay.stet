@@ -9,18 +9,18 @@ import ./street { Ground, Street }
 const rows_to_the_north = 3
 const rows_to_the_south = 1
 
-pub fn of(past: History, number: Int) -> Text {
-  require past.is_finished(), 1 <= number <= past.turns.size
+pub fn of(history: History, number: Int) -> Text {
+  require history.is_finished(), 1 <= number <= history.turns.size
 
-  turn = past.turns[number - 1]
+  turn = history.turns[number - 1]
   ended = turn.ended
   var lines: List<Text> = [
-    "== Replay of turn {number} of {past.turns.size}, applause {ended.applause} ==",
+    "== Replay of turn {number} of {history.turns.size}, applause {ended.applause} ==",
   ]
 
   lines.extend(draw_street(ended))
   for place, performer in turn.performers {
-    step = describe_step(past.after(number - 1).route, ended, place)
+    step = describe_step(history.after(number - 1).street, ended, place)
     lines.push("{place + 1} {describe_performer(performer)}: {step}{describe_cue(ended, place)}")
   }
 
@@ -35,7 +35,7 @@ fn draw_street(ended: Parade) -> List<Text> {
   for y in reverse ys[0] - rows_to_the_south..=ys[ys.size - 1] + rows_to_the_north {
     squares = List.filled_by(street.width, x => {
       spot = Spot { x, y }
-      screen.numbered_square(ended.body, spot, ended.route.ground(spot))
+      screen.numbered_square(ended.body, spot, ended.street.ground(spot))
     })
 
     lines.push("{edge}{squares.join("")}  {edge}")
@@ -52,12 +52,12 @@ fn describe_performer(performer: Performer) -> Text {
   }
 }
 
-// `route` is the street from before the turn, which still has any lettuce that the step took.
-fn describe_step(route: Street, ended: Parade, place: Int) -> Text {
+// `street` is from before the turn, so it still has any lettuce that the step took.
+fn describe_step(street: Street, ended: Parade, place: Int) -> Text {
   way = ended.steps[place].name
   match ended.outcomes[place] else panic("only new legs have no outcome") {
     :took(:stay) => "stood still"
-    :took(_) => match route.ground(ended.body[place]) {
+    :took(_) => match street.ground(ended.body[place]) {
       :puddle => "stepped {way} into a puddle"
       :lettuce => "stepped {way} onto a lettuce"
       else => "stepped {way}"

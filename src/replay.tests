@@ -27,26 +27,26 @@ fn steps_in(text: Str) -> List<Text> {
 }
 
 test "a step that didn't happen says which way it was tried, and what stopped it" {
-  past = history_of(parade_on(3, [(6, 1, :cart)]), "eee eee eee nen")
-  expect steps_in(of(past, 4))
+  history = history_of(parade_on(3, [(6, 1, :cart)]), "eee eee eee nen")
+  expect steps_in(of(history, 4))
     == ["tried north, hit the cart", "tried east, hit the crowd", "tried north, canceled"]
 }
 
 test "only the step that takes a lettuce is onto it, and standing in a puddle isn't a step" {
-  past = history_of(parade_on(3, [(3, 1, :lettuce), (3, 2, :puddle)]), "nnn nnn xxx")
-  expect steps_in(of(past, 1))[0] == "stepped north onto a lettuce"
-  expect steps_in(of(past, 2))[..2] == ["stepped north into a puddle", "stepped north"]
-  expect steps_in(of(past, 3))[0] == "stood still"
+  history = history_of(parade_on(3, [(3, 1, :lettuce), (3, 2, :puddle)]), "nnn nnn xxx")
+  expect steps_in(of(history, 1))[0] == "stepped north onto a lettuce"
+  expect steps_in(of(history, 2))[..2] == ["stepped north into a puddle", "stepped north"]
+  expect steps_in(of(history, 3))[0] == "stood still"
 }
 
 test "a lettuce is drawn until it's taken" {
-  past = history_of(parade_on(3, [(4, 0, :lettuce)]), "xxx exx wxx")
-  expect [1, 2, 3].map(number => of(past, number).contains("*")) == [true, false, false]
+  history = history_of(parade_on(3, [(4, 0, :lettuce)]), "xxx exx wxx")
+  expect [1, 2, 3].map(number => of(history, number).contains("*")) == [true, false, false]
 }
 
 test "the rows go by the northmost and southmost dancers, who needn't be the head and the tail" {
-  past = history_of(parade_on(4), "exxw snxn xxxn")
-  expect of(past, 3).lines()[1..8] == [
+  history = history_of(parade_on(4), "exxw snxn xxxn")
+  expect of(history, 3).lines()[1..8] == [
     "|  .  .  .  .  .  .  .  |",
     "|  .  .  .  .  .  .  .  |",
     "|  .  .  .  .  .  .  .  |",

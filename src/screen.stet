@@ -9,19 +9,19 @@ import ./street
 const prompt = "> Your step (n e s w x), and maybe a cue (back WORDS, or forward WORDS)?"
 
 // `names` says who dances each place.
-pub fn turn(seen: View, names: [Text]) -> Text {
-  news = seen.news
+pub fn turn(view: View, names: [Text]) -> Text {
+  news = view.news
   var lines: List<Text> = [
     "",
     "== Turn {news.turn} of {parade.max_turns}, block {news.block} of {street.block_count}, applause {news.applause} ==",
   ]
 
-  if seen.outcome is some(outcome) { lines.push(describe_outcome(outcome)) }
+  if view.outcome is some(outcome) { lines.push(describe_outcome(outcome)) }
   lines.extend(news.reactions.map(describe_reaction))
-  picture = if seen.road is some(road) { draw_road(seen, road) } else { draw_neighbors(seen) }
-  lines.extend(side_by_side(picture, captions(seen, names)))
-  if seen.heard.from_ahead is some(words) { lines.push("Cue from ahead: {words}") }
-  if seen.heard.from_behind is some(words) { lines.push("Cue from behind: {words}") }
+  picture = if view.road is some(road) { draw_road(view, road) } else { draw_neighbors(view) }
+  lines.extend(side_by_side(picture, captions(view, names)))
+  if view.heard.from_ahead is some(words) { lines.push("Cue from ahead: {words}") }
+  if view.heard.from_behind is some(words) { lines.push("Cue from behind: {words}") }
   lines.push(prompt)
   lines.join("\n") + "\n"
 }
@@ -89,19 +89,19 @@ pub fn describe_reaction(reaction: Reaction) -> Text {
   "{words} ({if reaction.applause() > 0 { "+" } else { "" }}{reaction.applause()})"
 }
 
-fn captions(seen: View, names: [Text]) -> List<Text> {
+fn captions(view: View, names: [Text]) -> List<Text> {
   var lines: List<Text> = [
-    "@ you, dancer {seen.place + 1} of {seen.news.size}, {describe_ground(seen)}",
+    "@ you, dancer {view.place + 1} of {view.news.size}, {describe_ground(view)}",
   ]
-  if seen.ahead is some(spot) {
-    lines.push("A ahead: {names[seen.place - 1]}, {bearing(spot)}")
+  if view.ahead is some(spot) {
+    lines.push("A ahead: {names[view.place - 1]}, {bearing(spot)}")
   }
 
-  if seen.behind is some(spot) {
-    lines.push("B behind: {names[seen.place + 1]}, {bearing(spot)}")
+  if view.behind is some(spot) {
+    lines.push("B behind: {names[view.place + 1]}, {bearing(spot)}")
   }
 
-  if seen.road is some(road) {
+  if view.road is some(road) {
     lines.push("# cart, ~ puddle, * lettuce, o dancer, + next block")
     lines.push("")
     if road.is_wish_granted {
@@ -115,8 +115,8 @@ fn captions(seen: View, names: [Text]) -> List<Text> {
   lines
 }
 
-fn describe_ground(seen: View) -> Text {
-  if seen.underfoot is :cobbles { "on cobbles" } else { "in a {seen.underfoot.name}" }
+fn describe_ground(view: View) -> Text {
+  if view.underfoot is :cobbles { "on cobbles" } else { "in a {view.underfoot.name}" }
 }
 
 fn bearing(spot: Spot) -> Text {
@@ -133,30 +133,30 @@ fn bearing(spot: Spot) -> Text {
 }
 
 // Returns the mark of the viewer or a neighbor, if one of them stands there.
-fn mark(seen: View, spot: Spot) -> Str? {
+fn mark(view: View, spot: Spot) -> Str? {
   if spot == Spot { x: 0, y: 0 } { return "@" }
-  if seen.ahead == spot { return "A" }
-  if seen.behind == spot { "B" } else { none }
+  if view.ahead == spot { return "A" }
+  if view.behind == spot { "B" } else { none }
 }
 
 // Draws a square whose ground can't be seen. A `?` is one where a neighbor may stand.
-fn hidden_square(seen: View, spot: Spot) -> Str {
-  mark(seen, spot) else if spot.distance(Spot { x: 0, y: 0 }) <= cloth.reach { "?" } else { " " }
+fn hidden_square(view: View, spot: Spot) -> Str {
+  mark(view, spot) else if spot.distance(Spot { x: 0, y: 0 }) <= cloth.reach { "?" } else { " " }
 }
 
-fn draw_neighbors(seen: View) -> List<Text> {
+fn draw_neighbors(view: View) -> List<Text> {
   offsets = List.filled_by(2 * cloth.reach + 1, i => i - cloth.reach)
-  offsets.reversed().map(y => offsets.map(x => hidden_square(seen, Spot { x, y })).join(" "))
+  offsets.reversed().map(y => offsets.map(x => hidden_square(view, Spot { x, y })).join(" "))
 }
 
-fn draw_road(seen: View, road: Road) -> List<Text> {
+fn draw_road(view: View, road: Road) -> List<Text> {
   var lines = List<Text>()
   for y in reverse -cloth.reach..road.rows.size {
     squares = List.filled_by(street.width, column => {
       spot = Spot { x: column - road.column, y }
-      if y < 0 { return hidden_square(seen, spot) }
+      if y < 0 { return hidden_square(view, spot) }
       square = road.rows[y][column]
-      mark(seen, spot) else if square.has_dancer { "o" } else { square.ground.symbol }
+      mark(view, spot) else if square.has_dancer { "o" } else { square.ground.symbol }
     })
 
     edge = if y == road.rows_to_next_block { "+" } else { street.Ground.crowd.symbol }

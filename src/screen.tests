@@ -101,7 +101,7 @@ fn expect_true_road(parade: Parade, text: Str) {
     y = parade.body[0].y + ahead
     edge = if y == 8 * (parade.blocks_done + 1) { "+" } else { "|" }
     squares = List.filled_by(7, x => match parade.body.find(Spot { x, y }) {
-      none => parade.route.ground(Spot { x, y }).symbol
+      none => parade.street.ground(Spot { x, y }).symbol
       some(0) => "@"
       some(1) => "B"
       some(_) => "o"
@@ -122,10 +122,10 @@ test "all the way up a street, screens show the road and the ground as they are"
     names: List<Text> = List.filled(parade.body.size, "ann")
     expect_true_road(parade, turn(view.of(parade, 0), names))
     for place, spot in parade.body {
-      expect turn(view.of(parade, place), names).contains(" {parade.route.ground(spot).name}\n")
+      expect turn(view.of(parade, place), names).contains(" {parade.street.ground(spot).name}\n")
     }
 
-    goes_north = parade.route.ground(parade.body[0].after(:north)).is_open and rng.chance(0.8)
+    goes_north = parade.street.ground(parade.body[0].after(:north)).is_open and rng.chance(0.8)
     play(edit parade, if goes_north { "n" } else { Step.all[rng.below(4)].key })
   }
 }

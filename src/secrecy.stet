@@ -23,7 +23,9 @@ inline fn Troupe.reply_to(edit self, event: Event, seed: Int) -> Reply {
 }
 
 spec fn differ_only_in_moves(a: Troupe, b: Troupe) -> Bool {
-  identical(a.lineup, b.lineup) and identical(a.parade, b.parade) and identical(a.past, b.past)
+  identical(a.lineup, b.lineup)
+    and identical(a.parade, b.parade)
+    and identical(a.history, b.history)
 }
 
 // Whatever moves have been chosen, everyone is told the same until the turn is played. The troupes

@@ -46,12 +46,12 @@ pub fn Refusal.advice(self) -> Text {
   }
 }
 
-// The secrets are kept apart from the lineup: the street, in `parade` and `past`, and `moves`.
+// The secrets are kept apart from the lineup: the street, in `parade` and `history`, and `moves`.
 pub type Troupe {
   lineup: Lineup = Lineup(),
   parade: Parade? = none,
   moves: Map<Text, Move> = Map(),  // by name, and only read for a friend who `has_chosen`
-  past: History? = none,           // of the parade that's on, or else of the last one
+  history: History? = none,        // of the parade that's on, or else of the last one
 }
 
 // Whether a turn that nobody is holding up has been left unplayed.
@@ -254,14 +254,14 @@ fn Troupe.start(edit self, seed: Int) -> List<Message> fails Refusal {
 
 fn Troupe.start_again(edit self) -> List<Message> fails Refusal {
   if @parade is not none { fail Refusal.already_started }
-  past = @last_finished()
-  if @lineup.friends.size < past.laid_for { fail Refusal.too_few_for_street(past.laid_for) }
-  @begin(past.next_try(@lineup.friends.size))
+  history = @last_finished()
+  if @lineup.friends.size < history.laid_for { fail Refusal.too_few_for_street(history.laid_for) }
+  @begin(history.next_try(@lineup.friends.size))
 }
 
-fn Troupe.begin(edit self, take past: History) -> List<Message> {
-  @parade = past.opening.value
-  @past = past
+fn Troupe.begin(edit self, take history: History) -> List<Message> {
+  @parade = history.opening.value
+  @history = history
   @lineup.begin_parade()
   @lineup.tell_all("* The drums begin, and {@lineup.friends[0].name} lifts the head.\n")
     + @lineup.screens()
@@ -286,7 +286,7 @@ fn Troupe.say(self, name: Str, words: Str) -> List<Message> fails Refusal {
 
 fn Troupe.last_finished(self) -> read History fails Refusal {
   if @parade is not none { fail Refusal.not_over }
-  @past else fail Refusal.none_finished
+  @history else fail Refusal.none_finished
 }
 
 fn Troupe.replay_for(edit self, index: Int, which: WhichTurn) -> Text fails Refusal {
@@ -299,20 +299,21 @@ fn Troupe.replay_for(edit self, index: Int, which: WhichTurn) -> Text fails Refu
     :unreadable => 0
   }
 
-  claim succeeds == (@parade is none and @past is some(past) and 1 <= wanted <= past.turns.size)
-  claim if succeeds and @past is some(past) {
-    result == replay.of(past, wanted) and @lineup.friends[index].last_replay == wanted
+  claim succeeds
+    == (@parade is none and @history is some(history) and 1 <= wanted <= history.turns.size)
+  claim if succeeds and @history is some(history) {
+    result == replay.of(history, wanted) and @lineup.friends[index].last_replay == wanted
   }
 
-  past = @last_finished()
+  history = @last_finished()
   last_replay = @lineup.friends[index].last_replay
   number = match which {
-    :next if last_replay < past.turns.size => last_replay + 1
-    :numbered(asked) if 1 <= asked <= past.turns.size => Int(asked)
-    else => fail Refusal.no_such_turn(past.turns.size)
+    :next if last_replay < history.turns.size => last_replay + 1
+    :numbered(asked) if 1 <= asked <= history.turns.size => Int(asked)
+    else => fail Refusal.no_such_turn(history.turns.size)
   }
 
-  text = replay.of(past, number)
+  text = replay.of(history, number)
   @lineup.note_replay(index, number)
   text
 }
@@ -390,10 +391,10 @@ fn Troupe.play_turn(edit self, take performers: List<Performer>) -> List<Message
   }
 
   // The history gains this turn, just as it was played.
-  claim has_grown(old @past, @past)
+  claim has_grown(old @history, @history)
   claim before Parade.play_turn(parade, _) { identical(some(parade), old @parade) }
   claim last Parade.play_turn(played, _) returned _
-    and @past?.turns.last() is some(turn)
+    and @history?.turns.last() is some(turn)
     and turn.performers == performers
     and identical(turn.ended, played)
 
@@ -405,8 +406,8 @@ fn Troupe.play_turn(edit self, take performers: List<Performer>) -> List<Message
 
   @moves.clear()
   parade.play_turn(chosen)
-  edit past = @past else panic("a history begins with its parade")
-  past.record(Turn { performers, ended: parade })
+  edit history = @history else panic("a history begins with its parade")
+  history.record(Turn { performers, ended: parade })
   if parade.is_over() { @finish() } else { @lineup.next_turn(parade.body.size) }
 }
 
@@ -414,11 +415,11 @@ fn Troupe.finish(edit self) -> List<Message> {
   claim @parade is none
 
   parade = @parade.take() else panic("there's a parade to finish")
-  past = @past else panic("a history begins with its parade")
+  history = @history else panic("a history begins with its parade")
   @lineup.end_parade()
   @lineup.tell_all(
     screen.finale(parade)
-      + "* Try {past.tries} on this street. Best applause: {past.best_applause}. Type recap, replay or again.\n"
+      + "* Try {history.tries} on this street. Best applause: {history.best_applause}. Type recap, replay or again.\n"
       + "* Type start for another parade, with {@lineup.friends[0].name} as the head.\n"
   )
 }
@@ -435,9 +436,9 @@ fn text_of(message: Message, lineup: Lineup, parade: Parade?) -> Text {
 
 fn draw_screen(name: Str, lineup: Lineup, parade: Parade) -> Text {
   place = lineup.place_of(name) else panic("only a dancer has a screen")
-  var seen = view.of(parade, place)
-  if not lineup.has_danced(name) { seen.outcome = none }  // That step was someone else's.
-  screen.turn(seen, lineup.names_by_place(parade.body.size))
+  var view = view.of(parade, place)
+  if not lineup.has_danced(name) { view.outcome = none }  // That step was someone else's.
+  screen.turn(view, lineup.names_by_place(parade.body.size))
 }
 
 fn Troupe.roll_call(self) -> Text {

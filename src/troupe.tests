@@ -277,9 +277,9 @@ fn Troupe.expect_own_screens(self, notices: [Notice], earlier: Lineup) {
   for friend in @lineup.friends {
     text = told(notices, friend.name)
     expect text.count("== Turn") == Int(friend.place is not none)
-    var seen = view.of(parade, friend.place else continue)
-    if earlier.place_of(friend.name) != friend.place { seen.outcome = none }
-    expect text.ends_with(screen.turn(seen, names))
+    var view = view.of(parade, friend.place else continue)
+    if earlier.place_of(friend.name) != friend.place { view.outcome = none }
+    expect text.ends_with(screen.turn(view, names))
   }
 }
 
@@ -500,7 +500,7 @@ test "more friends get the same street and the same wishes" (seed: Int) {
   _ = troupe.stand_to_the_end()
   _ = troupe.join("di") + troupe.join("eve") + troupe.type_line("eve", "again")
   first = parade.from_seed(3, seed)
-  expect troupe.parade == Parade(5, first.route, first.crowds)
+  expect troupe.parade == Parade(5, first.street, first.crowds)
 }
 
 test "the best applause is what a try ended with, and not the most that it had" {
@@ -625,7 +625,7 @@ fn modeled_replay(before: Parade, chosen: [Move?], names: [Text]) -> Text {
     if after.body.all(spot => y > spot.y + 3) or after.body.all(spot => y < spot.y - 1) { continue }
     text.add("|")
     for x in 0..7 {
-      var mark = copy after.route.ground(Spot { x, y }).symbol
+      var mark = copy after.street.ground(Spot { x, y }).symbol
       if after.body.find(Spot { x, y }) is some(place) { mark = "{place + 1}" }
       text.add(mark.pad_start(3))
     }
@@ -636,11 +636,11 @@ fn modeled_replay(before: Parade, chosen: [Move?], names: [Text]) -> Text {
   for place, from in before.body {
     heard = before.heard[place]
     move = chosen[place] else Move {
-      step: apprentice.step(before.route, before.body, place, heard),
+      step: apprentice.step(before.street, before.body, place, heard),
       cue: apprentice.relay(heard),
     }
 
-    ground = before.route.ground(from.after(move.step))
+    ground = before.street.ground(from.after(move.step))
     step = modeled_step(move.step, ground, has_moved: after.body[place] != from)
     text.add("{place + 1} {names[place]}: {step.replace("WAY", move.step.name)}")
     if move.cue is some(cue) and place != if cue.way is :back { chosen.size - 1 } else { 0 } {

@@ -45,7 +45,7 @@ pub fn of(parade: Parade, place: Size) -> View {
     place,
     outcome: parade.outcomes[place],
     heard: parade.heard[place],
-    underfoot: parade.route.ground(here),
+    underfoot: parade.street.ground(here),
     ahead: parade.body.get(place - 1).map(spot => spot.seen_from(here)),
     behind: parade.body.get(place + 1).map(spot => spot.seen_from(here)),
     road: if place == 0 { road_of(parade) } else { none },
@@ -72,7 +72,7 @@ fn road_of(parade: Parade) -> Road {
     rows_to_next_block: (parade.blocks_done + 1) * street.block_length - head.y,
     rows: List.filled_by(rows_in_sight, row => List.filled_by(street.width, x => {
       spot = Spot { x, y: head.y + row }
-      Square { ground: parade.route.ground(spot), has_dancer: parade.body.has(spot) }
+      Square { ground: parade.street.ground(spot), has_dancer: parade.body.has(spot) }
     })),
   }
 }
@@ -89,7 +89,7 @@ pub spec fn look_alike(a: Parade, b: Parade, place: Int) -> Bool {
     and a.reactions == b.reactions
     and a.outcomes[place] == b.outcomes[place]
     and a.heard[place] == b.heard[place]
-    and a.route.ground(a.body[place]) == b.route.ground(b.body[place])
+    and a.street.ground(a.body[place]) == b.street.ground(b.body[place])
     and every i in place - 1..min(place + 2, a.body.size) {
       a.body[i].x - a.body[place].x == b.body[i].x - b.body[place].x
         and a.body[i].y - a.body[place].y == b.body[i].y - b.body[place].y

@@ -3,9 +3,9 @@ import ./helpers { parade_on, play }
 test "a dancer sees both neighbors and the ground underfoot" {
   var parade = parade_on(4, [(4, -1, :puddle), (3, 2, :cart)])
   play(edit parade, "xexx")
-  seen = of(parade, 1)
-  expect (seen.ahead, seen.behind) == (Spot { x: -1, y: 1 }, Spot { x: -1, y: -1 })
-  expect seen.underfoot is :puddle and seen.road is none
+  view = of(parade, 1)
+  expect (view.ahead, view.behind) == (Spot { x: -1, y: 1 }, Spot { x: -1, y: -1 })
+  expect view.underfoot is :puddle and view.road is none
   expect of(parade, 0).ahead is none and of(parade, 3).behind is none
 }
 
