@@ -53,7 +53,9 @@ pub fn a_turn_chosen_in_time_is_never_missed(
 }
 
 spec fn Troupe.was_in_time(self, name: Str) -> Bool {
-  any friend in @lineup.friends { friend.name == name and friend.was_in_time }
+  any friend in @lineup.friends {
+    friend.name == name and friend.this_turn is :chose | :lost_move
+  }
 }
 
 fn stays_in_time(edit troupe: Troupe, name: Text, event: Event, seed: Int) {

@@ -12,13 +12,18 @@ pub fn tell(name: Str, text: Str) -> Message { Message { to: name, content: :wor
 
 pub fn screen_for(name: Str) -> Message { Message { to: name, content: :screen } }
 
+// What a friend has done in the turn that has yet to be played.
+pub type Progress =
+  | nothing_yet
+  | chose      // A dancer chose a move, and it stands.
+  | lost_move  // A dancer chose a move, and then lost it by getting the head.
+  | called     // A friend in line called for the turn.
+
 pub data Friend {
   name: Text,
   place: Size? = none,
   has_danced: Bool = false,  // whether the friend had this place when the last turn was played
-  has_chosen: Bool = false,
-  was_in_time: Bool = false,  // whether the friend chose in this turn, even if that move was lost
-  has_called: Bool = false,   // whether the friend, who is in line, has called for the turn
+  this_turn: Progress = :nothing_yet,
   missed_turns: Size = 0,
   last_replay: Size = 0,  // the turn of the last parade that the friend last looked at, or 0
 }
@@ -36,7 +41,7 @@ pub type Performer = friend(Text) | apprentice | stand_in_for(Text)
 // The friends are in the order in which they'll line up for the next parade.
 pub type Lineup { pub readonly friends: List<Friend> = [] }
   claim @friends.size <= max_friends
-  // No two friends share a name or a place, and only a friend who has a place can have chosen.
+  // No two friends share a name or a place.
   claim every i in 0..@friends.size {
     every j in 0..i {
       @friends[i].name != @friends[j].name
@@ -44,14 +49,14 @@ pub type Lineup { pub readonly friends: List<Friend> = [] }
     }
   }
 
-  claim every friend in @friends { friend.place is not none or not friend.has_chosen }
-
   // A call for the turn ends when its friend gets a place.
-  claim every friend in @friends { friend.place is none or not friend.has_called }
+  claim every friend in @friends { friend.place is none or friend.this_turn is not :called }
 
-  // A friend who chose in this turn has no missed turns.
+  // A friend who chose in this turn has a place, and no missed turns.
   claim every friend in @friends {
-    if friend.was_in_time { friend.missed_turns == 0 } else { not friend.has_chosen }
+    if friend.this_turn is :chose | :lost_move {
+      friend.place is not none and friend.missed_turns == 0
+    }
   }
 
 pub fn Lineup.new() -> Lineup { Lineup {} }
@@ -89,15 +94,14 @@ pub fn Lineup.come_back(edit self, index: Int) { @friends[index].missed_turns = 
 pub fn Lineup.note_choice(edit self, index: Int) {
   require 0 <= index < @friends.size, @friends[index].place is not none
 
-  @friends[index].has_chosen = true
-  @friends[index].was_in_time = true
+  @friends[index].this_turn = :chose
   @friends[index].missed_turns = 0
 }
 
 pub fn Lineup.note_call(edit self, index: Int) {
   require 0 <= index < @friends.size, @friends[index].place is none
 
-  @friends[index].has_called = true
+  @friends[index].this_turn = :called
 }
 
 pub fn Lineup.note_replay(edit self, index: Int, turn: Size) { @friends[index].last_replay = turn }
@@ -108,9 +112,7 @@ pub fn Lineup.next_turn(edit self, size: Size) -> List<Message> {
 
   for edit friend in @friends {
     friend.has_danced = friend.place is not none
-    friend.has_chosen = false
-    friend.was_in_time = false
-    friend.has_called = false
+    friend.this_turn = :nothing_yet
   }
 
   placed = @fill_places(size)
@@ -121,7 +123,7 @@ pub fn Lineup.next_turn(edit self, size: Size) -> List<Message> {
 pub fn Lineup.note_missed_turn(edit self) -> Text {
   var news = "* The drum won't wait. An apprentice stands in for {@undecided().join(", ")}.\n"
   for edit friend in @friends {
-    if friend.place is none or friend.was_in_time { continue }
+    if friend.place is none or friend.this_turn is :chose | :lost_move { continue }
     friend.missed_turns += 1
     if friend.is_sitting_out() {
       friend.place = none
@@ -144,7 +146,7 @@ pub fn Lineup.fill_places(edit self, size: Size) -> List<Dancer> {
   claim every i, was in old @friends {
     was.place is none
       or @friends[i] == was
-      or (was.place != 0 and @friends[i].place == 0 and not @friends[i].has_chosen)
+      or (was.place != 0 and @friends[i].place == 0 and @friends[i].this_turn is not :chose)
   }
 
   // Nobody is left in line while an apprentice has a place.
@@ -159,7 +161,7 @@ pub fn Lineup.fill_places(edit self, size: Size) -> List<Dancer> {
       and @friends[index].place is not none {
     @friends[index].place = 0
     @friends[index].has_danced = false
-    @friends[index].has_chosen = false  // The move was meant for the old place.
+    if @friends[index].this_turn is :chose { @friends[index].this_turn = :lost_move }
     placed.push(Dancer { name: @friends[index].name, place: 0 })
   }
 
@@ -167,7 +169,7 @@ pub fn Lineup.fill_places(edit self, size: Size) -> List<Dancer> {
     if @friend_at(place) is not none { continue }
     index = @friends.find_where(friend => friend.is_in_line()) else break
     @friends[index].place = place
-    @friends[index].has_called = false
+    @friends[index].this_turn = :nothing_yet
     placed.push(Dancer { name: @friends[index].name, place })
   }
 
@@ -187,7 +189,7 @@ pub fn Lineup.has_danced(self, name: Str) -> Bool {
 }
 
 pub fn Lineup.has_chosen(self, name: Str) -> Bool {
-  @friends.any(friend => friend.name == name and friend.has_chosen)
+  @friends.any(friend => friend.name == name and friend.this_turn is :chose)
 }
 
 pub spec fn Lineup.has_same_friends(self, other: Lineup) -> Bool {
@@ -196,7 +198,7 @@ pub spec fn Lineup.has_same_friends(self, other: Lineup) -> Bool {
 }
 
 pub spec fn Lineup.has_everyone_chosen(self) -> Bool {
-  every friend in @friends { friend.place is none or friend.has_chosen }
+  every friend in @friends { friend.place is none or friend.this_turn is :chose }
 }
 
 pub fn Lineup.screens(self) -> List<Message> {
@@ -218,10 +220,10 @@ pub fn Lineup.performers(self, size: Size) -> List<Performer> {
   claim every place in 0..size {
     match result[place] {
       :friend(name) => any friend in @friends {
-        friend.place == place and friend.name == name and friend.has_chosen
+        friend.place == place and friend.name == name and friend.this_turn is :chose
       }
       :stand_in_for(name) => any friend in @friends {
-        friend.place == place and friend.name == name and not friend.has_chosen
+        friend.place == place and friend.name == name and friend.this_turn is not :chose
       }
       :apprentice => every friend in @friends { friend.place != place }
     }
@@ -229,7 +231,7 @@ pub fn Lineup.performers(self, size: Size) -> List<Performer> {
 
   List.filled_by(size, place => {
     friend = @friend_at(place) else return :apprentice
-    if friend.has_chosen { :friend(friend.name) } else { :stand_in_for(friend.name) }
+    if friend.this_turn is :chose { :friend(friend.name) } else { :stand_in_for(friend.name) }
   })
 }
 
@@ -238,12 +240,12 @@ pub fn Lineup.undecided(self) -> List<Text> {
   claim result.is_empty() == @has_everyone_chosen()
 
   @friends
-    .filter(friend => friend.place is not none and not friend.has_chosen)
+    .filter(friend => friend.place is not none and friend.this_turn is not :chose)
     .map(friend => friend.name)
 }
 
 pub fn Lineup.is_waiting(self) -> Bool {
-  @friends.any(friend => friend.has_chosen or friend.has_called)
+  @friends.any(friend => friend.this_turn is :chose | :called)
 }
 
 pub fn Lineup.roll_call(self, can_start: Bool) -> Text {
@@ -258,9 +260,8 @@ pub fn Lineup.announce_places(self, placed: [Dancer]) -> List<Message> {
   })
 }
 
-// A friend who chose in this turn before getting a new place has lost that move.
 pub fn Lineup.greet_in_new_place(self, dancer: Dancer) -> List<Message> {
-  if @friend_at(dancer.place)?.was_in_time != true { return [screen_for(dancer.name)] }
+  if @friend_at(dancer.place)?.this_turn != :lost_move { return [screen_for(dancer.name)] }
   [
     tell(dancer.name, "* Your move was for your old place. Type your step again.\n"),
     screen_for(dancer.name),

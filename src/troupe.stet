@@ -50,7 +50,7 @@ pub fn Refusal.advice(self) -> Text {
 pub type Troupe {
   lineup: Lineup = Lineup(),
   parade: Parade? = none,
-  moves: Map<Text, Move> = Map(),  // by name, and only read for a friend who `has_chosen`
+  moves: Map<Text, Move> = Map(),  // by name, and only read while its friend's move stands
   history: History? = none,        // of the parade that's on, or else of the last one
 }
 
@@ -60,7 +60,7 @@ spec fn Troupe.is_stalled(self) -> Bool { @is_waiting() and @lineup.has_everyone
 // Whether the turn is held up by nobody but this friend.
 spec fn Troupe.waits_only_for(self, name: Str) -> Bool {
   every friend in @lineup.friends {
-    friend.name == name or friend.place is none or friend.has_chosen
+    friend.name == name or friend.place is none or friend.this_turn is :chose
   }
 }
 
@@ -76,7 +76,7 @@ spec fn keeps_absences(before: Troupe, after: Troupe, but: Str?) -> Bool {
 }
 
 spec fn Troupe.move_of(self, friend: Friend) -> Move? {
-  if friend.has_chosen { @moves.get(friend.name) } else { none }
+  if friend.this_turn is :chose { @moves.get(friend.name) } else { none }
 }
 
 // Whether all that has changed about the friends' places and moves is that one has chosen `move`.
@@ -97,13 +97,13 @@ spec fn has_noted(before: Troupe, after: Troupe, name: Str, move: Move) -> Bool 
 spec fn keeps_moves(before: Troupe, after: Troupe, but: Str?) -> Bool {
   opaque
   every was in before.lineup.friends {
-    if was.has_chosen and but != was.name[..] {
+    if was.this_turn is :chose and but != was.name[..] {
       any now in after.lineup.friends {
         now.name == was.name
           and if now.place == was.place {
-            now.has_chosen and after.move_of(now) == before.move_of(was)
+            now.this_turn is :chose and after.move_of(now) == before.move_of(was)
           } else {
-            now.place == 0 and not now.has_chosen
+            now.place == 0 and now.this_turn is not :chose
           }
       }
     }
@@ -401,7 +401,7 @@ fn Troupe.play_turn(edit self, take performers: List<Performer>) -> List<Message
   edit parade = @parade else panic("moves are only chosen in a parade")
   chosen: List<Move?> = List.filled_by(parade.body.size, place => {
     friend = try @lineup.friend_at(place)
-    if friend.has_chosen { @moves[friend.name] } else { none }
+    if friend.this_turn is :chose { @moves[friend.name] } else { none }
   })
 
   @moves.clear()

@@ -313,7 +313,9 @@ test "whoever comes or goes, a turn is danced with each friend's latest move" (s
 
     expect (parade.body, parade.heard) == (expected.body, expected.heard)
     latest.retain((friend, (place, _)) => troupe.lineup.place_of(friend) == place)
-    for friend in troupe.lineup.friends { expect friend.has_chosen == latest.has(friend.name) }
+    for friend in troupe.lineup.friends {
+      expect (friend.this_turn is :chose) == latest.has(friend.name)
+    }
   }
 }
 
