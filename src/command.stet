@@ -2,6 +2,7 @@
 import ./cue { Cue, Way }
 import ./grid
 import ./parade { Move }
+import ./refusal { Refusal }
 
 const max_name_size = 16
 const max_cue_length = 16   // in characters
@@ -12,7 +13,7 @@ pub type Command = join(troupe: Text, name: Text) | act(Action) | help | figures
 // What only a member of a troupe can do.
 pub type Action = start | again | move(Move) | look | recap | replay(WhichTurn) | say(words: Text)
 
-// An unreadable turn isn't a Mistake, since only the troupe knows which refusal it gets.
+// An unreadable turn isn't refused here, since only the troupe knows which refusal it gets.
 pub type WhichTurn = next | numbered(u64) | unreadable
 
 // Whether this asks for nothing but to come back, if it's from a friend who's sitting out.
@@ -20,18 +21,7 @@ pub fn Action.asks_to_come_back(self, is_parade_on: Bool) -> Bool {
   self is :look or (is_parade_on and self is :start | :again | :move(_))
 }
 
-pub table Mistake | is_in_cue: Bool | advice: Str {
-  unknown         | false           | "I don't know that command. Type help for a list."
-  bad_join        | false           | "Type join TROUPE NAME. Each is 1 to 16 letters, digits or dashes."
-  no_way          | true            | "A cue follows a step, as in: n back coil next, or: x forward wait"
-  long_cue        | true            | "A cue has at most 16 characters. Type your step again."
-  unprintable_cue | true            | "A cue can't have control characters. Type your step again."
-  empty_say       | false           | "Type say and your words, as in: say ready when you are"
-  long_say        | false           | "You can say at most 100 characters."
-  unprintable_say | false           | "You can't say control characters."
-}
-
-pub fn parse(line: [u8]) -> Command fails Mistake {
+pub fn parse(line: [u8]) -> Command fails Refusal {
   claim if succeeds and result is :act(:say(said)) {
     not said.is_empty() and said.char_count() <= 100 and stays_on_its_line(said)
   }
@@ -40,7 +30,7 @@ pub fn parse(line: [u8]) -> Command fails Mistake {
     return :act(:replay(parse_turn(line.words().list()[1..])))
   }
 
-  text = line.utf8() else fail Mistake.unknown
+  text = line.utf8() else fail Refusal.unknown
   words = text.words().list()
   if grid.step_named(words.first() else return :blank) is some(step) {
     return :act(:move(Move { step, cue: parse_cue(words[1..]) }))
@@ -48,7 +38,7 @@ pub fn parse(line: [u8]) -> Command fails Mistake {
 
   match text.lower_ascii().words().list() {
     ["join", troupe, name] if is_name(troupe) and is_name(name) => :join(troupe, name)
-    ["join", ..] => fail Mistake.bad_join
+    ["join", ..] => fail Refusal.bad_join
     ["start"] => :act(:start)
     ["again"] => :act(:again)
     ["look"] => :act(:look)
@@ -57,7 +47,7 @@ pub fn parse(line: [u8]) -> Command fails Mistake {
     ["help" | "?"] => :help
     ["figures"] => :figures
     ["quit"] => :quit
-    else => fail Mistake.unknown
+    else => fail Refusal.unknown
   }
 }
 
@@ -75,26 +65,26 @@ fn parse_turn(rest: [[u8]]) -> WhichTurn {
 }
 
 // Reads the words that follow a step.
-fn parse_cue(rest: [Str]) -> Cue? fails Mistake {
+fn parse_cue(rest: [Str]) -> Cue? fails Refusal {
   way: Way = match (try rest.first()).lower_ascii()[..] {
     "back" | "b" => :back
     "forward" | "f" => :forward
-    else => fail Mistake.no_way
+    else => fail Refusal.no_way
   }
 
   words = rest[1..].join(" ")
-  if words.is_empty() { fail Mistake.no_way }
-  if words.char_count() > max_cue_length { fail Mistake.long_cue }
-  if not is_printable(words) { fail Mistake.unprintable_cue }
+  if words.is_empty() { fail Refusal.no_way }
+  if words.char_count() > max_cue_length { fail Refusal.long_cue }
+  if not is_printable(words) { fail Refusal.unprintable_cue }
   Cue { way, words }
 }
 
 // Reads the words that follow `say`.
-fn parse_say(rest: [Str]) -> Text fails Mistake {
+fn parse_say(rest: [Str]) -> Text fails Refusal {
   words = rest.join(" ")
-  if words.is_empty() { fail Mistake.empty_say }
-  if words.char_count() > max_say_length { fail Mistake.long_say }
-  if not is_printable(words) { fail Mistake.unprintable_say }
+  if words.is_empty() { fail Refusal.empty_say }
+  if words.char_count() > max_say_length { fail Refusal.long_say }
+  if not is_printable(words) { fail Refusal.unprintable_say }
   words
 }
 

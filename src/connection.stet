@@ -7,6 +7,7 @@ import server/listener
 import ./command { Action }
 import ./help
 import ./hub { Player, Session, Shared }
+import ./refusal { Refusal }
 
 const max_line_size = 256
 
@@ -43,8 +44,8 @@ fn serve_visitor(edit connection: listener.Connection) -> Membership? {
 
     // A line that's too long ends the connection here, since it may be a web page's request.
     line = connection.read_line(max_line_size)
-    typed = command.parse(line) catch mistake {
-      advise(edit connection, mistake.advice)
+    typed = command.parse(line) catch refusal {
+      advise(edit connection, refusal.advice())
       continue
     }
 
@@ -79,8 +80,8 @@ fn serve_player(edit connection: listener.Connection, session: Session) {
 
     connection.mark_idle()
     line = read_line_or_notice(edit connection, session, edit is_skipping) else continue
-    typed = command.parse(line) catch mistake {
-      refuse(edit connection, session, mistake.advice, is_for_cue: mistake.is_in_cue)
+    typed = command.parse(line) catch refusal {
+      refuse(edit connection, session, refusal)
       continue
     }
 
@@ -112,7 +113,7 @@ fn act(
     Shared,
     (state, tx) => state.act(edit tx, session, action, seed),
   ) catch refusal {
-    refuse(edit connection, session, refusal.advice(), is_for_cue: refusal is :nobody_there)
+    refuse(edit connection, session, refusal)
     return
   }
 
@@ -148,10 +149,11 @@ fn read_line_or_notice(
 }
 
 // A step is refused along with its cue, and the turn won't wait for a dancer who had chosen before.
-fn refuse(edit connection: listener.Connection, session: Session, advice: Str, is_for_cue: Bool) {
+fn refuse(edit connection: listener.Connection, session: Session, refusal: Refusal) {
   // This comes first, since the turn may be played while a send waits.
-  does_move_stand = is_for_cue and shared_state.read(Shared, state => state.has_chosen(session))
-  advise(edit connection, advice)
+  does_move_stand =
+    refusal.is_for_cue() and shared_state.read(Shared, state => state.has_chosen(session))
+  advise(edit connection, refusal.advice())
   if does_move_stand { connection.send("* Your earlier move still stands.\n") }
 }
 

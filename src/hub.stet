@@ -2,7 +2,8 @@
 import shared_state { KeyQueue, SharedState, Table, Tx, Visitor }
 import tasks
 import ./command { Action }
-import ./troupe { Notice, Refusal, Troupe }
+import ./refusal { Refusal }
+import ./troupe { Notice, Troupe }
 
 pub const max_outbox_size = 64 << 10  // A player who falls further behind is disconnected.
 const goodbye = "! You fell too far behind.\n"

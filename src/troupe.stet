@@ -6,6 +6,7 @@ import ./history { History, Turn }
 import ./lineup { Friend, Lineup, Message, Performer, max_friends, screen_for, tell }
 import ./parade { Move, Parade }
 import ./recap
+import ./refusal { Refusal }
 import ./replay
 import ./screen
 import ./view
@@ -13,38 +14,6 @@ import ./view
 const min_friends = 3
 
 pub data Notice { to: Text, text: Text }
-
-pub type Refusal =
-  | name_taken
-  | name_taken_between_parades
-  | troupe_full
-  | too_few
-  | already_started
-  | not_started
-  | no_place
-  | nobody_there
-  | not_over
-  | none_finished
-  | no_such_turn(turns_played: Size)
-  | too_few_for_street(laid_for: Size)
-
-pub fn Refusal.advice(self) -> Text {
-  match self {
-    :name_taken => "Someone in that troupe already has that name. If that's you, try again once you've missed two turns."
-    :name_taken_between_parades => "Someone in that troupe already has that name. If that's you, use another name, or try again once you've missed two turns of the next parade."
-    :troupe_full => "That troupe already has eight friends."
-    :too_few => "It takes at least three friends to start."
-    :already_started => "The parade has already started."
-    :not_started => "There's no parade yet. Type start when everyone is here."
-    :no_place =>
-      "You're still waiting for a place in the dragon. Type x if the dancers have gone quiet."
-    :nobody_there => "There's nobody on that side of you. Type your step again."
-    :not_over => "That has to wait until the parade is over."
-    :none_finished => "Your troupe hasn't finished a parade yet."
-    :no_such_turn(turns_played) => "Type replay and a turn from 1 to {turns_played}."
-    :too_few_for_street(laid_for) => "That street was laid for at least {laid_for} friends."
-  }
-}
 
 // The secrets are kept apart from the lineup: the street, in `parade` and `history`, and `moves`.
 pub type Troupe {
