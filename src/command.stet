@@ -8,7 +8,10 @@ const max_name_size = 16
 const max_cue_length = 16   // in characters
 const max_say_length = 100  // in characters
 
-pub type Command = join(troupe: Text, name: Text) | act(Action) | help | figures | quit | blank
+pub type Command = join(troupe: Text, name: Text) | act(Action) | common(Common)
+
+// What gets the same answer before and after joining a troupe.
+pub type Common = help | figures | quit | blank
 
 // What only a member of a troupe can do.
 pub type Action = start | again | move(Move) | look | recap | replay(WhichTurn) | say(words: Text)
@@ -32,7 +35,7 @@ pub fn parse(line: [u8]) -> Command fails Refusal {
 
   text = line.utf8() else fail Refusal.unknown
   words = text.words().list()
-  if grid.step_named(words.first() else return :blank) is some(step) {
+  if grid.step_named(words.first() else return :common(:blank)) is some(step) {
     return :act(:move(Move { step, cue: parse_cue(words[1..]) }))
   }
 
@@ -44,9 +47,9 @@ pub fn parse(line: [u8]) -> Command fails Refusal {
     ["look"] => :act(:look)
     ["recap"] => :act(:recap)
     ["say", ..] => :act(:say(parse_say(words[1..])))
-    ["help" | "?"] => :help
-    ["figures"] => :figures
-    ["quit"] => :quit
+    ["help" | "?"] => :common(:help)
+    ["figures"] => :common(:figures)
+    ["quit"] => :common(:quit)
     else => fail Refusal.unknown
   }
 }

@@ -4,7 +4,7 @@ import rate_limit { Window, WindowLimit }
 import shared_state
 import tasks
 import server/listener
-import ./command { Action }
+import ./command { Action, Common }
 import ./help
 import ./hub { Player, Session, Shared }
 import ./refusal { Refusal }
@@ -26,6 +26,10 @@ pub const listener_options: listener.Options = listener.Options {
 // another connection has the name by then.
 unique type Membership { session: Session } cleanup leave(session)
 
+fn join(player: Player) -> Membership fails Refusal {
+  Membership { session: shared_state.change(Shared, (state, tx) => state.join(edit tx, player)) }
+}
+
 fn leave(session: Session) {
   shared_state.change(Shared, (state, tx) => state.leave(edit tx, session))
 }
@@ -44,29 +48,14 @@ fn serve_visitor(edit connection: listener.Connection) -> Membership? {
 
     // A line that's too long ends the connection here, since it may be a web page's request.
     line = connection.read_line(max_line_size)
-    typed = command.parse(line) catch refusal {
-      advise(edit connection, refusal.advice())
-      continue
-    }
-
-    match typed {
-      :join(troupe, name) => {
-        player = Player { troupe, name }
-        session = shared_state.change(
-          Shared,
-          (state, tx) => state.join(edit tx, player),
-        ) catch refusal {
-          advise(edit connection, refusal.advice())
-          continue
-        }
-
-        return Membership { session }
+    {
+      match command.parse(line) {
+        :join(troupe, name) => return join(Player { troupe, name })
+        :act(_) => fail Refusal.not_joined
+        :common(common) => if answer(edit connection, common) is :hang_up { return none }
       }
-      :act(_) => advise(edit connection, "First type: join TROUPE NAME")
-      :help => connection.send(help.rules())
-      :figures => connection.send(help.figures())
-      :quit => return none
-      :blank => {}
+    } catch Refusal(refusal) {
+      refuse(edit connection, refusal)
     }
   }
 }
@@ -79,49 +68,49 @@ fn serve_player(edit connection: listener.Connection, session: Session) {
     if outbox.is_last { return }
 
     connection.mark_idle()
-    line = read_line_or_notice(edit connection, session, edit is_skipping) else continue
-    typed = command.parse(line) catch refusal {
-      refuse(edit connection, session, refusal)
-      continue
-    }
-
-    match typed {
-      :join(_, _) => advise(edit connection, "You're already in a troupe.")
-      :act(action) => act(edit connection, session, action, edit recent_says)
-      :help => connection.send(help.rules())
-      :figures => connection.send(help.figures())
-      :quit => return
-      :blank => {}
+    {
+      line = read_line_or_notice(edit connection, session, edit is_skipping) else continue
+      match command.parse(line) {
+        :join(_, _) => fail Refusal.already_joined
+        :act(:say(words)) => say(session, words, edit recent_says)
+        :act(action) => act(session, action)
+        :common(common) => if answer(edit connection, common) is :hang_up { return }
+      }
+    } catch Refusal(refusal) {
+      refuse_player(edit connection, session, refusal)
     }
   }
 }
 
-// `recent_says` counts only those that the troupe accepts.
-fn act(
-  edit connection: listener.Connection,
-  session: Session,
-  action: Action,
-  edit recent_says: Window,
-) {
-  if action is :say(_) and recent_says.remaining(say_limit, Clock.monotonic()) == 0 {
-    advise(edit connection, "You can say at most {say_limit.n} lines a minute.")
-    return
+type Next = read_on | hang_up
+
+fn answer(edit connection: listener.Connection, common: Common) -> Next {
+  match common {
+    :help => connection.send(help.rules())
+    :figures => connection.send(help.figures())
+    :quit => return :hang_up
+    :blank => {}
   }
 
+  :read_on
+}
+
+fn act(session: Session, action: Action) fails Refusal {
   seed = Random.below(1 << 62)
-  shared_state.change(
-    Shared,
-    (state, tx) => state.act(edit tx, session, action, seed),
-  ) catch refusal {
-    refuse(edit connection, session, refusal)
-    return
-  }
-
-  if action is :say(_) { _ = recent_says.try_take(say_limit, Clock.monotonic()) }
+  shared_state.change(Shared, (state, tx) => state.act(edit tx, session, action, seed))
 }
 
-// Returns none if there's a notice or a goodbye to send first, or if the line is too long. Such a
-// line is skipped a piece at a time, over several calls, so that notices needn't wait for its end.
+fn say(session: Session, take words: Text, edit recent_says: Window) fails Refusal {
+  if recent_says.remaining(say_limit, Clock.monotonic()) == 0 {
+    fail Refusal.too_many_says(say_limit.n)
+  }
+
+  act(session, :say(words))
+  _ = recent_says.try_take(say_limit, Clock.monotonic())  // A refused one doesn't count.
+}
+
+// Returns none if there may be a notice or a goodbye to send first. A line that's too long is
+// skipped over several calls, so that notices needn't wait for it, and is refused once it ends.
 fn read_line_or_notice(
   edit connection: listener.Connection,
   session: Session,
@@ -144,20 +133,21 @@ fn read_line_or_notice(
 
   if not is_skipping { return line }
   is_skipping = false
-  advise(edit connection, "That line is too long.")
-  none
+  fail Refusal.long_line
+}
+
+fn refuse(edit connection: listener.Connection, refusal: Refusal) {
+  connection.send("! {refusal.advice()}\n")
 }
 
 // A step is refused along with its cue, and the turn won't wait for a dancer who had chosen before.
-fn refuse(edit connection: listener.Connection, session: Session, refusal: Refusal) {
+fn refuse_player(edit connection: listener.Connection, session: Session, refusal: Refusal) {
   // This comes first, since the turn may be played while a send waits.
   does_move_stand =
     refusal.is_for_cue() and shared_state.read(Shared, state => state.has_chosen(session))
-  advise(edit connection, refusal.advice())
+  refuse(edit connection, refusal)
   if does_move_stand { connection.send("* Your earlier move still stands.\n") }
 }
-
-fn advise(edit connection: listener.Connection, advice: Str) { connection.send("! {advice}\n") }
 
 pub fn send_goodbye(socket: net.Conn, reason: listener.EndReason) {
   match reason {

@@ -2,6 +2,7 @@
 
 pub type Refusal =
   // It can't be read as a command.
+  | long_line
   | unknown
   | bad_join
   | no_way
@@ -10,6 +11,10 @@ pub type Refusal =
   | empty_say
   | long_say
   | unprintable_say
+  // This connection may not send it now.
+  | not_joined
+  | already_joined
+  | too_many_says(per_minute: Size)
   // The troupe won't have it.
   | name_taken
   | name_taken_between_parades
@@ -31,6 +36,7 @@ pub fn Refusal.is_for_cue(self) -> Bool {
 
 pub fn Refusal.advice(self) -> Text {
   match self {
+    :long_line => "That line is too long."
     :unknown => "I don't know that command. Type help for a list."
     :bad_join => "Type join TROUPE NAME. Each is 1 to 16 letters, digits or dashes."
     :no_way => "A cue follows a step, as in: n back coil next, or: x forward wait"
@@ -39,6 +45,9 @@ pub fn Refusal.advice(self) -> Text {
     :empty_say => "Type say and your words, as in: say ready when you are"
     :long_say => "You can say at most 100 characters."
     :unprintable_say => "You can't say control characters."
+    :not_joined => "First type: join TROUPE NAME"
+    :already_joined => "You're already in a troupe."
+    :too_many_says(per_minute) => "You can say at most {per_minute} lines a minute."
     :name_taken => "Someone in that troupe already has that name. If that's you, try again once you've missed two turns."
     :name_taken_between_parades => "Someone in that troupe already has that name. If that's you, use another name, or try again once you've missed two turns of the next parade."
     :troupe_full => "That troupe already has eight friends."
