@@ -6,7 +6,7 @@ import ./refusal { Refusal }
 import ./troupe { Notice, Troupe }
 
 pub const max_outbox_size = 64 << 10  // A player who falls further behind is disconnected.
-const goodbye = "! You fell too far behind.\n"
+const goodbye_when_behind = "! You fell too far behind.\n"
 const goodbye_when_replaced = "! Someone has joined under your name.\n"
 const output_added = tasks.Notify.new()
 
@@ -201,7 +201,7 @@ fn Hub.deliver(edit self, edit tx: Tx, troupe_name: Str, notices: [Notice]) {
     edit outbox = @outboxes.at_to_edit(player)
     if outbox.is_last { continue }
     outbox.is_last = outbox.text.size + notice.text.size > max_outbox_size
-    outbox.text.add(if outbox.is_last { goodbye } else { notice.text })
+    outbox.text.add(if outbox.is_last { goodbye_when_behind } else { notice.text })
     tx.wake_all(player.doorbell())
   }
 }
@@ -228,10 +228,10 @@ spec fn has_gained(was: Outbox, now: Outbox, text: [u8]) -> Bool {
   whole = was.text.bytes + text
   if was.is_last { return now == was }
   if not now.is_last { return now.text.bytes == whole }
-  kept = now.text.size - goodbye.size
+  kept = now.text.size - goodbye_when_behind.size
   whole.size > 65_536
     and 0 <= kept <= whole.size
-    and now.text.bytes == whole[..kept] + goodbye.bytes
+    and now.text.bytes == whole[..kept] + goodbye_when_behind.bytes
 }
 
 spec fn text_for(player: Player, troupe_name: Str, notices: [Notice]) -> [u8] {
