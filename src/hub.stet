@@ -2,8 +2,9 @@
 import shared_state { KeyQueue, SharedState, Table, Tx, Visitor }
 import tasks
 import ./command { Action }
+import ./notice { Notice }
 import ./refusal { Refusal }
-import ./troupe { Notice, Troupe }
+import ./troupe { Troupe }
 
 pub const max_outbox_size = 64 << 10  // A player who falls further behind is disconnected.
 const goodbye_when_behind = "! You fell too far behind.\n"

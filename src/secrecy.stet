@@ -2,6 +2,8 @@
 // Each proof has the same thing happen to two troupes, and compares all that comes of it.
 part of troupe
 
+import ./view
+
 // Everything that can happen to a troupe. Add a case for each new method that returns notices.
 pub type Event =
   | joins(name: Text)

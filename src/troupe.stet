@@ -4,16 +4,14 @@ part absence, hindsight, secrecy
 import ./command { Action, WhichTurn }
 import ./history { History, Turn }
 import ./lineup { Friend, Lineup, Message, Performer, max_friends, screen_for, tell }
+import ./notice { Notice, write_out }
 import ./parade { Move, Parade }
 import ./recap
 import ./refusal { Refusal }
 import ./replay
 import ./screen
-import ./view
 
 const min_friends = 3
-
-pub data Notice { to: Text, text: Text }
 
 // The secrets are kept apart from the lineup: the street, in `parade` and `history`, and `moves`.
 pub type Troupe {
@@ -391,23 +389,6 @@ fn Troupe.finish(edit self) -> List<Message> {
       + "* Try {history.tries} on this street. Best applause: {history.best_applause}. Type recap, replay or again.\n"
       + "* Type start for another parade, with {@lineup.friends[0].name} as the head.\n"
   )
-}
-
-// Draws the screens among the messages, each from the place of the friend that it's for.
-fn write_out(messages: [Message], lineup: Lineup, parade: Parade?) -> List<Notice> {
-  messages.map(message => Notice { to: message.to, text: text_of(message, lineup, parade) })
-}
-
-fn text_of(message: Message, lineup: Lineup, parade: Parade?) -> Text {
-  if message.content is :words(text) { return text }
-  draw_screen(message.to, lineup, parade else panic("there are only screens in a parade"))
-}
-
-fn draw_screen(name: Str, lineup: Lineup, parade: Parade) -> Text {
-  place = lineup.place_of(name) else panic("only a dancer has a screen")
-  var view = view.of(parade, place)
-  if not lineup.has_danced(name) { view.outcome = none }  // That step was someone else's.
-  screen.turn(view, lineup.names_by_place(parade.body.size))
 }
 
 fn Troupe.roll_call(self) -> Text {

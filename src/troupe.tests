@@ -3,6 +3,7 @@ import ./apprentice
 import ./grid { Spot, Step }
 import ./helpers
 import ./street { Ground }
+import ./view
 
 fn gathered(names: Str) -> Troupe {
   var troupe = Troupe()
