@@ -3,7 +3,6 @@ import ./apprentice
 import ./grid { Spot, Step }
 import ./helpers
 import ./street { Ground }
-import ./view
 
 fn gathered(names: Str) -> Troupe {
   var troupe = Troupe()

@@ -2,27 +2,7 @@
 // Each proof has the same thing happen to two troupes, and compares all that comes of it.
 part of troupe
 
-import ./view
-
-// Everything that can happen to a troupe. Add a case for each new method that returns notices.
-pub type Event =
-  | joins(name: Text)
-  | leaves(name: Text)
-  | acts(name: Text, action: Action)
-  | times_out
-
-type Reply = told(List<Notice>) | refused(Refusal)
-
-inline fn Troupe.reply_to(edit self, event: Event, seed: Int) -> Reply {
-  notices = match event {
-    :joins(name) => @join(name) catch refusal { return :refused(refusal) }
-    :leaves(name) => @leave(name)
-    :acts(name, action) => @act(name, action, seed) catch refusal { return :refused(refusal) }
-    :times_out => @stop_waiting()
-  }
-
-  :told(notices)
-}
+import ../../view
 
 spec fn differ_only_in_moves(a: Troupe, b: Troupe) -> Bool {
   identical(a.lineup, b.lineup)
@@ -90,25 +70,6 @@ pub fn a_move_with_no_place_leaves_no_trace(
   first = a.reply_to(:acts(name, :move(move)), seed)
   second = b.reply_to(:acts(name, :move(other_move)), seed)
   proof_only(first == second and identical(a, b))
-}
-
-// A friend could put any secret into words, so none get through in a parade. At any other time they
-// reach each friend once, under the speaker's name. Either way, the troupe is left as it was.
-pub fn say_only_works_between_parades(
-  edit troupe: Troupe,
-  name: Text,
-  words: Text,
-  seed: Int,
-) -> List<Notice> fails Refusal {
-  claim identical(troupe, old troupe)
-  claim if troupe.parade is none { succeeds } else { fails Refusal.not_over }
-  claim if succeeds {
-    result.size == troupe.lineup.friends.size and every i, friend in troupe.lineup.friends {
-      result[i].to == friend.name and result[i].text == "* {name} says: {words}\n"
-    }
-  }
-
-  troupe.act(name, :say(words), seed)
 }
 
 spec fn sent_to(name: Str, notices: [Notice]) -> [Notice] {
@@ -256,11 +217,4 @@ proof fn written_out_alike(messages: [Message], lineup: Lineup, a: Parade?, b: P
       and write_out(messages, lineup, b) returns second {
     same_items_same_sent(first, second, name)
   }
-}
-
-// A claim can't call a method that edits, so this calls it on a copy.
-fn next_turn_of(before: Lineup, size: Size) -> (Lineup, List<Message>) {
-  var lineup = copy before
-  messages = lineup.next_turn(size)
-  (lineup, messages)
 }

@@ -13,17 +13,6 @@ spec fn Troupe.is_history_current(self) -> Bool {
 
 claim Troupe().is_history_current()
 
-// Whether `after` is the same try on the same street, with one more turn at its end.
-spec fn has_grown(before: History?, after: History?) -> Bool {
-  was = before else return false
-  now = after else return false
-  now.laid_for == was.laid_for
-    and now.tries == was.tries
-    and identical(now.opening, was.opening)
-    and now.turns.size == was.turns.size + 1
-    and identical(now.turns[..was.turns.size], was.turns[..])
-}
-
 // Until another parade begins, a history gains each turn that's played, and nothing else changes
 // it. So it has no trace of a move that was changed or dropped before its turn.
 pub fn only_a_played_turn_is_remembered(edit troupe: Troupe, event: Event, seed: Int)
