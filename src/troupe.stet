@@ -1,6 +1,6 @@
 // A group of friends who carry one dragon. Each method returns what the friends have to be told.
 // Give each new one a case in troupe/events.stet, or the proofs in troupe/proofs/ won't cover it.
-part troupe/events, troupe/members, troupe/specs, troupe/turns
+part troupe/events, troupe/looking_back, troupe/members, troupe/specs, troupe/turns
 part troupe/proofs/absence, troupe/proofs/hindsight, troupe/proofs/say, troupe/proofs/secrecy
 
 import ./command { Action, WhichTurn }
@@ -86,13 +86,6 @@ pub fn Troupe.act(edit self, name: Str, action: Action, seed: Int) -> List<Notic
   write_out(messages, @lineup, @parade)
 }
 
-fn Troupe.start_again(edit self) -> List<Message> fails Refusal {
-  if @parade is not none { fail Refusal.already_started }
-  history = @last_finished()
-  if @lineup.friends.size < history.laid_for { fail Refusal.too_few_for_street(history.laid_for) }
-  @begin(history.next_try(@lineup.friends.size))
-}
-
 fn Troupe.look(self, friend: Friend) -> List<Message> fails Refusal {
   if @parade is none { return [tell(friend.name, "* {@roll_call()}")] }
   if friend.place is none { fail Refusal.no_place }
@@ -103,38 +96,4 @@ fn Troupe.look(self, friend: Friend) -> List<Message> fails Refusal {
 fn Troupe.say(self, name: Str, words: Str) -> List<Message> fails Refusal {
   if @parade is not none { fail Refusal.not_over }
   @lineup.tell_all("* {name} says: {words}\n")
-}
-
-fn Troupe.last_finished(self) -> read History fails Refusal {
-  if @parade is not none { fail Refusal.not_over }
-  @history else fail Refusal.none_finished
-}
-
-fn Troupe.replay_for(edit self, index: Int, which: WhichTurn) -> Text fails Refusal {
-  require 0 <= index < @lineup.friends.size
-
-  // After a parade, any turn that it played can be seen, and the next replay follows on from it.
-  spec wanted = match which {
-    :next => (old @lineup).friends[index].last_replay + 1
-    :numbered(asked) => Int(asked)
-    :unreadable => 0
-  }
-
-  claim succeeds
-    == (@parade is none and @history is some(history) and 1 <= wanted <= history.turns.size)
-  claim if succeeds and @history is some(history) {
-    result == replay.of(history, wanted) and @lineup.friends[index].last_replay == wanted
-  }
-
-  history = @last_finished()
-  last_replay = @lineup.friends[index].last_replay
-  number = match which {
-    :next if last_replay < history.turns.size => last_replay + 1
-    :numbered(asked) if 1 <= asked <= history.turns.size => Int(asked)
-    else => fail Refusal.no_such_turn(history.turns.size)
-  }
-
-  text = replay.of(history, number)
-  @lineup.note_replay(index, number)
-  text
 }
