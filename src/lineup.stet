@@ -149,6 +149,13 @@ pub fn Lineup.fill_places(edit self, size: Size) -> List<Dancer> {
       or (was.place != 0 and @friends[i].place == 0 and @friends[i].this_turn is not :chose)
   }
 
+  // A move that's lost that way is marked as lost, and no other is.
+  claim every i, was in old @friends {
+    (@friends[i].this_turn is :lost_move)
+      == (was.this_turn is :lost_move
+        or (was.this_turn is :chose and @friends[i].place != was.place))
+  }
+
   // Nobody is left in line while an apprentice has a place.
   claim (every friend in @friends { friend.place is not none or friend.missed_turns >= 2 })
     or every place in 0..size {
