@@ -55,7 +55,7 @@ fn serve_visitor(edit connection: listener.Connection) -> Membership? {
         :common(common) => if answer(edit connection, common) is :hang_up { return none }
       }
     } catch Refusal(refusal) {
-      refuse(edit connection, refusal)
+      connection.send(refusal.advice())
     }
   }
 }
@@ -77,7 +77,7 @@ fn serve_player(edit connection: listener.Connection, session: Session) {
         :common(common) => if answer(edit connection, common) is :hang_up { return }
       }
     } catch Refusal(refusal) {
-      refuse_player(edit connection, session, refusal)
+      refuse(edit connection, session, refusal)
     }
   }
 }
@@ -136,16 +136,12 @@ fn read_line_or_notice(
   fail Refusal.long_line
 }
 
-fn refuse(edit connection: listener.Connection, refusal: Refusal) {
-  connection.send("! {refusal.advice()}\n")
-}
-
 // A step is refused along with its cue, and the turn won't wait for a dancer who had chosen before.
-fn refuse_player(edit connection: listener.Connection, session: Session, refusal: Refusal) {
+fn refuse(edit connection: listener.Connection, session: Session, refusal: Refusal) {
   // This comes first, since the turn may be played while a send waits.
   does_move_stand =
     refusal.is_for_cue() and shared_state.read(Shared, state => state.has_chosen(session))
-  refuse(edit connection, refusal)
+  connection.send(refusal.advice())
   if does_move_stand { connection.send("* Your earlier move still stands.\n") }
 }
 

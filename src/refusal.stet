@@ -34,32 +34,33 @@ pub fn Refusal.is_for_cue(self) -> Bool {
   self is :no_way | :long_cue | :unprintable_cue | :nobody_there
 }
 
+// Each is a whole line, so that it can be sent without being copied into another.
 pub fn Refusal.advice(self) -> Text {
   match self {
-    :long_line => "That line is too long."
-    :unknown => "I don't know that command. Type help for a list."
-    :bad_join => "Type join TROUPE NAME. Each is 1 to 16 letters, digits or dashes."
-    :no_way => "A cue follows a step, as in: n back coil next, or: x forward wait"
-    :long_cue => "A cue has at most 16 characters. Type your step again."
-    :unprintable_cue => "A cue can't have control characters. Type your step again."
-    :empty_say => "Type say and your words, as in: say ready when you are"
-    :long_say => "You can say at most 100 characters."
-    :unprintable_say => "You can't say control characters."
-    :not_joined => "First type: join TROUPE NAME"
-    :already_joined => "You're already in a troupe."
-    :too_many_says(per_minute) => "You can say at most {per_minute} lines a minute."
-    :name_taken => "Someone in that troupe already has that name. If that's you, try again once you've missed two turns."
-    :name_taken_between_parades => "Someone in that troupe already has that name. If that's you, use another name, or try again once you've missed two turns of the next parade."
-    :troupe_full => "That troupe already has eight friends."
-    :too_few => "It takes at least three friends to start."
-    :already_started => "The parade has already started."
-    :not_started => "There's no parade yet. Type start when everyone is here."
+    :long_line => "! That line is too long.\n"
+    :unknown => "! I don't know that command. Type help for a list.\n"
+    :bad_join => "! Type join TROUPE NAME. Each is 1 to 16 letters, digits or dashes.\n"
+    :no_way => "! A cue follows a step, as in: n back coil next, or: x forward wait\n"
+    :long_cue => "! A cue has at most 16 characters. Type your step again.\n"
+    :unprintable_cue => "! A cue can't have control characters. Type your step again.\n"
+    :empty_say => "! Type say and your words, as in: say ready when you are\n"
+    :long_say => "! You can say at most 100 characters.\n"
+    :unprintable_say => "! You can't say control characters.\n"
+    :not_joined => "! First type: join TROUPE NAME\n"
+    :already_joined => "! You're already in a troupe.\n"
+    :too_many_says(per_minute) => "! You can say at most {per_minute} lines a minute.\n"
+    :name_taken => "! Someone in that troupe already has that name. If that's you, try again once you've missed two turns.\n"
+    :name_taken_between_parades => "! Someone in that troupe already has that name. If that's you, use another name, or try again once you've missed two turns of the next parade.\n"
+    :troupe_full => "! That troupe already has eight friends.\n"
+    :too_few => "! It takes at least three friends to start.\n"
+    :already_started => "! The parade has already started.\n"
+    :not_started => "! There's no parade yet. Type start when everyone is here.\n"
     :no_place =>
-      "You're still waiting for a place in the dragon. Type x if the dancers have gone quiet."
-    :nobody_there => "There's nobody on that side of you. Type your step again."
-    :not_over => "That has to wait until the parade is over."
-    :none_finished => "Your troupe hasn't finished a parade yet."
-    :no_such_turn(turns_played) => "Type replay and a turn from 1 to {turns_played}."
-    :too_few_for_street(laid_for) => "That street was laid for at least {laid_for} friends."
+      "! You're still waiting for a place in the dragon. Type x if the dancers have gone quiet.\n"
+    :nobody_there => "! There's nobody on that side of you. Type your step again.\n"
+    :not_over => "! That has to wait until the parade is over.\n"
+    :none_finished => "! Your troupe hasn't finished a parade yet.\n"
+    :no_such_turn(turns_played) => "! Type replay and a turn from 1 to {turns_played}.\n"
+    :too_few_for_street(laid_for) => "! That street was laid for at least {laid_for} friends.\n"
   }
 }
