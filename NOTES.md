@@ -24,69 +24,72 @@
     in the same order.
 14. Whatever I say comes as one line, under my own name.
 15. Saying something is never a move, and changes nothing in the troupe.
-16. No connection gets more than 20 lines of talk to me in any minute.
+16. No connection gets more than 20 lines of `say` to me in any minute.
 17. A turn in which I chose a move in time never counts toward my sitting out.
 
 ## Other rules
 
-- Names are 1 to 16 letters, digits or dashes, and are shown in lower case.
-- Friends line up in the order that they joined. After a parade, the first goes to the back.
-- Friends are told who has yet to choose a move.
-- A move can be changed until the last friend has chosen. One that arrives after its turn has timed
-  out counts for the next turn.
-- A cue that's malformed, too long, has control characters or has nobody to go to is refused, with
-  its step. If the dancer had already chosen, their next line says that the earlier move still
-  stands. No other refusal says so, not even that of a line that's over 256 bytes or isn't UTF-8.
-- The cloth reaches two steps on a square grid, where a step goes north, east, south or west.
-- A step into a cart or the crowd counts as standing still, before the cloth is considered.
-- The steps that are canceled together are those of both dancers at an overstretched piece of cloth,
-  and then any others that their staying put makes impossible. The rest still move.
+SPEC.md and README.md give the rest.
+
+### Dancing
+
+- A step into a cart or the crowd counts as standing still, before the cloth is considered. Once
+  steps are canceled, so are any others that this makes impossible, and the rest still move.
 - Two dancers may trade squares, and the cloth may pass over carts and other dancers.
+- Carts and puddles never come or go, and applause never falls below 0.
 - A block is eight rows, and is finished when the head first reaches the next one. Figures made on
   that turn count for the old block, and before the new legs join.
-- All the friends start under the cloth. Each finished block adds an apprentice at the tail, whom
-  the server dances.
-- If there's no free square within reach of the tail, new legs wait until there is.
-- New legs that join in a puddle don't splash, and those on a lettuce don't take it.
-- Applause never falls below 0.
-- Everyone with a place learns the turn, the block, the dragon's length, and each figure, lettuce
-  and splash, though not who caused it. A dancer who runs into a cart or the crowd is told which.
-- Until they're cued, apprentices only step toward the dancer ahead. They don't get out of the way,
-  so they can box in a friend who coils, or stick behind a cart.
-- An apprentice who hears two cues passes on only the one from ahead.
-- A step from a friend in line calls for the turn. It starts the clock as a dancer's does, and a
-  deadline that's running stands. Its cue may point either way, since the step and cue are dropped.
-- A call ends when the turn is played, or its friend leaves or gets a place.
-- A parade is paused whenever there's no choice or call, even if that's because a new head lost the
-  only move. The next one gets the whole wait. Nothing but a step starts the clock.
-- An apprentice dances for a friend who misses a turn, and at the head it stands still. A friend who
-  misses two in a row sits out. In a parade, their next step, `look`, `start` or `again` only asks
-  for a place. Missed turns are forgotten when the next parade begins.
-- Between parades, a friend who's sitting out gets the same answers as anyone, and counts toward the
-  friends that a parade needs. `say`, `recap`, `replay` and refused commands leave them sitting out.
-- Whenever no parade is on, even before the first, a join under a name that can't be taken is told
-  to use another, or to miss two turns of the next parade.
-- A friend who takes back a name keeps their spot in the troupe's order, even in a troupe of eight.
-  Everyone is told that they're back, and all goes on as if they'd typed `look`.
-- From that join on, the old connection gets no news, and neither its lines nor its ending count.
-  Its unsent text is dropped, and it's sent a goodbye and closed. If it's backed up, it has the
-  usual minute to take what was already on its way, and then the goodbye.
-- When the head leaves or sits out, the foremost friend takes it, and has to choose again. A parade
-  goes on with fewer than three friends, and is forgotten when the last one leaves.
-- A friend who loses a chosen move by getting the head is told so, alone and just before their new
-  screen. If the turn then times out, an apprentice stands in, and the news and replay say so. A
-  call isn't a chosen move, so a caller who gets a place is neither told this nor let off the turn.
+- New legs wait until there's a free square within reach of the tail. Joining there doesn't splash
+  in a puddle or take a lettuce.
+- An apprentice with no order only steps toward the dancer ahead, and at the head it stands still.
+  If it hears two cues, it passes on only the one from ahead.
+- Everyone with a place learns the turn, the block, the dragon's length, the applause, and each
+  figure, lettuce and splash, though not who caused it. A dancer who runs into a cart or the crowd is
+  told which.
+
+### Moves and the clock
+
+- A friend who steps is told who has yet to choose. A move can be changed until no dancer is left to
+  wait for. One that arrives after its turn has timed out counts for the next turn.
+- A cue that's malformed, too long, has control characters or has nobody to go to is refused, with
+  its step. If the dancer had already chosen, they're then told that the earlier move still stands.
+  No other refusal adds that, not even that of a line that's over 256 bytes or isn't UTF-8.
+- The clock runs just while a chosen move or a call is left, and no further step or new place brings
+  more time. With none left, even because a new head lost the only move, the parade pauses, and the
+  next step gets the whole wait. A call ends when the turn is played, or its friend leaves or gets a
+  place. Its cue may point either way.
+
+### Places and names
+
+- Names are 1 to 16 letters, digits or dashes, and are shown in lower case.
+- All the friends start under the cloth, in the order that they joined. After a parade, the first
+  goes to the back. A parade goes on with fewer than three friends.
 - Places that open go to those in line, foremost first, in the troupe's order, and they're told who
   is ahead of them.
-- A friend who takes over a place isn't told what became of its last step.
-- A new place brings no more time, even for a new head: a deadline stands while a choice or a call
-  is left.
-- A cue is for a place. A friend who gets the head as a turn times out doesn't see the cues that
-  were sent to their old place in that turn.
-- Everyone sees the whole dragon once the parade is over.
-- `recap` and `replay` are refused in a parade, and don't bring back a friend who's sitting out.
-  There `again` does just what `start` does. Otherwise all three need a finished parade, and only
-  then is a replay's turn or the number of friends checked. A refusal changes nothing.
+- A cue is for a place, so a friend who takes one over sees its cues, and not their old place's. They
+  aren't told what became of its last step.
+- When the head leaves or sits out, the foremost friend takes it, and has to choose again. If that
+  loses a move, they alone are told so, just before their new screen. If the turn then times out, an
+  apprentice stands in, as the news and the replay show. A call isn't a chosen move, so a caller who
+  gets a place is neither told this nor let off the turn.
+- An apprentice dances for a friend who misses a turn. Sitting out lasts until the friend leaves,
+  asks to come back or has their name taken, or until the next parade begins, which forgets all missed
+  turns. `look` asks to come back. In a parade, so do a step, `start` and `again`, which then do
+  nothing else. Between parades, the friend counts toward those that a parade needs.
+- A friend who takes back a name keeps their spot in the troupe's order, even in a troupe of eight.
+  Everyone is told that they're back, and all goes on as if they'd typed `look`. The old connection's
+  unsent text is dropped, and it's sent a goodbye and closed. If it's backed up, it has a minute to
+  take what was already on its way, and then the goodbye.
+- Whenever no parade is on, even before the first, a join under a name that can't be taken is told
+  to use another, or to miss two turns of the next parade.
+
+### After a parade
+
+- The finale shows everyone the whole dragon. It counts the tries on its street, and gives their best
+  applause, including its own. More friends who try a street don't raise the number that it needs.
+- In a parade, `again` does just what `start` does. A replay's turn, or the number of friends for
+  `again`, is only checked once there's a finished parade. A refusal changes nothing.
+- Only the asker gets a recap or a replay, and neither has anything from `say`.
 - A recap lists the blocks that the head reached, even in the last turn. Its lists go by turn, and
   one turn's applauded figures in the order of `figures`. Those of lettuces, splashes and canceled
   steps name a turn once, and include apprentices. Hitting a cart or the crowd isn't a canceled step.
@@ -94,13 +97,11 @@
   with no mark for a block's end. New legs are drawn, but have no line until they've danced.
 - A replay names whoever danced each place then, and the friend that an apprentice stood in for if
   the turn timed out. It shows a cue only if it reached a neighbor's place.
-- A replay's turn is typed in digits alone, which may begin with zeros. Plain `replay` begins at turn
-  1 for each new parade and after each of that friend's joins, and is refused past the last turn.
-- More friends who try a street again get the same wishes, and don't raise the number that it needs.
-- Each finale counts the tries on its street, and gives their best applause, including its own.
-  `start` counts afresh.
-- In a parade, `say` is refused for dancers, friends in line and friends who are sitting out, whom
-  it doesn't bring back.
+- A replay's turn is typed in digits alone, which may begin with zeros. Plain `replay` begins afresh
+  for each new parade and after each of that friend's joins, and is refused past the last turn.
+
+### Lines and connections
+
 - A `say` is refused first for a fault in its words, then for its pace, and then for a parade. Only
   the speaker is told, and a refused one never counts toward the 20 a minute.
 - A cue's 16 characters and a `say`'s 100 are Unicode code points, so a separate accent counts as
